@@ -3,6 +3,7 @@ import avatar { Avatar }
 import icons { Icon }
 import router
 import widgets/menus
+import widgets/toasts
 import ../../src/account
 import ./sign_in { SignInAgain }
 
@@ -13,6 +14,7 @@ pub view Layout(children: view()) {
 
   // An invisible screen keeps its typing and its scroll position.
   <div class.signed-out={Server.session_ended}>children()</div>
+  <toasts.ToastList/>
 
   // The last title wins, and the screen's may be private.
   if Server.session_ended { <title>"Sign in again"</title> }
@@ -24,7 +26,7 @@ pub view Doorway(children: view()) in Layout { <main class="flow narrow">childre
 // Goes around the screens that need an account.
 pub view Shell(children: view()) in Layout {
   live name = await Server.account.my_name()
-  live is_staff = await Server.account.is_staff()
+  live is_lead = await Server.account.is_lead()
 
   // This brings other people's loans and rule changes to every open screen.
   task live { await Server.follow_changes() }
@@ -40,7 +42,7 @@ pub view Shell(children: view()) in Layout {
           <Avatar name={@name}/><span class="wide-only">{@name}</span>
         }
         <menus.MenuLink href="/account">"Your account"</menus.MenuLink>
-        if @is_staff { <menus.MenuLink href="/people">"People"</menus.MenuLink> }
+        if @is_lead { <menus.MenuLink href="/people">"People"</menus.MenuLink> }
         <menus.MenuItem on.click={Server.sign_out("/")}>"Sign out"</menus.MenuItem>
       </menus.Menu>
     </header>
