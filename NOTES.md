@@ -35,3 +35,4 @@ The history is only ever added to.
 
 ## Other rules that a user would notice
 - Loans have no due date, and a trainer may hold any number of tubs.
+- Two materials can't share a name, whatever its case or spacing. A material can be edited, but not removed.

@@ -38,7 +38,7 @@ fn set_up_users(name: Str) -> Customer {
   Customer {
     people: [user],
     staff: [copy lead],  // They may see every user's data.
-    staff_only: ["/_calls/people/*"],
+    staff_only: ["/_calls/people/*", "/_calls/materials/add", "/_calls/materials/update"],
     refused: [(signed_out, "/_calls/account/my_name")],
     leavers: [
       (leaver, lead.new_call(Server.people.set_disabled(id_of(lead, "left-{name}"), true))),

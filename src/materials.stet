@@ -1,14 +1,63 @@
 // The materials that the plant sorts. Each has one rule, which is the chute that it goes down.
-import server/backend { User }
+import calls { Edit }
+import unicode
+import server/backend { Tx, User }
 import ../share/chutes { Chute }
-import ./state { State }
+import ../share/looks { Color, Shape }
+import ./access
+import ./state { Name, Note, State }
 
-pub data Material { key id: Text, name: Text, tip: Text, chute: Chute }
+// What the lead can edit without changing a rule.
+pub data Details { name: Name, tip: Note, shape: Shape = :tray, color: Color = :green }
 
-fn Material.new(id: Str, saved: state.Material) -> Material {
-  Material { id, name: saved.name, tip: saved.tip, chute: saved.chute }
+pub data Material { key id: Text, details: Details, chute: Chute }
+
+fn Details.new(saved: state.Material) -> Details {
+  Details { name: saved.name, tip: saved.tip, shape: saved.shape, color: saved.color }
+}
+
+pub fn Material.new(id: Str, saved: state.Material) -> Material {
+  Material { id, details: Details(saved), chute: saved.chute }
 }
 
 export query list(_user: User, db: State) -> List<Material> {
-  db.materials.all().map(row => Material(row.key(), row.value()))
+  all = db.materials.all().map(row => Material(row.key(), row.value()))
+  all.sorted_by(material => unicode.lower(material.details.name))
 }
+
+export mutation add(
+  user: User,
+  edit db: State,
+  edit tx: Tx,
+  details: Details,
+  chute: Chute,
+) -> Text {
+  access.check_lead(user, "add a material")
+  Details { name, tip, shape, color } = details
+  id = tx.new_id()
+  check_name_is_free(db, name, id)
+  db.materials.insert(id, state.Material { name, tip, shape, color, chute })
+  id
+}
+
+export mutation update(user: User, edit db: State, id: Text, change: Edit<Details>) -> Details {
+  access.check_lead(user, "edit a material")
+  saved = db.material(id)
+  details = change.over(Details(saved))
+  Details { name, tip, shape, color } = details
+  check_name_is_free(db, name, id)
+  db.materials.put(id, state.Material { ..saved, name, tip, shape, color })
+  details
+}
+
+// A card knows a material only by its name, so two can't share one.
+fn check_name_is_free(db: State, name: Str, id: Str) {
+  for row in db.materials.all() {
+    other = row.value().name
+    if row.key() != id and name_key(other) == name_key(name) {
+      fail calls.invalid("There's already a material called {other}.")
+    }
+  }
+}
+
+fn name_key(name: Str) -> Text { unicode.name_key(unicode.words(name).join(" ")) }

@@ -1,5 +1,6 @@
 import test_tabs { css }
-import server/scenarios { anonymous }
+import server/scenarios { anonymous, wait }
+import ./account { signed_in }
 import ./main { play }
 import ./people { invited }
 
@@ -13,5 +14,50 @@ test "a new library has every chute and no materials, and a visitor can't see ev
       == ["Paper", "Cartons", "Rigid plastics", "Film", "Metals", "Glass", "Residue"]
     expect tab.count(css("h3")) == 0
     expect anonymous().send(Server.materials.list()) fails e and e.kind is :signed_out
+  })
+}
+
+test "the lead adds a material and edits it, and a trainer sees it under its chute" with test_tabs {
+  play(() => {
+    (office, floor) = (signed_in("lead").open_tab("/"), invited("ann").open_tab("/"))
+    office.click("Add a material")
+    office.type("Name", "Foil pouch")
+    office.click("pouch")
+    office.click("silver")
+    office.type("Chute", "Residue")
+    office.click("Add material")
+    office.click("Edit Foil pouch")
+    office.type("How to spot it", "Shiny inside.")
+    office.click("Save")
+
+    wait(2s)
+    expect floor.texts(css(".chute-residue h3")) == ["Foil pouch"]
+    expect floor.is_visible("Shiny inside.") and floor.count(css(".piece.color-silver")) == 1
+    expect not floor.is_visible("Add a material") and not floor.is_visible("Edit Foil pouch")
+  })
+}
+
+test "a trainer can't add or edit a material" {
+  play(() => {
+    (ann, tray, cup) =
+      (invited("ann"), Details { name: "Tray", tip: "" }, Details { name: "Cup", tip: "" })
+    id = signed_in("lead").send(Server.materials.add(tray, :plastics))
+    expect ann.send(Server.materials.add(cup, :paper)) fails e
+      and e.message == "Only the quality lead can add a material."
+    expect ann.send(Server.materials.update(id, Edit.of(tray, cup))) fails e
+      and e.kind is :forbidden
+  })
+}
+
+test "two materials can't share a name, however it's typed" {
+  play(() => {
+    (lead, cup) = (signed_in("lead"), Details { name: "Cup", tip: "" })
+    _ = lead.send(Server.materials.add(Details { name: "Black tray", tip: "" }, :plastics))
+    id = lead.send(Server.materials.add(cup, :paper))
+    twin = Details { name: " black  TRAY ", tip: "" }
+    refusal = "There's already a material called Black tray."
+    expect lead.send(Server.materials.add(twin, :film)) fails e and e.message == refusal
+    expect lead.send(Server.materials.update(id, Edit.of(cup, twin))) fails e
+      and e.message == refusal
   })
 }

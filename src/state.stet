@@ -1,9 +1,12 @@
-// What the server saves, and the rules that it follows. Rows are held in memory, and each change is
-// synced to a log on disk before the reply is sent.
+// What the server saves. rules.stet has the rules that every change to it has to follow.
+part rules
+
+import calls
 import server/members
 import server/saved_state
 import server/store
 import ../share/chutes { Chute }
+import ../share/looks { Color, Shape }
 import ./roles { Role }
 
 // A form shows the message that follows each `where`.
@@ -16,7 +19,7 @@ pub type Name = Text
 pub type Note = Text where it.char_count() <= 200, "Keep this to 200 characters."
 
 // `tip` says how to recognize it, and `chute` is the plant's rule for it.
-pub data Material { name: Name, tip: Note, chute: Chute }
+pub data Material { name: Name, tip: Note, shape: Shape, color: Color, chute: Chute }
 
 // Everyone who has signed in may see all of these rows.
 pub type State {
@@ -39,21 +42,6 @@ pub const store_options: saved_state.Options = saved_state.Options {
   },
 }
 
-pub State is saved_state.Stored {
-  keeps_members = true
-  keeps_jobs = true
-  staff_role = Role.lead.rank  // The lowest rank for an export that takes `Staff`.
-
-  // This runs after every change, whichever mutation, job or sign-up made it. If a rule is broken,
-  // nothing is saved.
-  fn rules(before: State, after: State, edit tx: saved_state.Tx) {
-    // A new table won't compile until it's listed here. Give it a rule, or write `name: _`.
-    State { names, materials: _ } = after
-
-    only_own_name = names.all_changes(before.names, (member_id, _, _) => member_id == tx.user_id)
-    tx.guard_rule(
-      "only the quality lead can set someone else's name",
-      only_own_name or roles.is_lead(tx.role),
-    )
-  }
+pub fn State.material(self, id: Str) -> Material {
+  @materials.get(id) else fail calls.not_found("There's no such material.")
 }

@@ -15,3 +15,10 @@ test "only the quality lead can set someone else's name" {
   expect not is_allowed("bo", current => current.names.put("ann", "Ann"))
   expect is_allowed("bo", Role.lead.rank, current => current.names.put("ann", "Ann"))
 }
+
+const tray = Material { name: "Tray", tip: "", shape: :tray, color: :black, chute: :plastics }
+
+test "only the quality lead can add a material or change a rule" {
+  expect is_allowed("lead", Role.lead.rank, current => current.materials.put("tray", tray))
+  expect not is_allowed("ann", current => current.materials.put("tray", tray))
+}

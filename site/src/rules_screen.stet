@@ -1,30 +1,66 @@
 // Today's rules, as one panel for each chute.
+import icons { Icon }
 import ../../share/chutes { Chute }
+import ../../src/account
 import ../../src/materials { Material }
+import ./drawings { Piece }
 import ./layout { Shell }
+import ./material_forms { EditMaterialDialog, NewMaterialDialog }
+
+// The screen keeps the open dialog, so that it stays if its material moves to another panel.
+type OpenDialog = adding | editing(id: Text)
 
 view RulesScreen() at "/" in Shell {
   live all_materials = await Server.materials.list()
+  live is_lead = await Server.account.is_lead()
+  var open: OpenDialog? = none
 
   <title>"Chute rules"</title>
   <header>
     <hgroup><h1>"Chute rules"</h1><p>"Where each material goes today."</p></hgroup>
+    if @is_lead {
+      <button on.click={@open = :adding}><Icon name={icons.plus}/>"Add a material"</button>
+    }
   </header>
   <div class="chutes">
     for chute in Chute.all {
-      <ChutePanel chute={chute} sent_here={@all_materials.filter(it => it.chute == chute)}/>
+      sent_here = @all_materials.filter(material => material.chute == chute)
+      <article class="chute-panel chute-{chute.name}">
+        <h2><Icon name={icons.arrow_down_to_line}/>{chute.label}</h2>
+        if sent_here.is_empty() { <p class="muted">"Nothing goes down this chute."</p> }
+        <ul>
+          for material in sent_here {
+            <MaterialRow material={material} is_lead={@is_lead} on.open={@open = value}/>
+          }
+        </ul>
+      </article>
     }
   </div>
+  if @open is some(:adding) { <NewMaterialDialog on.close={@open = none}/> }
+  for material in @all_materials {
+    if @open == some(:editing(material.id)) {
+      <EditMaterialDialog material={material} on.close={@open = none}/>
+    }
+  }
 }
 
-view ChutePanel(chute: Chute, sent_here: [Material]) {
-  <article class="chute-panel chute-{chute.name}">
-    <h2>{chute.label}</h2>
-    if sent_here.is_empty() { <p class="muted">"Nothing goes down this chute."</p> }
-    <ul>
-      for material in sent_here {
-        <li><h3>{material.name}</h3><p class="muted">{material.tip}</p></li>
-      }
-    </ul>
-  </article>
+view MaterialRow(material: Material, is_lead: Bool, on.open: OpenDialog) {
+  live name = material.details.name
+
+  <li>
+    <Piece shape={material.details.shape} color={material.details.color}/>
+    <div>
+      <h3>{@name}</h3>
+      <p class="muted">{material.details.tip}</p>
+    </div>
+    if is_lead {
+      <button
+        class="ghost icon small"
+        aria-label="Edit {@name}"
+        on.click={on.open(:editing(material.id))}
+      >
+        <Icon name={icons.pencil}/>
+      </button>
+    }
+  </li>
 }
