@@ -36,3 +36,7 @@ The history is only ever added to.
 ## Other rules that a user would notice
 - Loans have no due date, and a trainer may hold any number of tubs.
 - Two materials can't share a name, whatever its case or spacing. A material can be edited, but not removed.
+- A tub holds from 1 to 12 different materials, so that its card fits on one sheet.
+- A new tub is held back until its first card is confirmed.
+- Changing what's in a tub, or renaming a material, flags the lines that no longer match.
+- Tubs are numbered in the order that they're added, and a retired tub's number isn't used again.

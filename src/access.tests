@@ -12,6 +12,8 @@ test "each route keeps users apart" with scenarios {
   access_test.run(play, set_up_users, [
     :shared("/_calls/reset/*"),
     :shared("/_calls/materials/list"),
+    :shared("/_calls/tubs/list"),
+    :shared("/_calls/tubs/one"),
   ])
 }
 
@@ -38,7 +40,10 @@ fn set_up_users(name: Str) -> Customer {
   Customer {
     people: [user],
     staff: [copy lead],  // They may see every user's data.
-    staff_only: ["/_calls/people/*", "/_calls/materials/add", "/_calls/materials/update"],
+    staff_only: [
+      "/_calls/people/*", "/_calls/materials/add", "/_calls/materials/update", "/_calls/tubs/add",
+      "/_calls/tubs/update", "/_calls/tubs/retire", "/_calls/tubs/confirm_card",
+    ],
     refused: [(signed_out, "/_calls/account/my_name")],
     leavers: [
       (leaver, lead.new_call(Server.people.set_disabled(id_of(lead, "left-{name}"), true))),

@@ -8,7 +8,7 @@ pub State is saved_state.Stored {
   staff_role = Role.lead.rank
 
   fn rules(before: State, after: State, edit tx: saved_state.Tx) {
-    State { names, materials } = after
+    State { names, materials, tubs, last_tub_number: _ } = after
     is_lead = tx.role >= Role.lead.rank
 
     only_own_name = names.all_changes(before.names, (id, _, _) => id == tx.user_id)
@@ -19,5 +19,29 @@ pub State is saved_state.Stored {
       materials.all_changes(before.materials, (_, _, _) => is_lead),
     )
     proved require lead_sets_rules
+
+    lead_keeps_tubs = tx.keeps_rule(
+      "only the quality lead can confirm a card, or add, edit or retire a tub",
+      tubs.all_changes(before.tubs, (_, _, _) => is_lead),
+    )
+    proved require lead_keeps_tubs
+
+    new_cards_are_current = tx.keeps_rule(
+      "a card is only ever replaced by a current one",
+      tubs.all_changes(before.tubs, (_, old_tub, new_tub) => {
+        (some(was), some(tub)) = (old_tub, new_tub) else return true
+        tub.card == was.card or after.has_current_card(tub)
+      }),
+    )
+    proved require new_cards_are_current
+  }
+
+  fn invariants(before: State, after: State, edit checks: saved_state.Checks) {
+    State { materials, tubs, .. } = after
+    checks.guard_rule(
+      "a tub's materials exist",
+      tubs.all_new_values(before.tubs, tub => tub.contents, ids => after.has_materials(ids))
+        and materials.all_changes(before.materials, (_, _, material) => material is not none),
+    )
   }
 }

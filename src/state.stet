@@ -7,6 +7,7 @@ import server/saved_state
 import server/store
 import ../share/chutes { Chute }
 import ../share/looks { Color, Shape }
+import ./cards { Line }
 import ./roles { Role }
 
 // A form shows the message that follows each `where`.
@@ -21,11 +22,32 @@ pub type Note = Text where it.char_count() <= 200, "Keep this to 200 characters.
 // `tip` says how to recognize it, and `chute` is the plant's rule for it.
 pub data Material { name: Name, tip: Note, shape: Shape, color: Color, chute: Chute }
 
+// The ids of a tub's materials, in the order of its card.
+pub type Contents = List<Text>
+  where 1 <= it.size <= 12 and Set.of(it).size == it.size,
+    "Choose from 1 to 12 different materials."
+
+// Who did something, and when.
+pub data Stamp { user_id: Text, at: Moment }
+
+// `card` is what's printed on the card in the tub. A flag is never saved, but is worked out by
+// comparing that with the rules, so no change can forget to set one or clear one by mistake.
+pub data Tub {
+  name: Name,
+  about: Note,
+  color: Color,
+  contents: Contents,
+  card: List<Line> = [],
+  confirmed: Stamp? = none,
+}
+
 // Everyone who has signed in may see all of these rows.
 pub type State {
   // By user id. Show these to others, and not email addresses.
   pub names: store.Table<Text, UserName> = store.Table(),
   pub materials: store.Table<Text, Material> = store.Table(),  // by id
+  pub tubs: store.Table<Int, Tub> = store.Table(),             // by the number on its side
+  pub last_tub_number: Int = 0,
 }
 
 pub State is store.Tables
@@ -44,4 +66,33 @@ pub const store_options: saved_state.Options = saved_state.Options {
 
 pub fn State.material(self, id: Str) -> Material {
   @materials.get(id) else fail calls.not_found("There's no such material.")
+}
+
+pub fn State.has_materials(self, ids: [Text]) -> Bool { ids.all(id => @materials.has(id)) }
+
+pub fn State.tub(self, number: Int) -> Tub {
+  @tubs.get(number) else fail calls.not_found("There's no tub {number}. It may have been retired.")
+}
+
+// Returns what the tub's card should say under today's rules.
+pub fn State.correct_card(self, tub: Tub) -> List<Line> {
+  tub.contents.map(id => {
+    material = @materials.get(id) else panic("a tub's materials exist")
+    Line { material: material.name, chute: material.chute }
+  })
+}
+
+pub fn State.has_current_card(self, tub: Tub) -> Bool {
+  claim result == @card_is_right(tub)
+
+  tub.card == @correct_card(tub)
+}
+
+// What "current" means, for the claims. It shares no code with the functions that it checks.
+pub spec fn State.card_is_right(self, tub: Tub) -> Bool {
+  tub.card.size == tub.contents.size and every i in 0..tub.contents.size {
+    @materials.row(tub.contents[i]) is some(material)
+      and tub.card[i].material == material.name
+      and tub.card[i].chute == material.chute
+  }
 }

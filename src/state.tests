@@ -1,24 +1,67 @@
-// These tests break each rule in `State.rules` on purpose. The mutations never do, so nothing else
-// would notice if a rule were weakened or removed. The same works for a rule that you add.
-
-// Returns whether the rules let `user_id` make this edit.
-fn is_allowed(user_id: Str, role: Int = 0, make_edit: fn(edit State)) -> Bool {
-  before = State {}
-  var after = copy before, tx = saved_state.fake_tx(user_id, Moment.epoch(), role)
-  make_edit(edit after)
-  saved_state.run_rules(before, after, edit tx)
-  tx.broken_rule is none  // It's an Error, whose text() is the rule's message, or else its name.
-}
-
-test "only the quality lead can set someone else's name" {
-  expect is_allowed("ann", current => current.names.put("ann", "Ann"))
-  expect not is_allowed("bo", current => current.names.put("ann", "Ann"))
-  expect is_allowed("bo", Role.lead.rank, current => current.names.put("ann", "Ann"))
-}
+// These tests break each rule on purpose. The mutations never do, so nothing else would notice if
+// one were weakened.
 
 const tray = Material { name: "Tray", tip: "", shape: :tray, color: :black, chute: :plastics }
 
+fn tray_tub(printed_chute: Chute) -> Tub {
+  card: List<Line> = [Line { material: "Tray", chute: printed_chute }]
+  Tub { name: "Trays", about: "", color: :red, contents: ["tray"], card }
+}
+
+const ready = 1
+const flagged = 2
+
+fn sample_state() -> State {
+  var sample = State {}
+  sample.materials.insert("tray", tray)
+  sample.tubs.insert(ready, tray_tub(:plastics))
+  sample.tubs.insert(flagged, tray_tub(:paper))
+  sample
+}
+
+// Returns whether the rules let this user make the edit. Everyone but "lead" is a trainer.
+fn is_allowed(user_id: Str, make_edit: fn(edit State)) -> Bool {
+  (before, role) = (sample_state(), if user_id == "lead" { Role.lead } else { Role.trainer })
+  var after = copy before, tx = saved_state.fake_tx(user_id, Moment.epoch(), role.rank)
+  make_edit(edit after)
+  saved_state.run_rules(before, after, edit tx)
+  tx.broken_rule is none
+}
+
+fn may_save(user_id: Str, number: Int, tub: Tub) -> Bool {
+  is_allowed(user_id, db => db.tubs.put(number, tub))
+}
+
+test "only the quality lead can set someone else's name" {
+  expect is_allowed(each("ann", "lead"), db => db.names.put("ann", "Ann"))
+  expect not is_allowed("bo", db => db.names.put("ann", "Ann"))
+}
+
 test "only the quality lead can add a material or change a rule" {
-  expect is_allowed("lead", Role.lead.rank, current => current.materials.put("tray", tray))
-  expect not is_allowed("ann", current => current.materials.put("tray", tray))
+  (id, material) = (each("tray", "new"), Material { ..tray, chute: :residue })
+  expect is_allowed("lead", db => db.materials.put(id, material))
+  expect not is_allowed("ann", db => db.materials.put(id, material))
+}
+
+test "only the quality lead can confirm a card, or add, edit or retire a tub" {
+  (number, tub) = (each(ready, flagged, 9), Tub { ..tray_tub(:plastics), name: "Renamed" })
+  expect may_save("lead", number, tub) and not may_save("ann", number, tub)
+  expect not may_save("ann", flagged, tray_tub(:plastics))
+  expect is_allowed("lead", db => db.tubs.remove(ready))
+  expect not is_allowed("ann", db => db.tubs.remove(ready))
+}
+
+test "a card is only ever replaced by a current one" {
+  expect not may_save("lead", each(ready, flagged), tray_tub(:glass))
+}
+
+test "a tub's materials exist" {
+  expect not may_save("lead", ready, Tub { ..tray_tub(:plastics), contents: ["nothing"] })
+  expect not is_allowed("lead", db => db.materials.remove("tray"))
+}
+
+test "a tub holds from 1 to 12 different materials" {
+  expect Contents.of(List.filled_by(each(1, 12), i => "{i}")) is not none
+  expect Contents.of(List.filled_by(each(0, 13), i => "{i}")) is none
+  expect Contents.of(["tray", "cup", "tray"]) is none
 }

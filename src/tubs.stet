@@ -1,0 +1,105 @@
+// The tubs on the shelf, and what the quality lead does to them.
+import calls { Edit, Seen }
+import server/backend { Tx, User }
+import ../share/looks { Color }
+import ./access
+import ./account
+import ./cards { Correction, Line }
+import ./materials { Material }
+import ./state { Contents, Name, Note, Stamp, State }
+
+// What the lead can edit.
+pub data Details { name: Name, about: Note, color: Color = :green, contents: Contents }
+
+// What a tub's card says, what it should say, and the difference.
+pub data Card { printed: List<Line>, correct: List<Line>, corrections: List<Correction> }
+
+pub data Confirmation { name: Text, at: Moment }
+
+pub data Tub {
+  key number: Int,
+  details: Details,
+  pieces: List<Material>,
+  card: Card,
+  confirmed: Confirmation?,
+}
+
+fn Details.new(saved: state.Tub) -> Details {
+  Details { name: saved.name, about: saved.about, color: saved.color, contents: saved.contents }
+}
+
+fn Card.new(db: State, saved: state.Tub) -> Card {
+  claim result.corrections.is_empty() == db.card_is_right(saved)
+
+  correct = db.correct_card(saved)
+  Card { corrections: cards.corrections(saved.card, correct), printed: saved.card, correct }
+}
+
+fn Tub.new(db: State, number: Int, saved: state.Tub) -> Tub {
+  Tub {
+    number,
+    details: Details(saved),
+    pieces: saved.contents.map(id => Material(id, db.material(id))),
+    card: Card(db, saved),
+    confirmed: saved.confirmed.map(stamp => Confirmation {
+      name: account.name_of(db, stamp.user_id),
+      at: stamp.at,
+    }),
+  }
+}
+
+export query list(_user: User, db: State) -> List<Tub> {
+  db.tubs.all().keys().map(number => Tub(db, number, db.tub(number)))
+}
+
+export query one(_user: User, db: State, number: Int) -> Tub { Tub(db, number, db.tub(number)) }
+
+// A new tub has a blank card, so it's held back until the lead has confirmed one.
+export mutation add(user: User, edit db: State, details: Details) -> Int {
+  access.check_lead(user, "add a tub")
+  Details { name, about, color, contents } = details
+  check_materials_exist(db, contents)
+  db.last_tub_number += 1
+  db.tubs.insert(db.last_tub_number, state.Tub { name, about, color, contents })
+  db.last_tub_number
+}
+
+// This leaves the card as it is, so a change of contents flags the tub.
+export mutation update(user: User, edit db: State, number: Int, change: Edit<Details>) -> Details {
+  saved = access.tub_to_change(db, user, number, "edit a tub")
+  details = change.over(Details(saved))
+  Details { name, about, color, contents } = details
+  check_materials_exist(db, contents)
+  db.tubs.put(number, state.Tub { ..saved, name, about, color, contents })
+  details
+}
+
+export mutation retire(user: User, edit db: State, number: Int, seen: Seen<Details>) {
+  saved = access.tub_to_change(db, user, number, "retire a tub")
+  seen.check_unchanged(Details(saved))
+  db.tubs.remove(number)
+}
+
+// The lead says that the tub now holds the card that they were shown.
+export mutation confirm_card(
+  user: User,
+  edit db: State,
+  edit tx: Tx,
+  number: Int,
+  seen: Seen<Card>,
+) {
+  var tub = access.tub_to_change(db, user, number, "confirm a card")
+  seen.check_unchanged(
+    Card(db, tub),
+    message: "This card has changed since you saw it. Check it again before you confirm.",
+  )
+  tub.card = db.correct_card(tub)
+  tub.confirmed = Stamp { user_id: user.id, at: tx.now }
+  db.tubs.put(number, tub)
+}
+
+fn check_materials_exist(db: State, contents: [Text]) {
+  if not db.has_materials(contents) {
+    fail calls.invalid("One of those materials isn't in the library.")
+  }
+}
