@@ -3,7 +3,9 @@ import server/scenarios { anonymous }
 import server/two_worlds
 import ./account { signed_in }
 import ./main { play }
+import ./materials
 import ./people { id_of, invited }
+import ./tubs
 
 // This fails if a trainer can see or change what's another's, or use what's only for the quality
 // lead. It finds each export by itself. What's meant for everyone is listed as `:shared`.
@@ -32,19 +34,25 @@ test "only the lead can tell what someone's email address is" with scenarios {
   })
 }
 
+// This lists what a trainer may use after `except`, so that a new route is refused too.
+const only_for_the_lead = """
+  /_calls/materials/* /_calls/tubs/*
+  except /_calls/materials/list /_calls/tubs/list /_calls/tubs/one
+  """
+
 // This is called for each of two users, on one server.
 fn set_up_users(name: Str) -> Customer {
   (user, signed_out, lead) = (invited(name), invited("old-{name}"), signed_in("lead"))
   expect signed_out.post("/_calls/sign_out", "").status() == 204
   leaver = invited("left-{name}", :lead)
+  material = materials.Details { name: "Tray of {name}", tip: "" }
+  contents: List<Text> = [lead.send(Server.materials.add(material, :plastics))]
+  _ = lead.send(Server.tubs.add(tubs.Details { name: "Tub of {name}", about: "", contents }))
   Customer {
-    people: [user],
+    people: [copy user],
     staff: [copy lead],  // They may see every user's data.
-    staff_only: [
-      "/_calls/people/*", "/_calls/materials/add", "/_calls/materials/update", "/_calls/tubs/add",
-      "/_calls/tubs/update", "/_calls/tubs/retire", "/_calls/tubs/confirm_card",
-    ],
-    refused: [(signed_out, "/_calls/account/my_name")],
+    staff_only: ["/_calls/people/*", "/_calls/samples/*"],
+    refused: [(signed_out, "/_calls/account/my_name"), (user, only_for_the_lead)],
     leavers: [
       (leaver, lead.new_call(Server.people.set_disabled(id_of(lead, "left-{name}"), true))),
     ],

@@ -6,6 +6,7 @@ import ./account_mail
 import ./materials
 import ./people
 import ./reset
+import ./samples
 import ./state { database }
 import ./tubs
 
@@ -22,6 +23,7 @@ pub fn add(edit router: backend.Router) {
   materials.add_routes(edit router)
   people.add_routes(edit router)
   reset.add_routes(edit router)
+  samples.add_routes(edit router)
   tubs.add_routes(edit router)
   backend.add_sign_out(edit router, database)
   router.background(() => account_mail.send_links(database))

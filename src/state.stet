@@ -74,6 +74,13 @@ pub fn State.tub(self, number: Int) -> Tub {
   @tubs.get(number) else fail calls.not_found("There's no tub {number}. It may have been retired.")
 }
 
+// Returns its number.
+pub fn State.add_tub(edit self, take tub: Tub) -> Int {
+  @last_tub_number += 1
+  @tubs.insert(@last_tub_number, tub)
+  @last_tub_number
+}
+
 // Returns what the tub's card should say under today's rules.
 pub fn State.correct_card(self, tub: Tub) -> List<Line> {
   tub.contents.map(id => {

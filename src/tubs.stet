@@ -59,9 +59,7 @@ export mutation add(user: User, edit db: State, details: Details) -> Int {
   access.check_lead(user, "add a tub")
   Details { name, about, color, contents } = details
   check_materials_exist(db, contents)
-  db.last_tub_number += 1
-  db.tubs.insert(db.last_tub_number, state.Tub { name, about, color, contents })
-  db.last_tub_number
+  db.add_tub(state.Tub { name, about, color, contents })
 }
 
 // This leaves the card as it is, so a change of contents flags the tub.

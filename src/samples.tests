@@ -1,0 +1,39 @@
+import server/scenarios { TestClient }
+import ./account { signed_in }
+import ./main { play }
+import ./people { invited }
+import ./tubs
+
+with scenarios
+
+pub data Plant { lead: TestClient, amara: TestClient, bruno: TestClient }
+
+// Loads the samples, and signs in the lead and two of the trainers.
+pub fn sample_plant() -> Plant {
+  lead = signed_in("lead")
+  lead.send(Server.samples.load("a-password"))
+  Plant { lead, amara: signed_in("amara"), bruno: signed_in("bruno") }
+}
+
+test "the sample trainers can sign in, and every sample card is current" {
+  play(() => {
+    all_tubs = sample_plant().amara.send(Server.tubs.list())
+    expect all_tubs.size == 8 and all_tubs.all(tub => tub.card.corrections.is_empty())
+  })
+}
+
+test "the samples aren't loaded twice" {
+  play(() => {
+    expect sample_plant().lead.send(Server.samples.load("a-password")) fails e
+      and e.message == "The samples can only be loaded into an empty library."
+  })
+}
+
+test "a trainer can't load the samples, and nor can the lead with a weak password" {
+  play(() => {
+    (lead, ann) = (signed_in("lead"), invited("ann"))
+    expect ann.send(Server.samples.load("a-password")) fails e and e.kind is :forbidden
+    expect lead.send(Server.samples.load("abc")) fails e and e.field == "password"
+    expect lead.send(Server.tubs.list()).is_empty()
+  })
+}
