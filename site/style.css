@@ -2,7 +2,7 @@
 
 @palette { color: #15803d; gray: warm }
 
-:root { --radius: 0.8rem; --font-size: 16px; --ink: #2b2f36 }
+:root { --radius: 0.8rem; --font-size: 16px; --spacing: 4.5px; --ink: #2b2f36 }
 main, dialog { overflow-wrap: anywhere }
 
 /* Each chute has one color throughout, which is dark enough for white text. */
@@ -27,19 +27,6 @@ main, dialog { overflow-wrap: anywhere }
 .color-silver { --paint: #b9c2cc }
 .color-white { --paint: #f3efe6 }
 .color-clear { --paint: #cdeef7 }
-
-.piece {
-  flex: none;
-  width: 2.75rem;
-  fill: none;
-  stroke: var(--ink);
-  stroke-width: 2.2;
-  stroke-linecap: round;
-  stroke-linejoin: round;
-}
-
-.piece-body { fill: var(--paint) }
-.piece-label { fill: #fff9; stroke: #0002; stroke-width: 1 }
 
 .sign-in { width: 100%; max-width: 24rem; margin-inline: auto }
 .signed-out { visibility: hidden }

@@ -49,10 +49,10 @@ fn set_up_users(name: Str) -> Customer {
   contents: List<Text> = [lead.send(Server.materials.add(material, :plastics))]
   _ = lead.send(Server.tubs.add(tubs.Details { name: "Tub of {name}", about: "", contents }))
   Customer {
-    people: [copy user],
+    people: [user],
     staff: [copy lead],  // They may see every user's data.
-    staff_only: ["/_calls/people/*", "/_calls/samples/*"],
-    refused: [(signed_out, "/_calls/account/my_name"), (user, only_for_the_lead)],
+    staff_only: ["/_calls/people/*", "/_calls/samples/*", only_for_the_lead],
+    refused: [(signed_out, "/_calls/account/my_name")],
     leavers: [
       (leaver, lead.new_call(Server.people.set_disabled(id_of(lead, "left-{name}"), true))),
     ],

@@ -9,7 +9,7 @@ with scenarios
 test "a new library has every chute and no materials, and a visitor can't see even that"
     with test_tabs {
   play(() => {
-    tab = invited("ann").open_tab("/")
+    tab = invited("ann").open_tab("/rules")
     expect tab.texts(css("h2"))
       == ["Paper", "Cartons", "Rigid plastics", "Film", "Metals", "Glass", "Residue"]
     expect tab.count(css("h3")) == 0
@@ -19,7 +19,7 @@ test "a new library has every chute and no materials, and a visitor can't see ev
 
 test "the lead adds a material and edits it, and a trainer sees it under its chute" with test_tabs {
   play(() => {
-    (office, floor) = (signed_in("lead").open_tab("/"), invited("ann").open_tab("/"))
+    (office, floor) = (signed_in("lead").open_tab("/rules"), invited("ann").open_tab("/rules"))
     office.click("Add a material")
     office.type("Name", "Foil pouch")
     office.click("pouch")

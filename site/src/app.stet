@@ -7,6 +7,7 @@ import ./account_screen
 import ./people_screen
 import ./reset_screens
 import ./rules_screen
+import ./shelf_screen
 import ./sign_in { SignInForm }
 
 // The page's settings, which an ordinary app leaves as they are.
@@ -20,6 +21,6 @@ view ErrorPage(error: CallError) at else in Doorway {
     <SignInForm/>
   } else {
     <h1>{error.message}</h1>
-    <a href="/">"Back to the library"</a>
+    <a href="/">"Back to the shelf"</a>
   }
 }

@@ -1,5 +1,6 @@
-// Pictures of packaging.
+// Pictures of packaging, and of the tubs that hold it.
 import ../../share/looks { Color, Shape }
+import ../../src/tubs { Tub }
 
 // Each path is in a square of 64 units.
 table outline(shape: Shape) -> Literal {
@@ -52,4 +53,42 @@ pub view Piece(shape: Shape, color: Color) {
     <path class="piece-label" d={label(shape)}/>
     <path d={creases(shape)}/>
   </svg>
+}
+
+// Any more would be too small to tell apart.
+const max_pieces_drawn = 6
+
+pub view TubPicture(tub: Tub) {
+  live drawn = tub.pieces[..min(tub.pieces.size, max_pieces_drawn)]
+
+  <TubDrawing
+    color={tub.details.color}
+    mark="{tub.number}"
+    is_flagged={not tub.card.corrections.is_empty()}
+  >
+    for piece in @drawn {
+      <Piece shape={piece.details.shape} color={piece.details.color}/>
+    }
+  </TubDrawing>
+}
+
+// A tub with its children sticking out of the top. It smiles unless it's flagged.
+pub view TubDrawing(color: Color, mark: Str, is_flagged: Bool, children: view()) {
+  <div class="tub-picture color-{color.name}" aria-hidden="true">
+    <div class="heap">children()</div>
+    <svg class="tub" viewBox="0 0 200 78">
+      <path class="tub-body" d="M10 14h180l-11 53q-2 9-11 9H32q-9 0-11-9z"/>
+      <rect class="tub-body" x="2" y="2" width="196" height="13" rx="6"/>
+      <path class="tub-cheeks" d="M72 50h1M127 50h1"/>
+      <path class="tub-eyes" d="M83 38v2M117 38v2"/>
+      <circle class="tub-sticker" cx="40" cy="37" r="13"/>
+      <text x="40" y="42">{mark}</text>
+      if is_flagged {
+        <path d="M91 57q9-8 18 0M77 31l9-3M123 31l-9-3"/>
+        <path class="tub-flag" d="M150 60V24h26l-6 9 6 9h-26"/>
+      } else {
+        <path d="M89 50q11 12 22 0"/>
+      }
+    </svg>
+  </div>
 }

@@ -35,7 +35,8 @@ pub view Shell(children: view()) in Layout {
     <header>
       <a class="brand" href="/"><Icon name={icons.recycle}/>"Sample Kit Library"</a>
       <nav>
-        <NavLink href="/" section=""><Icon name={icons.signpost}/>"Rules"</NavLink>
+        <NavLink href="/" section=""><Icon name={icons.layout_grid}/>"Shelf"</NavLink>
+        <NavLink href="/rules" section="rules"><Icon name={icons.signpost}/>"Rules"</NavLink>
       </nav>
       <menus.Menu class="ghost" aria-label="Account menu">
         view label() {

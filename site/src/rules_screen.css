@@ -25,4 +25,4 @@ li { display: flex; align-items: center; gap: 0.6rem; padding: 0.7rem 1rem }
 li + li { border-top: 1px solid var(--border) }
 li > div { flex: 1; min-width: 0 }
 h3 { font-size: 1rem }
-li p { font-size: 0.875rem }
+li p { margin-top: 0.1rem; font-size: 0.875rem }

@@ -10,7 +10,7 @@ import ./material_forms { EditMaterialDialog, NewMaterialDialog }
 // The screen keeps the open dialog, so that it stays if its material moves to another panel.
 type OpenDialog = adding | editing(id: Text)
 
-view RulesScreen() at "/" in Shell {
+view RulesScreen() at "/rules" in Shell {
   live all_materials = await Server.materials.list()
   live is_lead = await Server.account.is_lead()
   var open: OpenDialog? = none

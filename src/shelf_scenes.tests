@@ -1,0 +1,42 @@
+// Browsing the shelf, through the page.
+import test_tabs { BrowserTab, css }
+import server/scenarios
+import ./account { signed_in }
+import ./main { play }
+import ./people { invited }
+import ./samples { sample_plant }
+
+with scenarios, test_tabs
+
+fn tile_names(tab: BrowserTab) -> List<Text> { tab.texts(css(".tile h2")) }
+
+test "only the lead is offered the samples, which fill the shelf" {
+  play(() => {
+    expect not invited("ann").open_tab("/").is_visible("Load the samples")
+    tab = signed_in("lead").open_tab("/")
+    tab.type("A password for the sample trainers", "a-password")
+    tab.click("Load the samples")
+    expect tab.texts(css(".tile .badge")) == List.filled(8, Text("Ready"))
+  })
+}
+
+test "a tile lists and draws what its tub holds" {
+  play(() => {
+    tab = sample_plant().amara.open_tab("/?search=squishy")
+    expect tab.texts(css(".holds")) == ["Shopping bag, Foil pouch, Toothpaste tube"]
+    expect tab.count(css(".piece")) == 3 and tab.count(css(".color-red .piece.color-purple")) == 1
+    expect tab.texts(css(".tub text")) == ["7"]
+  })
+}
+
+test "a search finds tubs by a material or a number" {
+  play(() => {
+    tab = sample_plant().amara.open_tab("/")
+    tab.type("Search", "BLACK tray ")
+    expect tile_names(tab) == ["Lunch rush", "Tricky trays", "Final exam"]
+    tab.type("Search", "tub 5")
+    expect tile_names(tab) == ["Bottle bank"]
+    tab.type("Search", "piano")
+    expect tab.is_visible("No tubs match.")
+  })
+}
