@@ -9,6 +9,7 @@ import ./reset_screens
 import ./rules_screen
 import ./shelf_screen
 import ./sign_in { SignInForm }
+import ./tub_screen
 
 // The page's settings, which an ordinary app leaves as they are.
 const config = site.Config {}

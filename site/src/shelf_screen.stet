@@ -5,6 +5,7 @@ import ../../src/samples
 import ../../src/tubs { Tub }
 import ./drawings { TubPicture }
 import ./layout { Field, Shell }
+import ./tub_forms { NewTubButton }
 import ./tub_parts { Badges }
 
 view ShelfScreen(edit search: Text = "") at "/" in Shell {
@@ -15,6 +16,7 @@ view ShelfScreen(edit search: Text = "") at "/" in Shell {
   <title>"The shelf"</title>
   <header>
     <hgroup><h1>"The shelf"</h1><p>"Pick a tub of real packaging for your new sorters."</p></hgroup>
+    if @is_lead { <NewTubButton/> }
   </header>
   if @all_tubs.is_empty() {
     <EmptyShelf is_lead={@is_lead}/>

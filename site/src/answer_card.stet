@@ -1,0 +1,58 @@
+// An answer card, and the corrections that it needs.
+import ../../share/chutes { Chute }
+import ../../src/cards { Correction, Line }
+import ../../src/tubs { Tub }
+
+pub view ChuteTag(chute: Chute) {
+  <span class="chute-tag chute-{chute.name}">{chute.label}</span>
+}
+
+// Draws `lines` as the tub's card, and strikes out any that isn't right.
+pub view AnswerCard(tub: Tub, lines: [Line]) {
+  <div class="answer-card light">
+    <h3>"Tub {tub.number} · {tub.details.name}"</h3>
+    if lines.is_empty() { <p>"There's no card in this tub yet."</p> }
+    <ol>
+      for i, line in lines key i {
+        is_wrong = tub.card.correct.get(i) != line
+        <li class.wrong={is_wrong}>
+          <span class="line-number">"{i + 1}. "</span>
+          <span class="material">"{line.material} "</span>
+          if is_wrong {
+            <s>{line.chute.label}</s><b>" Fix"</b>
+          } else {
+            <ChuteTag chute={line.chute}/>
+          }
+        </li>
+      }
+    </ol>
+  </div>
+}
+
+pub view Corrections(tub: Tub) {
+  <ul class="corrections">
+    for correction in tub.card.corrections {
+      <li>
+        <p class="correction">
+          <b>"Line {correction.number}: "</b><Instruction correction={correction}/>
+        </p>
+      </li>
+    }
+  </ul>
+}
+
+view Instruction(correction: Correction) {
+  match (correction.printed, correction.correct) {
+    (some(printed), some(correct)) if printed.material == correct.material => {
+      "{correct.material} now goes to "
+      <ChuteTag chute={correct.chute}/>
+      " instead of {printed.chute.label}."
+    }
+    (some(printed), some(correct)) => "Change {quoted(printed)} to {quoted(correct)}."
+    (none, some(correct)) => "Add {quoted(correct)}."
+    (some(printed), none) => "Remove {quoted(printed)}."
+    (none, none) => {}
+  }
+}
+
+fn quoted(line: Line) -> Text { "“{line.material} → {line.chute.label}”" }
