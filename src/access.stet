@@ -3,7 +3,7 @@
 import calls
 import server/backend { User }
 import ./roles
-import ./state { State, Tub }
+import ./state { Loan, State, Tub }
 
 // `deed` ends the sentence "Only the quality lead can …".
 pub fn check_lead(user: User, deed: Str) {
@@ -12,7 +12,19 @@ pub fn check_lead(user: User, deed: Str) {
   if not roles.is_lead(user.role) { fail calls.forbidden("Only the quality lead can {deed}.") }
 }
 
+// A tub has to be on the shelf to be changed, since its card and its pieces travel with it.
 pub fn tub_to_change(db: State, user: User, number: Int, deed: Str) -> Tub {
   check_lead(user, deed)
-  db.tub(number)
+  tub = db.tub(number)
+  if tub.loan is not none {
+    fail calls.invalid("{tub.name} is out on loan. Check it in first.")
+  }
+
+  tub
+}
+
+pub fn holds(user: User, loan: Loan) -> Bool { loan.holder_id == user.id }
+
+pub fn check_may_return(user: User, loan: Loan) {
+  if not holds(user, loan) { check_lead(user, "check in someone else's tub") }
 }

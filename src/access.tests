@@ -16,6 +16,7 @@ test "each route keeps users apart" with scenarios {
     :shared("/_calls/materials/list"),
     :shared("/_calls/tubs/list"),
     :shared("/_calls/tubs/one"),
+    :shared("/_calls/loans/borrow"),
   ])
 }
 

@@ -22,18 +22,38 @@ pub State is saved_state.Stored {
 
     lead_keeps_tubs = tx.keeps_rule(
       "only the quality lead can confirm a card, or add, edit or retire a tub",
-      tubs.all_changes(before.tubs, (_, _, _) => is_lead),
+      tubs.all_changes(before.tubs, (_, was, now) => is_lead or differ_only_in_loan(was, now)),
     )
     proved require lead_keeps_tubs
 
     new_cards_are_current = tx.keeps_rule(
       "a card is only ever replaced by a current one",
-      tubs.all_changes(before.tubs, (_, old_tub, new_tub) => {
-        (some(was), some(tub)) = (old_tub, new_tub) else return true
-        tub.card == was.card or after.has_current_card(tub)
+      tubs.all_changes(before.tubs, (_, was, now) => {
+        tub = now else return true
+        was is none or was?.card == tub.card or after.has_current_card(tub)
       }),
     )
     proved require new_cards_are_current
+
+    lends_ready_tubs = tx.keeps_rule(
+      "a tub is only lent from the shelf, with a current card, to whoever asked",
+      tubs.all_changes(before.tubs, (_, was, now) => {
+        tub = now else return true
+        loan = tub.loan else return true
+        was?.loan == loan
+          or (was?.loan is none and after.has_current_card(tub) and loan.holder_id == tx.user_id)
+      }),
+    )
+    proved require lends_ready_tubs
+
+    loans_only_end = tx.keeps_rule(
+      "all that can happen to a tub that's out is a return, by its holder or the quality lead",
+      tubs.all_changes(before.tubs, (_, was, now) => {
+        loan = was?.loan else return true
+        differ_only_in_loan(was, now) and (is_lead or loan.holder_id == tx.user_id)
+      }),
+    )
+    proved require loans_only_end
   }
 
   fn invariants(before: State, after: State, edit checks: saved_state.Checks) {
@@ -44,4 +64,10 @@ pub State is saved_state.Stored {
         and materials.all_changes(before.materials, (_, _, material) => material is not none),
     )
   }
+}
+
+// This is false for a tub that's being added or removed.
+fn differ_only_in_loan(was: Tub?, now: Tub?) -> Bool {
+  (some(old_tub), some(new_tub)) = (was, now) else return false
+  Tub { ..old_tub, loan: new_tub.loan } == new_tub
 }

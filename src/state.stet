@@ -30,6 +30,8 @@ pub type Contents = List<Text>
 // Who did something, and when.
 pub data Stamp { user_id: Text, at: Moment }
 
+pub data Loan { id: Text, holder_id: Text, since: Moment }
+
 // `card` is what's printed on the card in the tub. A flag is never saved, but is worked out by
 // comparing that with the rules, so no change can forget to set one or clear one by mistake.
 pub data Tub {
@@ -39,6 +41,7 @@ pub data Tub {
   contents: Contents,
   card: List<Line> = [],
   confirmed: Stamp? = none,
+  loan: Loan? = none,
 }
 
 // Everyone who has signed in may see all of these rows.

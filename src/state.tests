@@ -10,12 +10,20 @@ fn tray_tub(printed_chute: Chute) -> Tub {
 
 const ready = 1
 const flagged = 2
+const out_and_flagged = 3
+const out = 4
+
+fn lent(tub: Tub, holder_id: Str) -> Tub {
+  Tub { ..tub, loan: Loan { id: "loan", holder_id, since: Moment.epoch() } }
+}
 
 fn sample_state() -> State {
   var sample = State {}
   sample.materials.insert("tray", tray)
   sample.tubs.insert(ready, tray_tub(:plastics))
   sample.tubs.insert(flagged, tray_tub(:paper))
+  sample.tubs.insert(out_and_flagged, lent(tray_tub(:paper), "ann"))
+  sample.tubs.insert(out, lent(tray_tub(:plastics), "ann"))
   sample
 }
 
@@ -53,6 +61,21 @@ test "only the quality lead can confirm a card, or add, edit or retire a tub" {
 
 test "a card is only ever replaced by a current one" {
   expect not may_save("lead", each(ready, flagged), tray_tub(:glass))
+}
+
+test "a tub is only lent from the shelf, with a current card, to whoever asked" {
+  expect may_save("bo", ready, lent(tray_tub(:plastics), "bo"))
+  expect not may_save("lead", out, lent(tray_tub(:plastics), "lead"))
+  expect not may_save("bo", flagged, lent(tray_tub(:paper), "bo"))
+  expect not may_save("lead", ready, lent(tray_tub(:plastics), "bo"))
+}
+
+test "all that can happen to a tub that's out is a return, by its holder or the quality lead" {
+  expect may_save(each("ann", "lead"), out_and_flagged, tray_tub(:paper))
+  expect not may_save("bo", out_and_flagged, tray_tub(:paper))
+  expect not may_save("lead", out_and_flagged, tray_tub(:plastics))
+  expect not may_save("lead", out_and_flagged, lent(tray_tub(:plastics), "ann"))
+  expect not is_allowed("lead", db => db.tubs.remove(out))
 }
 
 test "a tub's materials exist" {

@@ -16,12 +16,15 @@ pub data Card { printed: List<Line>, correct: List<Line>, corrections: List<Corr
 
 pub data Confirmation { name: Text, at: Moment }
 
+pub data Loan { id: Text, holder: Text, since: Moment, is_mine: Bool }
+
 pub data Tub {
   key number: Int,
   details: Details,
   pieces: List<Material>,
   card: Card,
   confirmed: Confirmation?,
+  loan: Loan?,
 }
 
 fn Details.new(saved: state.Tub) -> Details {
@@ -35,7 +38,12 @@ fn Card.new(db: State, saved: state.Tub) -> Card {
   Card { corrections: cards.corrections(saved.card, correct), printed: saved.card, correct }
 }
 
-fn Tub.new(db: State, number: Int, saved: state.Tub) -> Tub {
+fn Loan.new(db: State, user: User, saved: state.Loan) -> Loan {
+  holder = account.name_of(db, saved.holder_id)
+  Loan { id: saved.id, holder, since: saved.since, is_mine: access.holds(user, saved) }
+}
+
+fn Tub.new(db: State, user: User, number: Int, saved: state.Tub) -> Tub {
   Tub {
     number,
     details: Details(saved),
@@ -45,14 +53,17 @@ fn Tub.new(db: State, number: Int, saved: state.Tub) -> Tub {
       name: account.name_of(db, stamp.user_id),
       at: stamp.at,
     }),
+    loan: saved.loan.map(loan => Loan(db, user, loan)),
   }
 }
 
-export query list(_user: User, db: State) -> List<Tub> {
-  db.tubs.all().keys().map(number => Tub(db, number, db.tub(number)))
+export query list(user: User, db: State) -> List<Tub> {
+  db.tubs.all().keys().map(number => Tub(db, user, number, db.tub(number)))
 }
 
-export query one(_user: User, db: State, number: Int) -> Tub { Tub(db, number, db.tub(number)) }
+export query one(user: User, db: State, number: Int) -> Tub {
+  Tub(db, user, number, db.tub(number))
+}
 
 // A new tub has a blank card, so it's held back until the lead has confirmed one.
 export mutation add(user: User, edit db: State, details: Details) -> Int {

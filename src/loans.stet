@@ -1,0 +1,55 @@
+// Borrowing and returning. Changes take effect one at a time, so of two people who ask at once, the
+// second finds the first one's loan.
+import calls
+import server/backend { Tx, User }
+import ./access
+import ./account
+import ./roles
+import ./state { Loan, State, Tub }
+
+export mutation borrow(user: User, edit db: State, edit tx: Tx, number: Int) {
+  // The rules would all hold if every request were refused, so this says exactly when one isn't.
+  claim succeeds
+    == ((old db).tubs.row(number) is some(asked)
+      and asked.loan is none
+      and (old db).card_is_right(asked))
+  claim if succeeds { db.tubs.row(number)?.loan?.holder_id == user.id }
+
+  var tub = db.tub(number)
+  if tub.loan is some(loan) {
+    if access.holds(user, loan) { fail calls.invalid("You already have {tub.name}.") }
+    fail calls.invalid("{account.name_of(db, loan.holder_id)} has already borrowed {tub.name}.")
+  }
+
+  if not db.has_current_card(tub) {
+    fail calls.invalid("{tub.name} is held back until the quality lead has fixed its card.")
+  }
+
+  tub.loan = Loan { id: tx.new_id(), holder_id: user.id, since: tx.now }
+  db.tubs.put(number, tub)
+}
+
+// If that loan is already over, there's nothing to do. So a return from a screen that's out of date
+// still works, and can't end a later loan.
+export mutation give_back(user: User, edit db: State, number: Int, loan_id: Text) {
+  // The only thing that's refused is a trainer ending someone else's loan.
+  claim fails
+    == ((old db).tubs.row(number)?.loan is some(open)
+      and open.id == loan_id
+      and open.holder_id != user.id
+      and not roles.is_lead(user.role))
+
+  // The loan ends and the rest of the tub stays, as do the rules. So any flag stays too.
+  claim if succeeds and (old db).tubs.row(number) is some(was) {
+    db.tubs.row(number) == if was.loan?.id == loan_id { Tub { ..was, loan: none } } else { was }
+  }
+
+  claim identical(db.materials, (old db).materials)
+
+  var tub = db.tubs.get(number) else return
+  loan = copy (tub.loan else return)
+  if loan.id != loan_id { return }
+  access.check_may_return(user, loan)
+  tub.loan = none
+  db.tubs.put(number, tub)
+}
