@@ -29,18 +29,6 @@ main, dialog { overflow-wrap: anywhere }
 .color-white { --paint: #f3efe6 }
 .color-clear { --paint: #cdeef7 }
 
-/* A tub's picture, with what's said about it alongside, or below on a phone. */
-.tub-panel {
-  display: grid;
-  grid-template-columns: 17rem minmax(0, 1fr);
-  overflow: hidden;
-  border: 1px solid var(--border);
-  border-radius: 1.1rem;
-  background: var(--card);
-}
-
-.tub-panel > .stack { --gap: 0.8rem; align-self: center; padding: 1.25rem 1.5rem }
-@media (max-width: 40rem) { .tub-panel { grid-template-columns: minmax(0, 1fr) } }
 @media print { .screen-only { display: none } }
 
 .sign-in { width: 100%; max-width: 24rem; margin-inline: auto }

@@ -2,9 +2,11 @@
 import test_tabs { BrowserTab, css }
 import server/scenarios
 import ./account { signed_in }
+import ./loans
 import ./main { play }
 import ./people { invited }
 import ./samples { sample_plant }
+import ./tubs { tub }
 
 with scenarios, test_tabs
 
@@ -38,5 +40,21 @@ test "a search finds tubs by a material or a number" {
     expect tile_names(tab) == ["Bottle bank"]
     tab.type("Search", "piano")
     expect tab.is_visible("No tubs match.")
+  })
+}
+
+test "each filter counts and shows its own tubs" {
+  play(() => {
+    plant = sample_plant()
+    plant.amara.send(Server.loans.borrow(2))
+    plant.bruno.send(Server.loans.borrow(5))
+    _ = plant.lead.send(Server.tubs.add(tubs.Details { ..tub(plant.lead, 1).details, name: "New" }))
+    tab = plant.amara.open_tab("/")
+    expect tab.texts(css(".segmented button")) == ["All 9", "Ready 6", "On loan 2", "Flagged 1"]
+    expect tab.count(css(".tile button")) == 6
+    tab.click("On loan 2")
+    expect tile_names(tab) == ["Tricky trays", "Bottle bank"]
+    tab.click("Flagged 1")
+    expect tile_names(tab) == ["New"] and tab.count(css(".tub-flag")) == 1
   })
 }

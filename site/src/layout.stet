@@ -38,6 +38,7 @@ pub view Shell(children: view()) in Layout {
       <a class="brand" href="/"><Icon name={icons.recycle}/>"Sample Kit Library"</a>
       <nav>
         <NavLink href="/" section=""><Icon name={icons.layout_grid}/>"Shelf"</NavLink>
+        <NavLink href="/loans" section="loans"><Icon name={icons.hand_helping}/>"My loans"</NavLink>
         <NavLink href="/rules" section="rules"><Icon name={icons.signpost}/>"Rules"</NavLink>
       </nav>
       <menus.Menu class="ghost" aria-label="Account menu">

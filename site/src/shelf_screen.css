@@ -27,8 +27,9 @@
 .tile h2 a { color: inherit; text-decoration: none }
 .holds { font-size: 0.875rem }
 
-/* The title's link covers the whole tile. */
+/* The title's link covers the whole tile, apart from its button. */
 .tile h2 a::after { content: ""; position: absolute; inset: 0 }
+.tile :global(button) { position: relative }
 
 .tile footer {
   display: flex;

@@ -6,12 +6,29 @@ import ../../src/tubs { Tub }
 import ./drawings { TubPicture }
 import ./layout { Field, Shell }
 import ./tub_forms { NewTubButton }
-import ./tub_parts { Badges }
+import ./tub_parts { Badges, BorrowButton, is_flagged, is_ready }
 
-view ShelfScreen(edit search: Text = "") at "/" in Shell {
+table Filter | label: Str {
+  everything | "All"
+  ready      | "Ready"
+  out        | "On loan"
+  flagged    | "Flagged"
+}
+
+fn Filter.admits(self, tub: Tub) -> Bool {
+  match self {
+    :everything => true
+    :ready => is_ready(tub)
+    :out => tub.loan is not none
+    :flagged => is_flagged(tub)
+  }
+}
+
+view ShelfScreen(edit search: Text = "", edit show: Filter = :everything) at "/" in Shell {
   live all_tubs = await Server.tubs.list()
   live is_lead = await Server.account.is_lead()
   live found = @all_tubs.filter(tub => matches(tub, @search))
+  live shown = @found.filter(tub => @show.admits(tub))
 
   <title>"The shelf"</title>
   <header>
@@ -23,6 +40,13 @@ view ShelfScreen(edit search: Text = "") at "/" in Shell {
     return
   }
   <div class="row toolbar">
+    <div class="segmented" role="group" aria-label="Which tubs to show">
+      for filter in Filter.all {
+        <button aria-pressed={filter == @show} on.click={@show = filter}>
+          "{filter.label} {@found.count(tub => filter.admits(tub))}"
+        </button>
+      }
+    </div>
     <input
       type="search"
       aria-label="Search"
@@ -30,9 +54,9 @@ view ShelfScreen(edit search: Text = "") at "/" in Shell {
       value={edit @search}
     />
   </div>
-  if @found.is_empty() { <p class="empty">"No tubs match."</p> }
+  if @shown.is_empty() { <p class="empty">"No tubs match."</p> }
   <ul class="tiles">
-    for tub in @found { <Tile tub={tub}/> }
+    for tub in @shown { <Tile tub={tub}/> }
   </ul>
 }
 
@@ -48,7 +72,10 @@ view Tile(tub: Tub) {
     <div class="tile-text">
       <h2><a href="/tubs/{tub.number}">{tub.details.name}</a></h2>
       <p class="holds muted">{tub.pieces.map(piece => piece.details.name).join(", ")}</p>
-      <footer><Badges tub={tub}/></footer>
+      <footer>
+        <Badges tub={tub}/>
+        if is_ready(tub) { <BorrowButton tub={tub}/> }
+      </footer>
     </div>
   </li>
 }

@@ -1,18 +1,90 @@
-// What every screen that shows a tub says about it.
+// What every screen that shows a tub says about it, and the buttons for borrowing and returning.
 import icons { Icon }
-import ../../src/tubs { Tub }
+import widgets/dialog
+import widgets/relative_time { RelativeTime }
+import widgets/toasts
+import ../../src/loans
+import ../../src/tubs { Loan, Tub }
+import ./drawings { TubPicture }
+
+pub fn is_flagged(tub: Tub) -> Bool { not tub.card.corrections.is_empty() }
+pub fn is_ready(tub: Tub) -> Bool { tub.loan is none and not is_flagged(tub) }
+pub fn is_mine(tub: Tub) -> Bool { tub.loan?.is_mine == true }
+
+// A tub's picture, with what's said about it alongside.
+pub view TubPanel(tub: Tub, children: view()) {
+  <article class="tub-panel"><TubPicture tub={tub}/><div class="stack">children()</div></article>
+}
 
 pub view Badges(tub: Tub) {
   <div class="badges">
-    if tub.card.printed.is_empty() {
-      <span class="badge warning"><Icon name={icons.flag}/>"Needs its first card"</span>
-    } else if tub.card.corrections.is_empty() {
+    if is_ready(tub) {
       <span class="badge success"><Icon name={icons.check}/>"Ready"</span>
-    } else {
-      <span class="badge warning">
-        <Icon name={icons.flag}/>
-        "{tub.card.corrections.size.with_noun("line", "lines")} to fix"
+    }
+    if tub.loan is some(loan) {
+      <span class="badge" class.mine={loan.is_mine}>
+        <Icon name={icons.user}/>
+        if loan.is_mine { "With you" } else { "With {loan.holder}" }
       </span>
     }
+    if is_flagged(tub) {
+      <span class="badge warning"><Icon name={icons.flag}/>{flag_label(tub)}</span>
+    }
   </div>
+}
+
+fn flag_label(tub: Tub) -> Text {
+  if tub.card.printed.is_empty() { return "Needs its first card" }
+  "{tub.card.corrections.size.with_noun("line", "lines")} to fix"
+}
+
+pub view LoanDate(loan: Loan) {
+  <p class="muted loan-date">
+    if loan.is_mine { "You borrowed it " } else { "{loan.holder} borrowed it " }
+    <RelativeTime at={loan.since} is_past={true}/>"."
+  </p>
+}
+
+pub view BorrowButton(tub: Tub) {
+  <button
+    class="primary"
+    aria-label="Borrow {tub.details.name}"
+    on.click={
+      await Server.loans.borrow(tub.number)
+      toasts.show("{tub.details.name} is yours. Look for tub {tub.number}.", kind: :success)
+    }
+  >
+    "Borrow"
+  </button>
+}
+
+pub view ReturnButton(tub: Tub, loan: Loan) {
+  <button aria-label="Return {tub.details.name}" on.click={await give_back(tub, loan)}>
+    <Icon name={icons.undo_2}/>"Return"
+  </button>
+}
+
+// The lead's way to end someone else's loan.
+pub view CheckInButton(tub: Tub, loan: Loan) {
+  <button
+    aria-label="Check in {tub.details.name}"
+    on.click={
+      asked_about = copy loan
+      question = "Is {tub.details.name} back on the shelf?"
+      if await dialog.confirm(question, "This ends {loan.holder}'s loan.", accept: "Check it in") {
+        await give_back(tub, asked_about)
+      }
+    }
+  >
+    <Icon name={icons.undo_2}/>"Check in"
+  </button>
+}
+
+fn give_back(tub: Tub, loan: Loan) {
+  await Server.loans.give_back(tub.number, loan.id)
+  if is_flagged(tub) {
+    toasts.show("{tub.details.name} is returned, and is held back until its card is fixed.")
+  } else {
+    toasts.show("{tub.details.name} is returned.", kind: :success)
+  }
 }

@@ -4,38 +4,49 @@ import ../../src/account
 import ../../src/tubs { Tub }
 import ./answer_card { AnswerCard, Corrections }
 import ./confirm_card { FixCardButton }
-import ./drawings { Piece, TubPicture }
+import ./drawings { Piece }
 import ./layout { Shell }
 import ./tub_forms { EditTubButtons }
-import ./tub_parts { Badges }
+import ./tub_parts {
+  Badges, BorrowButton, CheckInButton, is_flagged, is_ready, LoanDate, ReturnButton, TubPanel,
+}
 
 view TubScreen(number: Int) at "/tubs/{number}" in Shell {
   live tub = await Server.tubs.one(number)
   live is_lead = await Server.account.is_lead()
 
   <title>{@tub.details.name}</title>
-  <div class="tub-panel">
-    <TubPicture tub={@tub}/>
-    <div class="stack">
-      <hgroup><h1>{@tub.details.name}</h1><p>{@tub.details.about}</p></hgroup>
+  <TubPanel tub={@tub}>
+    <hgroup><h1>{@tub.details.name}</h1><p>{@tub.details.about}</p></hgroup>
+    <div class="row">
       <Badges tub={@tub}/>
-      <div class="row">
-        if @is_lead and not @tub.card.corrections.is_empty() { <FixCardButton tub={@tub}/> }
-        if @is_lead { <EditTubButtons tub={@tub}/> }
-      </div>
+      if @tub.loan is some(loan) { <LoanDate loan={loan}/> }
     </div>
-  </div>
+    <div class="row"><Actions tub={@tub} is_lead={@is_lead}/></div>
+  </TubPanel>
   <div class="columns">
     <CardSection tub={@tub}/>
     <ContentsSection tub={@tub}/>
   </div>
 }
 
+view Actions(tub: Tub, is_lead: Bool) {
+  match tub.loan {
+    some(loan) if loan.is_mine => <ReturnButton tub={tub} loan={loan}/>
+    some(loan) => if is_lead { <CheckInButton tub={tub} loan={loan}/> }
+    none => {
+      if is_ready(tub) { <BorrowButton tub={tub}/> }
+      if is_lead and is_flagged(tub) { <FixCardButton tub={tub}/> }
+      if is_lead { <EditTubButtons tub={tub}/> }
+    }
+  }
+}
+
 view CardSection(tub: Tub) {
   <section class="stack">
     <h2>"The card in the tub"</h2>
     <AnswerCard tub={tub} lines={tub.card.printed}/>
-    if not tub.card.corrections.is_empty() { <Corrections tub={tub}/> }
+    if is_flagged(tub) { <Corrections tub={tub}/> }
     if tub.confirmed is some(confirmed) {
       <p class="muted">"Last confirmed by {confirmed.name} on {locale.date_time(confirmed.at)}."</p>
     }

@@ -1,0 +1,41 @@
+// The tubs that the user is holding, with any corrections to their cards.
+import ../../src/tubs { Loan, Tub }
+import ./answer_card { Corrections }
+import ./layout { Shell }
+import ./tub_parts { is_flagged, is_mine, LoanDate, ReturnButton, TubPanel }
+
+view LoansScreen() at "/loans" in Shell {
+  live all_tubs = await Server.tubs.list()
+  live held = @all_tubs.filter(is_mine)
+
+  <title>"My loans"</title>
+  <header>
+    <hgroup>
+      <h1>"My loans"</h1><p>"If a rule changes while you have a tub, the correction shows here."</p>
+    </hgroup>
+  </header>
+  if @held.is_empty() {
+    <div class="empty"><p>"You aren't holding any tubs."</p><a href="/">"Browse the shelf"</a></div>
+  }
+  for tub in @held {
+    if tub.loan is some(loan) { <LoanPanel tub={tub} loan={loan}/> }
+  }
+}
+
+view LoanPanel(tub: Tub, loan: Loan) {
+  <TubPanel tub={tub}>
+    <hgroup><h2>{tub.details.name}</h2><LoanDate loan={loan}/></hgroup>
+    if is_flagged(tub) {
+      <p>
+        "Its card is out of date. Teach it this way, and leave the card for the quality lead to fix."
+      </p>
+      <Corrections tub={tub}/>
+    } else {
+      <p class="success">"Its card is current."</p>
+    }
+    <div class="row">
+      <ReturnButton tub={tub} loan={loan}/>
+      <a class="button ghost" href="/tubs/{tub.number}">"See the card"</a>
+    </div>
+  </TubPanel>
+}
