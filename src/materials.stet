@@ -1,23 +1,23 @@
 // The materials that the plant sorts. Each has one rule, which is the chute that it goes down.
-import calls { Edit }
+import calls { Edit, Seen }
 import unicode
 import server/backend { Tx, User }
 import ../share/chutes { Chute }
 import ../share/looks { Color, Shape }
 import ./access
-import ./state { Name, Note, State }
+import ./state { Name, Note, RuleChange, State }
 
 // What the lead can edit without changing a rule.
 pub data Details { name: Name, tip: Note, shape: Shape = :tray, color: Color = :green }
 
-pub data Material { key id: Text, details: Details, chute: Chute }
+pub data Material { key id: Text, details: Details, chute: Chute, last_change: RuleChange? }
 
 fn Details.new(saved: state.Material) -> Details {
   Details { name: saved.name, tip: saved.tip, shape: saved.shape, color: saved.color }
 }
 
 pub fn Material.new(id: Str, saved: state.Material) -> Material {
-  Material { id, details: Details(saved), chute: saved.chute }
+  Material { id, details: Details(saved), chute: saved.chute, last_change: saved.last_change }
 }
 
 export query list(_user: User, db: State) -> List<Material> {
@@ -48,6 +48,39 @@ export mutation update(user: User, edit db: State, id: Text, change: Edit<Detail
   check_name_is_free(db, name, id)
   db.materials.put(id, state.Material { ..saved, name, tip, shape, color })
   details
+}
+
+export mutation change_rule(
+  user: User,
+  edit db: State,
+  edit tx: Tx,
+  seen: Seen<Material>,
+  chute: Chute,
+  reason: Note,
+) {
+  // No card that sends this material anywhere else counts as current afterward.
+  claim if succeeds {
+    every number: Int {
+      if (old db).tubs.row(number) is some(tub) {
+        db.tubs.row(number) == tub and every i in 0..tub.contents.size {
+          if tub.contents[i] == seen.value.id and tub.card.get(i)?.chute != chute {
+            not db.card_is_right(tub)
+          }
+        }
+      }
+    }
+  }
+
+  access.check_lead(user, "change a rule")
+  id = seen.value.id
+  saved = db.material(id)
+  seen.check_unchanged(Material(id, saved))
+  if chute == saved.chute {
+    fail calls.invalid("{saved.name} already goes to {chute.label}.")
+  }
+
+  last_change = RuleChange { old_chute: saved.chute, reason, at: tx.now }
+  db.materials.put(id, state.Material { ..saved, chute, last_change })
 }
 
 // A card knows a material only by its name, so two can't share one.

@@ -1,10 +1,21 @@
 import test_tabs { css }
-import server/scenarios { anonymous, wait }
+import server/scenarios { TestClient, anonymous, wait }
 import ./account { signed_in }
 import ./main { play }
 import ./people { invited }
 
 with scenarios
+
+// Makes the call that would send a material to `chute`, as the client sees it now.
+pub fn rule_change(client: TestClient, id: Str, chute: Chute) -> calls.ExportCall<()> {
+  all = client.send(Server.materials.list())
+  seen = all.first_where(material => material.id == id) else panic("not listed")
+  Server.materials.change_rule(Seen.of(seen), chute, "")
+}
+
+pub fn send_to(client: TestClient, id: Str, chute: Chute) {
+  client.send(rule_change(client, id, chute))
+}
 
 test "a new library has every chute and no materials, and a visitor can't see even that"
     with test_tabs {
@@ -33,7 +44,7 @@ test "the lead adds a material and edits it, and a trainer sees it under its chu
     wait(2s)
     expect floor.texts(css(".chute-residue h3")) == ["Foil pouch"]
     expect floor.is_visible("Shiny inside.") and floor.count(css(".piece.color-silver")) == 1
-    expect not floor.is_visible("Add a material") and not floor.is_visible("Edit Foil pouch")
+    expect floor.count(css("main button")) == 0
   })
 }
 

@@ -19,8 +19,17 @@ pub type Name = Text
 
 pub type Note = Text where it.char_count() <= 200, "Keep this to 200 characters."
 
+pub data RuleChange { old_chute: Chute, reason: Note, at: Moment }
+
 // `tip` says how to recognize it, and `chute` is the plant's rule for it.
-pub data Material { name: Name, tip: Note, shape: Shape, color: Color, chute: Chute }
+pub data Material {
+  name: Name,
+  tip: Note,
+  shape: Shape,
+  color: Color,
+  chute: Chute,
+  last_change: RuleChange? = none,
+}
 
 // The ids of a tub's materials, in the order of its card.
 pub type Contents = List<Text>

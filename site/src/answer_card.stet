@@ -36,9 +36,18 @@ pub view Corrections(tub: Tub) {
         <p class="correction">
           <b>"Line {correction.number}: "</b><Instruction correction={correction}/>
         </p>
+        if reason_for(tub, correction) is some(reason) { <small>{reason}</small> }
       </li>
     }
   </ul>
+}
+
+// Returns the reason that the lead gave, if this correction comes from a change of rule.
+fn reason_for(tub: Tub, correction: Correction) -> Text? {
+  (printed, piece) = (try correction.printed, try tub.pieces.get(correction.number - 1))
+  change = try piece.last_change
+  if printed.material != piece.details.name or change.reason.is_blank() { return none }
+  change.reason
 }
 
 view Instruction(correction: Correction) {

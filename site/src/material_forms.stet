@@ -21,13 +21,7 @@ pub view NewMaterialDialog(on.close) {
       }
     >
       <MaterialFields draft={edit @draft}/>
-      <label>
-        "Chute"
-        <select name="chute" required>
-          <option value="">"Choose a chute"</option>
-          for chute in Chute.all { <option value={chute.name}>{chute.label}</option> }
-        </select>
-      </label>
+      <ChuteField label="Chute" choices={Chute.all}/>
       <footer>
         <button type="button" on.click={on.close()}>"Cancel"</button>
         <button class="primary">"Add material"</button>
@@ -50,6 +44,9 @@ pub view EditMaterialDialog(material: Material, on.close) {
       }
     >
       <MaterialFields draft={edit @draft}/>
+      <p class="muted">
+        "Its name is printed on cards, so a new name flags the tubs that hold it."
+      </p>
       <footer>
         <button type="button" on.click={on.close()}>"Cancel"</button>
         <button class="primary">"Save"</button>
@@ -71,6 +68,16 @@ view MaterialFields(edit draft: Draft<Details>) {
     }
   </fieldset>
   <ColorPicker color={edit @draft.color}/>
+}
+
+pub view ChuteField(label: Str, choices: [Chute]) {
+  <label>
+    {label}
+    <select name="chute" required>
+      <option value="">"Choose a chute"</option>
+      for chute in choices { <option value={chute.name}>{chute.label}</option> }
+    </select>
+  </label>
 }
 
 pub view ColorPicker(edit color: Draft<Color>) {

@@ -1,17 +1,21 @@
 // Today's rules, as one panel for each chute.
 import icons { Icon }
+import locale
 import ../../share/chutes { Chute }
 import ../../src/account
 import ../../src/materials { Material }
+import ../../src/tubs
 import ./drawings { Piece }
 import ./layout { Shell }
 import ./material_forms { EditMaterialDialog, NewMaterialDialog }
+import ./rule_dialog { RuleDialog }
 
 // The screen keeps the open dialog, so that it stays if its material moves to another panel.
-type OpenDialog = adding | editing(id: Text)
+type OpenDialog = adding | editing(id: Text) | changing_rule(id: Text)
 
 view RulesScreen() at "/rules" in Shell {
   live all_materials = await Server.materials.list()
+  live all_tubs = await Server.tubs.list()
   live is_lead = await Server.account.is_lead()
   var open: OpenDialog? = none
 
@@ -41,6 +45,10 @@ view RulesScreen() at "/rules" in Shell {
     if @open == some(:editing(material.id)) {
       <EditMaterialDialog material={material} on.close={@open = none}/>
     }
+    if @open == some(:changing_rule(material.id)) {
+      affected = @all_tubs.filter(tub => tub.details.contents.has(material.id))
+      <RuleDialog material={material} affected={affected} on.close={@open = none}/>
+    }
   }
 }
 
@@ -52,8 +60,20 @@ view MaterialRow(material: Material, is_lead: Bool, on.open: OpenDialog) {
     <div>
       <h3>{@name}</h3>
       <p class="muted">{material.details.tip}</p>
+      if material.last_change is some(change) {
+        <p class="last-change warning">
+          "Moved from {change.old_chute.label} on {locale.date_time(change.at)}. {change.reason}"
+        </p>
+      }
     </div>
     if is_lead {
+      <button
+        class="small"
+        aria-label="Change the chute for {@name}"
+        on.click={on.open(:changing_rule(material.id))}
+      >
+        "Change"
+      </button>
       <button
         class="ghost icon small"
         aria-label="Edit {@name}"
