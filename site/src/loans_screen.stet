@@ -1,7 +1,7 @@
 // The tubs that the user is holding, with any corrections to their cards.
 import ../../src/tubs { Loan, Tub }
 import ./answer_card { Corrections }
-import ./layout { Shell }
+import ./shell { Shell }
 import ./tub_parts { is_flagged, is_mine, LoanDate, ReturnButton, TubPanel }
 
 view LoansScreen() at "/loans" in Shell {

@@ -6,7 +6,7 @@ import ../../src/account
 import ../../src/materials { Material }
 import ../../src/tubs
 import ./drawings { Piece }
-import ./layout { Shell }
+import ./shell { Shell }
 import ./material_forms { EditMaterialDialog, NewMaterialDialog }
 import ./rule_dialog { RuleDialog }
 

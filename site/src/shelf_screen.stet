@@ -4,7 +4,8 @@ import ../../src/account
 import ../../src/samples
 import ../../src/tubs { Tub }
 import ./drawings { TubPicture }
-import ./layout { Field, Shell }
+import ./layout { Field }
+import ./shell { Shell }
 import ./tub_forms { NewTubButton }
 import ./tub_parts { Badges, BorrowButton, is_flagged, is_ready }
 

@@ -5,7 +5,7 @@ import ../../src/tubs { Tub }
 import ./answer_card { AnswerCard, Corrections }
 import ./confirm_card { FixCardButton }
 import ./drawings { Piece }
-import ./layout { Shell }
+import ./shell { Shell }
 import ./tub_forms { EditTubButtons }
 import ./tub_parts {
   Badges, BorrowButton, CheckInButton, is_flagged, is_ready, LoanDate, ReturnButton, TubPanel,

@@ -1,0 +1,51 @@
+// How people find out that a card needs fixing, wherever they are in the app.
+import test_tabs { css }
+import server/scenarios { wait }
+import ./loans
+import ./main { play }
+import ./materials { send_to }
+import ./samples { sample_plant }
+
+with scenarios, test_tabs
+
+test "the lead works through the flagged tubs, starting with those on the shelf" {
+  play(() => {
+    plant = sample_plant()
+    tab = plant.lead.open_tab("/cards")
+    expect tab.is_visible("Every card is current.")
+    plant.amara.send(Server.loans.borrow(1))
+    send_to(plant.lead, "black_tray", :residue)
+    wait(2s)
+    expect tab.texts(css(".tub-panel h2")) == ["Tricky trays", "Final exam", "Lunch rush"]
+    expect tab.texts(css("nav .count")) == ["3"]
+      and not tab.is_visible("Fix the card of Lunch rush")
+
+    tab.click("Fix the card of Tricky trays")
+    expect tab.texts(css("dialog .answer-card li")) == [
+      "1. Clear punnet Rigid plastics",
+      "2. Foil tray Metals",
+      "3. Black tray Residue",
+      "4. Pulp tray Paper",
+    ]
+    tab.click("Confirm it's in the tub")
+    expect tab.texts(css(".tub-panel h2")) == ["Final exam", "Lunch rush"]
+    plant.bruno.send(Server.loans.borrow(2))
+  })
+}
+
+test "only the holder of a flagged tub is warned on other screens" {
+  play(() => {
+    plant = sample_plant()
+    for number in [1, 4] { plant.amara.send(Server.loans.borrow(number)) }
+    plant.bruno.send(Server.loans.borrow(5))
+    (amara, bruno) = (plant.amara.open_tab("/"), plant.bruno.open_tab("/"))
+    send_to(plant.lead, "black_tray", :residue)
+    wait(2s)
+    expect amara.texts(css(".alert"))
+      == ["You're holding an out-of-date card in Lunch rush. See the correction"]
+    expect amara.texts(css("nav .count")) == ["2"]
+    expect bruno.count(css(".alert")) == 0 and bruno.texts(css("nav .count")) == ["1"]
+    bruno.visit("/cards")
+    expect bruno.count(css("main button")) == 0
+  })
+}
