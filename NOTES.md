@@ -41,3 +41,4 @@ The history is only ever added to.
 - Changing what's in a tub, or renaming a material, flags the lines that no longer match.
 - Tubs are numbered in the order that they're added, and a retired tub's number isn't used again.
 - The samples can only be loaded into a library that has no materials or tubs.
+- The History screen shows the latest 1,000 events. Older ones stay saved.

@@ -17,6 +17,7 @@ test "each route keeps users apart" with scenarios {
     :shared("/_calls/tubs/list"),
     :shared("/_calls/tubs/one"),
     :shared("/_calls/loans/borrow"),
+    :shared("/_calls/history/recent"),
   ])
 }
 

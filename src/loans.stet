@@ -4,6 +4,7 @@ import calls
 import server/backend { Tx, User }
 import ./access
 import ./account
+import ./history
 import ./roles
 import ./state { Loan, State, Tub }
 
@@ -26,12 +27,13 @@ export mutation borrow(user: User, edit db: State, edit tx: Tx, number: Int) {
   }
 
   tub.loan = Loan { id: tx.new_id(), holder_id: user.id, since: tx.now }
+  history.record_tub(edit db, edit tx, :borrowed, number, tub)
   db.tubs.put(number, tub)
 }
 
 // If that loan is already over, there's nothing to do. So a return from a screen that's out of date
 // still works, and can't end a later loan.
-export mutation give_back(user: User, edit db: State, number: Int, loan_id: Text) {
+export mutation give_back(user: User, edit db: State, edit tx: Tx, number: Int, loan_id: Text) {
   // The only thing that's refused is a trainer ending someone else's loan.
   claim fails
     == ((old db).tubs.row(number)?.loan is some(open)
@@ -50,6 +52,8 @@ export mutation give_back(user: User, edit db: State, number: Int, loan_id: Text
   loan = copy (tub.loan else return)
   if loan.id != loan_id { return }
   access.check_may_return(user, loan)
+  detail = if access.holds(user, loan) { "" } else { "For {account.name_of(db, loan.holder_id)}" }
+  history.record_tub(edit db, edit tx, :returned, number, tub, detail)
   tub.loan = none
   db.tubs.put(number, tub)
 }

@@ -5,6 +5,7 @@ import server/backend { Tx, User }
 import ../share/chutes { Chute }
 import ../share/looks { Color, Shape }
 import ./access
+import ./history
 import ./state { Name, Note, RuleChange, State }
 
 // What the lead can edit without changing a rule.
@@ -81,6 +82,8 @@ export mutation change_rule(
 
   last_change = RuleChange { old_chute: saved.chute, reason, at: tx.now }
   db.materials.put(id, state.Material { ..saved, chute, last_change })
+  detail = "{saved.chute.label} → {chute.label}. {reason}"
+  history.record(edit db, edit tx, :rule_changed, saved.name, detail.trim())
 }
 
 // A card knows a material only by its name, so two can't share one.

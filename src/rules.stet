@@ -8,7 +8,7 @@ pub State is saved_state.Stored {
   staff_role = Role.lead.rank
 
   fn rules(before: State, after: State, edit tx: saved_state.Tx) {
-    State { names, materials, tubs, last_tub_number: _ } = after
+    State { names, materials, tubs, history, last_tub_number: _ } = after
     is_lead = tx.role >= Role.lead.rank
 
     only_own_name = names.all_changes(before.names, (id, _, _) => id == tx.user_id)
@@ -54,6 +54,12 @@ pub State is saved_state.Stored {
       }),
     )
     proved require loans_only_end
+
+    history_is_kept = tx.keeps_rule(
+      "the history is only ever added to",
+      history.all_old_rows(before.history, _ => false),
+    )
+    proved require history_is_kept
   }
 
   fn invariants(before: State, after: State, edit checks: saved_state.Checks) {

@@ -53,6 +53,19 @@ pub data Tub {
   loan: Loan? = none,
 }
 
+pub table Action | label: Str {
+  borrowed       | "Borrowed"
+  returned       | "Returned"
+  rule_changed   | "Rule changed"
+  card_confirmed | "Card confirmed"
+  tub_added      | "Tub added"
+  tub_edited     | "Tub edited"
+  tub_retired    | "Tub retired"
+}
+
+// `subject` names the tub or the material as it was then, so an event outlasts a rename.
+pub data Event { user_id: Text, at: Moment, action: Action, subject: Text, detail: Text }
+
 // Everyone who has signed in may see all of these rows.
 pub type State {
   // By user id. Show these to others, and not email addresses.
@@ -60,6 +73,7 @@ pub type State {
   pub materials: store.Table<Text, Material> = store.Table(),  // by id
   pub tubs: store.Table<Int, Tub> = store.Table(),             // by the number on its side
   pub last_tub_number: Int = 0,
+  pub history: store.Table<Text, Event> = store.Table(),  // by id, which sorts by time
 }
 
 pub State is store.Tables

@@ -8,6 +8,14 @@ fn tray_tub(printed_chute: Chute) -> Tub {
   Tub { name: "Trays", about: "", color: :red, contents: ["tray"], card }
 }
 
+const event = Event {
+  user_id: "ann",
+  at: Moment.epoch(),
+  action: :borrowed,
+  subject: "Trays",
+  detail: "",
+}
+
 const ready = 1
 const flagged = 2
 const out_and_flagged = 3
@@ -24,6 +32,7 @@ fn sample_state() -> State {
   sample.tubs.insert(flagged, tray_tub(:paper))
   sample.tubs.insert(out_and_flagged, lent(tray_tub(:paper), "ann"))
   sample.tubs.insert(out, lent(tray_tub(:plastics), "ann"))
+  sample.history.insert("first", event)
   sample
 }
 
@@ -76,6 +85,12 @@ test "all that can happen to a tub that's out is a return, by its holder or the 
   expect not may_save("lead", out_and_flagged, tray_tub(:plastics))
   expect not may_save("lead", out_and_flagged, lent(tray_tub(:plastics), "ann"))
   expect not is_allowed("lead", db => db.tubs.remove(out))
+}
+
+test "the history is only ever added to" {
+  expect is_allowed("ann", db => db.history.put("second", event))
+  expect not is_allowed("lead", db => db.history.put("first", Event { ..event, user_id: "bo" }))
+  expect not is_allowed("lead", db => db.history.remove("first"))
 }
 
 test "a tub's materials exist" {

@@ -5,6 +5,7 @@ import ../share/looks { Color }
 import ./access
 import ./account
 import ./cards { Correction, Line }
+import ./history
 import ./materials { Material }
 import ./state { Contents, Name, Note, Stamp, State }
 
@@ -66,27 +67,42 @@ export query one(user: User, db: State, number: Int) -> Tub {
 }
 
 // A new tub has a blank card, so it's held back until the lead has confirmed one.
-export mutation add(user: User, edit db: State, details: Details) -> Int {
+export mutation add(user: User, edit db: State, edit tx: Tx, details: Details) -> Int {
   access.check_lead(user, "add a tub")
   Details { name, about, color, contents } = details
   check_materials_exist(db, contents)
-  db.add_tub(state.Tub { name, about, color, contents })
+  tub = state.Tub { name, about, color, contents }
+  number = db.add_tub(tub)
+  history.record_tub(edit db, edit tx, :tub_added, number, tub)
+  number
 }
 
 // This leaves the card as it is, so a change of contents flags the tub.
-export mutation update(user: User, edit db: State, number: Int, change: Edit<Details>) -> Details {
+export mutation update(
+  user: User,
+  edit db: State,
+  edit tx: Tx,
+  number: Int,
+  change: Edit<Details>,
+) -> Details {
   saved = access.tub_to_change(db, user, number, "edit a tub")
   details = change.over(Details(saved))
   Details { name, about, color, contents } = details
   check_materials_exist(db, contents)
-  db.tubs.put(number, state.Tub { ..saved, name, about, color, contents })
+  edited = state.Tub { ..saved, name, about, color, contents }
+  if edited != saved {
+    history.record_tub(edit db, edit tx, :tub_edited, number, edited)
+  }
+
+  db.tubs.put(number, edited)
   details
 }
 
-export mutation retire(user: User, edit db: State, number: Int, seen: Seen<Details>) {
+export mutation retire(user: User, edit db: State, edit tx: Tx, number: Int, seen: Seen<Details>) {
   saved = access.tub_to_change(db, user, number, "retire a tub")
   seen.check_unchanged(Details(saved))
   db.tubs.remove(number)
+  history.record_tub(edit db, edit tx, :tub_retired, number, saved)
 }
 
 // The lead says that the tub now holds the card that they were shown.
@@ -97,12 +113,21 @@ export mutation confirm_card(
   number: Int,
   seen: Seen<Card>,
 ) {
+  claim if succeeds {
+    db.tubs.row(number) is some(fixed)
+      and fixed.card == seen.value.correct
+      and db.card_is_right(fixed)
+  }
+
   var tub = access.tub_to_change(db, user, number, "confirm a card")
+  card = Card(db, tub)
   seen.check_unchanged(
-    Card(db, tub),
+    card,
     message: "This card has changed since you saw it. Check it again before you confirm.",
   )
-  tub.card = db.correct_card(tub)
+  fixed_lines = card.corrections.map(fix => "Line {fix.number}").join(", ")
+  history.record_tub(edit db, edit tx, :card_confirmed, number, tub, fixed_lines)
+  tub.card = card.correct
   tub.confirmed = Stamp { user_id: user.id, at: tx.now }
   db.tubs.put(number, tub)
 }

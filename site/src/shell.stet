@@ -44,6 +44,7 @@ view Navigation(all_tubs: [Tub], is_lead: Bool) {
       </NavLink>
     }
     <NavLink href="/rules" section="rules"><Icon name={icons.signpost}/>"Rules"</NavLink>
+    <NavLink href="/history" section="history"><Icon name={icons.history}/>"History"</NavLink>
   </nav>
 }
 

@@ -1,0 +1,41 @@
+// A record of who did what, as for finding out who taught from a card before it was corrected.
+import fields
+import server/backend { Tx, User }
+import ./account
+import ./state { Action, Event, State, Tub }
+
+pub fn record(edit db: State, edit tx: Tx, action: Action, subject: Str, detail: Str) {
+  db.history.insert(tx.new_id(), Event { user_id: tx.user_id, at: tx.now, action, subject, detail })
+}
+
+pub fn record_tub(
+  edit db: State,
+  edit tx: Tx,
+  action: Action,
+  number: Int,
+  tub: Tub,
+  detail: Str = "",
+) {
+  record(edit db, edit tx, action, "{tub.name} (tub {number})", detail)
+}
+
+pub data Entry { key id: Text, at: Moment, person: Text, action: Text, subject: Text, detail: Text }
+
+pub Entry is fields.Fields
+
+const max_entries = 1_000
+
+// Gives the newest first.
+export query recent(_user: User, db: State) -> List<Entry> {
+  db.history.all().reversed().limit(max_entries).map(row => {
+    Event { user_id, at, action, subject, detail } = row.value()
+    Entry {
+      id: row.key(),
+      at,
+      person: account.name_of(db, user_id),
+      action: action.label,
+      subject,
+      detail,
+    }
+  })
+}

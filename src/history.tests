@@ -1,0 +1,47 @@
+import calls { Edit, Seen }
+import test_tabs { css }
+import server/scenarios
+import ./loans { return_call }
+import ./main { play }
+import ./materials { send_to }
+import ./samples { sample_plant }
+import ./tubs { confirm, tub }
+
+with scenarios
+
+test "the history says who did what, newest first, and has a repeated return once" with test_tabs {
+  play(() => {
+    plant = sample_plant()
+    expect plant.bruno.open_tab("/history").is_visible("Nothing has happened yet.")
+    plant.amara.send(Server.loans.borrow(1))
+    send_to(plant.lead, "black_tray", :residue)
+    checking_in = return_call(plant.lead, 1)
+    for _ in 0..2 { plant.lead.send(checking_in) }
+    confirm(plant.lead, 1)
+
+    cells = plant.bruno.open_tab("/history").texts(css("tbody td"))
+    expect cells.chunks(5).map(row => row[..4].join(" | ")) == [
+      "Lunch rush (tub 1) | Card confirmed | Line 2 | Quality lead",
+      "Lunch rush (tub 1) | Returned | For Amara Okafor | Quality lead",
+      "Black tray | Rule changed | Rigid plastics → Residue. | Quality lead",
+      "Lunch rush (tub 1) | Borrowed |  | Amara Okafor",
+    ]
+    expect cells[4].starts_with("Mar 1, 2027, 9:00")
+  })
+}
+
+test "a retired tub stays in the history" {
+  play(() => {
+    lead = sample_plant().lead
+    first = tub(lead, 1).details
+    renamed = tubs.Details { ..first, name: "Spare" }
+    number = lead.send(Server.tubs.add(first))
+    _ = lead.send(Server.tubs.update(number, Edit.of(first, renamed)))
+    lead.send(Server.tubs.retire(number, Seen.of(renamed)))
+    expect lead.send(Server.history.recent()).map(entry => "{entry.action}: {entry.subject}") == [
+      "Tub retired: Spare (tub 9)",
+      "Tub edited: Spare (tub 9)",
+      "Tub added: Lunch rush (tub 9)",
+    ]
+  })
+}
