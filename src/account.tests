@@ -37,3 +37,16 @@ test "signing in takes the right password, which its owner can change" with scen
     expect tab.is_visible("Your password has been changed.")
   })
 }
+
+test "the first lead gives themselves a name, but not a blank one" with scenarios, test_tabs {
+  play(() => {
+    lead = signed_in("lead")
+    tab = lead.open_tab("/account")
+    tab.type("Your name, as others see it", " ")
+    tab.click("Change name")
+    expect tab.is_visible("Enter a name of up to 100 characters.")
+    tab.type("Your name, as others see it", "Dana Reyes")
+    tab.click("Change name")
+    expect lead.send(Server.account.my_name()) == "Dana Reyes"
+  })
+}
