@@ -31,7 +31,9 @@ main, dialog { overflow-wrap: anywhere }
 
 @media print { .screen-only { display: none } }
 
-.sign-in { width: 100%; max-width: 24rem; margin-inline: auto }
+.welcome { text-align: center }
+.welcome .tub-picture { border-radius: 1.1rem }
+.welcome, .sign-in { width: 100%; max-width: 24rem; margin-inline: auto }
 .signed-out { visibility: hidden }
 .sign-in-again { width: 26rem; border: 0; background: none; box-shadow: none }
 .sign-in-again[open] { display: grid; gap: 1rem }

@@ -2,7 +2,7 @@
 // import that file here.
 import calls { CallError }
 import site
-import ./layout { Doorway }
+import ./layout { Layout }
 import ./account_screen
 import ./cards_screen
 import ./history_screen
@@ -11,7 +11,7 @@ import ./people_screen
 import ./reset_screens
 import ./rules_screen
 import ./shelf_screen
-import ./sign_in { SignInForm }
+import ./sign_in { Welcome }
 import ./tub_screen
 
 // The page's settings, which an ordinary app leaves as they are.
@@ -19,12 +19,14 @@ const config = site.Config {}
 
 // This takes a screen's place if there's no such address, or if a query that the screen awaits is
 // refused.
-view ErrorPage(error: CallError) at else in Doorway {
-  // If a session has just ended, the layout is already offering a sign-in.
-  if error.kind is :signed_out and not Server.session_ended {
-    <SignInForm/>
-  } else {
-    <h1>{error.message}</h1>
-    <a href="/">"Back to the shelf"</a>
-  }
+view ErrorPage(error: CallError) at else in Layout {
+  <main class="flow narrow">
+    // If a session has just ended, the layout is already offering a sign-in.
+    if error.kind is :signed_out and not Server.session_ended {
+      <Welcome/>
+    } else {
+      <h1>{error.message}</h1>
+      <a href="/">"Back to the shelf"</a>
+    }
+  </main>
 }

@@ -1,10 +1,28 @@
 // Signing in, which loads the page afresh at the same address.
 import ../../src/account
+import ./drawings { Piece, TubDrawing }
 import ./layout { Field }
 
-pub view SignInForm() {
+pub view Welcome() {
+  <div class="welcome stack">
+    <TubDrawing color={:green} mark="Hi" is_flagged={false}>
+      <Piece shape={:cup} color={:orange}/>
+      <Piece shape={:tray} color={:black}/>
+      <Piece shape={:pouch} color={:purple}/>
+      <Piece shape={:bottle} color={:blue}/>
+    </TubDrawing>
+    <hgroup>
+      <h1>"Sample Kit Library"</h1>
+      <p>
+        "Borrow a tub of real packaging for your new sorters, with an answer card that's up to date."
+      </p>
+    </hgroup>
+  </div>
+  <SignInForm/>
+}
+
+view SignInForm() {
   <form class="card sign-in" on.submit={await Server.account.sign_in(form)}>
-    <h2>"Welcome"</h2>
     <Field label="Email" name="email" type="email" required autocomplete="username"/>
     <Field
       label="Password"
