@@ -17,10 +17,10 @@ test "a trainer borrows a tub, finds just that among their loans, and returns it
     expect tab.is_visible("Tricky trays is yours. Look for tub 2.")
     expect tab.texts(css(".tile .badge"))[..3] == ["With Bruno Silva", "With you", "Ready"]
 
-    wait(5m + 10s)
+    wait(3h)
     tab.visit("/loans")
     expect tab.texts(css(".tub-panel h2")) == ["Tricky trays"]
-    expect tab.texts(css(".loan-date")) == ["You borrowed it 5 minutes ago."]
+    expect tab.texts(css(".loan-date")) == ["With you since Mar 1, 2027, 9:00 AM"]
     expect tab.is_visible("Its card is current.")
     tab.click("Return Tricky trays")
     expect tab.is_visible("You aren't holding any tubs.")
@@ -67,6 +67,7 @@ test "only the lead is offered a way to check in someone else's tub" {
     expect plant.bruno.open_tab("/tubs/1").count(css(".tub-panel button")) == 0
     office = plant.lead.open_tab("/tubs/1")
     expect office.texts(css(".tub-panel button")) == ["Check in"]
+    expect office.is_visible("Borrowed Mar 1, 2027, 9:00 AM")
     office.click("Check in Lunch rush")
     office.click("Check it in")
     expect office.is_visible("Ready")

@@ -19,7 +19,7 @@
   box-shadow: 0 3px 10px #0001;
 }
 
-.answer-card h3 { padding: 0.8rem 1rem; border-bottom: 2px solid #f0908a; font-size: 1.05rem }
+.answer-card h3 { margin: 0; padding: 0.8rem 1rem; border-bottom: 2px solid #f0908a; font-size: 1.05rem }
 .answer-card > p { margin: 0; padding: 1.5rem 1rem }
 ol, ul { margin: 0; padding: 0; list-style: none }
 ol li { display: flex; align-items: center; gap: 0.5rem; margin: 0; padding: 0.6rem 1rem }
@@ -29,6 +29,11 @@ ol li + li { border-top: 1px solid #d5e4f2 }
 .wrong { background: #fff0c2 }
 .wrong b { color: #9a3b00 }
 
+@media print {
+  .answer-card { max-width: 13cm; box-shadow: none }
+}
+
+.correction { margin: 0 }
 .corrections { display: grid; gap: 0.5rem }
 
 .corrections li {

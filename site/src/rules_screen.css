@@ -10,6 +10,7 @@
 }
 
 h2 {
+  margin: 0;
   display: flex;
   align-items: center;
   gap: 0.5rem;
@@ -24,5 +25,5 @@ ul { margin: 0; padding: 0 }
 li { display: flex; align-items: center; gap: 0.6rem; padding: 0.7rem 1rem }
 li + li { border-top: 1px solid var(--border) }
 li > div { flex: 1; min-width: 0 }
-h3 { font-size: 1rem }
-li p { margin-top: 0.1rem; font-size: 0.875rem }
+h3 { margin: 0; font-size: 1rem }
+li p { margin: 0.15rem 0 0; font-size: 0.875rem }

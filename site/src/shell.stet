@@ -18,7 +18,9 @@ pub view Shell(children: view()) in Layout {
 
   <div class="shell">
     <header>
-      <a class="brand" href="/"><Icon name={icons.recycle}/>"Sample Kit Library"</a>
+      <a class="brand" href="/" aria-label="Sample Kit Library">
+        <Icon name={icons.recycle}/><span>"Sample Kit Library"</span>
+      </a>
       <Navigation all_tubs={@all_tubs} is_lead={@is_lead}/>
       <AccountMenu name={@name} is_lead={@is_lead}/>
     </header>

@@ -14,6 +14,6 @@
 .tub-panel > .stack { gap: 0.8rem; align-self: center; padding: 1.25rem 1.5rem }
 
 @media (max-width: 40rem) {
-  .tub-panel { grid-template-columns: minmax(0, 1fr) }
+  .tub-panel { --tub-width: 11rem; grid-template-columns: minmax(0, 1fr) }
   .tub-panel > .stack { padding: 1rem }
 }

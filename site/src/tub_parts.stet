@@ -1,7 +1,7 @@
 // What every screen that shows a tub says about it, and the buttons for borrowing and returning.
 import icons { Icon }
+import locale
 import widgets/dialog
-import widgets/relative_time { RelativeTime }
 import widgets/toasts
 import ../../src/loans
 import ../../src/tubs { Loan, Tub }
@@ -13,7 +13,7 @@ pub fn is_mine(tub: Tub) -> Bool { tub.loan?.is_mine == true }
 
 // A tub's picture, with what's said about it alongside.
 pub view TubPanel(tub: Tub, children: view()) {
-  <article class="tub-panel"><TubPicture tub={tub}/><div class="stack">children()</div></article>
+  <div class="tub-panel"><TubPicture tub={tub}/><div class="stack">children()</div></div>
 }
 
 pub view Badges(tub: Tub) {
@@ -24,7 +24,7 @@ pub view Badges(tub: Tub) {
     if tub.loan is some(loan) {
       <span class="badge" class.mine={loan.is_mine}>
         <Icon name={icons.user}/>
-        if loan.is_mine { "With you" } else { "With {loan.holder}" }
+        {whereabouts(loan)}
       </span>
     }
     if is_flagged(tub) {
@@ -33,16 +33,17 @@ pub view Badges(tub: Tub) {
   </div>
 }
 
+fn whereabouts(loan: Loan) -> Text {
+  if loan.is_mine { "With you" } else { "With {loan.holder}" }
+}
+
 fn flag_label(tub: Tub) -> Text {
   if tub.card.printed.is_empty() { return "Needs its first card" }
   "{tub.card.corrections.size.with_noun("line", "lines")} to fix"
 }
 
 pub view LoanDate(loan: Loan) {
-  <p class="muted loan-date">
-    if loan.is_mine { "You borrowed it " } else { "{loan.holder} borrowed it " }
-    <RelativeTime at={loan.since} is_past={true}/>"."
-  </p>
+  <p class="muted loan-date">"{whereabouts(loan)} since {locale.date_time(loan.since)}"</p>
 }
 
 pub view BorrowButton(tub: Tub) {

@@ -8,7 +8,7 @@ import ./drawings { Piece }
 import ./shell { Shell }
 import ./tub_forms { EditTubButtons }
 import ./tub_parts {
-  Badges, BorrowButton, CheckInButton, is_flagged, is_ready, LoanDate, ReturnButton, TubPanel,
+  Badges, BorrowButton, CheckInButton, is_flagged, is_ready, ReturnButton, TubPanel,
 }
 
 view TubScreen(number: Int) at "/tubs/{number}" in Shell {
@@ -20,7 +20,9 @@ view TubScreen(number: Int) at "/tubs/{number}" in Shell {
     <hgroup><h1>{@tub.details.name}</h1><p>{@tub.details.about}</p></hgroup>
     <div class="row">
       <Badges tub={@tub}/>
-      if @tub.loan is some(loan) { <LoanDate loan={loan}/> }
+      if @tub.loan is some(loan) {
+        <p class="muted">"Borrowed {locale.date_time(loan.since)}"</p>
+      }
     </div>
     <div class="row"><Actions tub={@tub} is_lead={@is_lead}/></div>
   </TubPanel>
