@@ -7,6 +7,7 @@ import ./main { play }
 import ./people { invited }
 import ./samples { sample_plant }
 import ./tubs { tub }
+import ./materials
 
 with scenarios, test_tabs
 
@@ -56,5 +57,13 @@ test "each filter counts and shows its own tubs" {
     expect tile_names(tab) == ["Tricky trays", "Bottle bank"]
     tab.click("Flagged 1")
     expect tile_names(tab) == ["New"] and tab.count(css(".tub-flag")) == 1
+  })
+}
+
+test "the samples aren't offered once the lead has added a material" {
+  play(() => {
+    lead = signed_in("lead")
+    _ = lead.send(Server.materials.add(materials.Details { name: "Tray", tip: "" }, :plastics))
+    expect not lead.open_tab("/").is_visible("Load the samples")
   })
 }

@@ -1,6 +1,7 @@
 // The shelf, with a tile for each tub.
 import text_search
 import ../../src/account
+import ../../src/materials
 import ../../src/samples
 import ../../src/tubs { Tub }
 import ./drawings { TubPicture }
@@ -82,6 +83,8 @@ view Tile(tub: Tub) {
 }
 
 view EmptyShelf(is_lead: Bool) {
+  live all_materials = Server.materials.list()
+
   <p class="empty">
     if is_lead {
       "The shelf is empty. Add your materials under Rules, and then pack the first tub."
@@ -89,7 +92,7 @@ view EmptyShelf(is_lead: Bool) {
       "The shelf is empty. The quality lead hasn't packed any tubs yet."
     }
   </p>
-  if is_lead {
+  if is_lead and @all_materials?.size == 0 {
     <form class="card samples" on.submit={await Server.samples.load(form)}>
       <h2>"Or try it with samples"</h2>
       <p class="muted">
