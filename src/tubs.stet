@@ -35,6 +35,14 @@ fn Details.new(saved: state.Tub) -> Details {
 fn Card.new(db: State, saved: state.Tub) -> Card {
   claim result.corrections.is_empty() == db.card_is_right(saved)
 
+  // Nobody is left teaching a wrong chute: each such line has a correction with today's.
+  claim every i in 0..saved.contents.size {
+    if db.materials.row(saved.contents[i]) is some(material)
+        and saved.card.get(i)?.chute != material.chute {
+      any fix in result.corrections { fix.number == i + 1 and fix.correct?.chute == material.chute }
+    }
+  }
+
   correct = db.correct_card(saved)
   Card { corrections: cards.corrections(saved.card, correct), printed: saved.card, correct }
 }
