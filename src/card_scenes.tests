@@ -44,6 +44,7 @@ test "only the holder of a flagged tub is warned on other screens" {
     expect amara.texts(css(".alert"))
       == ["You're holding an out-of-date card in Lunch rush. See the correction"]
     expect amara.texts(css("nav .count")) == ["2"]
+    expect amara.texts(css(".segmented button")) == ["All 8", "Ready 3", "On loan 3", "Flagged 3"]
     expect bruno.count(css(".alert")) == 0 and bruno.texts(css("nav .count")) == ["1"]
     bruno.visit("/cards")
     expect bruno.count(css("main button")) == 0

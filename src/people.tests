@@ -1,4 +1,4 @@
-import test_tabs { open_tab }
+import test_tabs { css }
 import server/scenarios { TestClient, anonymous, checkpoint }
 import ./account { mailed_code, signed_in }
 import ./main { play }
@@ -38,6 +38,7 @@ test "the lead invites another, demotes them, and disables them" with scenarios,
     expect ann.send(Server.people.list()) fails e and e.kind is :forbidden
     office.click("Manage ann")
     office.click("Disable")
+    expect office.texts(css("tbody td"))[..3] == ["ann", "ann@example.com", "Trainer Disabled"]
     expect ann.send(Server.people.list()) fails e and e.kind is :signed_out
   })
 }

@@ -92,6 +92,7 @@ test "a holder sees the correction at once, and the flag stays when they return 
     office.click("Change the chute for Black tray")
     expect office.texts(css("dialog li"))
       == ["Lunch rush With Amara Okafor", "Tricky trays Ready", "Final exam Ready"]
+    expect office.is_visible("This affects 3 cards")
     office.type("New chute", "Residue")
     office.type("Why (optional)", "Our buyer no longer takes black plastic.")
     office.click("Change the rule")
