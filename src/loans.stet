@@ -16,6 +16,12 @@ export mutation borrow(user: User, edit db: State, edit tx: Tx, number: Int) {
       and (old db).card_is_right(asked))
   claim if succeeds { db.tubs.row(number)?.loan?.holder_id == user.id }
 
+  // The loan is all that's new, in this tub or any other.
+  claim db.changes_only_tub(old db, number)
+  claim if succeeds {
+    db.tubs.row(number) is some(lent) and (old db).tubs.row(number) == Tub { ..lent, loan: none }
+  }
+
   var tub = db.tub(number)
   if tub.loan is some(loan) {
     if access.holds(user, loan) { fail calls.invalid("You already have {tub.name}.") }
@@ -47,6 +53,10 @@ export mutation give_back(user: User, edit db: State, edit tx: Tx, number: Int, 
   }
 
   claim identical(db.materials, (old db).materials)
+
+  // No other loan ends, even if it's the lead who asks, and a retired tub doesn't come back.
+  claim db.changes_only_tub(old db, number)
+  claim if (old db).tubs.row(number)?.loan?.id != loan_id { identical(db, old db) }
 
   var tub = db.tubs.get(number) else return
   loan = copy (tub.loan else return)

@@ -72,6 +72,17 @@ export mutation change_rule(
     }
   }
 
+  // This material goes to the chute that was asked for, and keeps its name. No other moves.
+  claim db.changes_only_material(old db, seen.value.id)
+  claim if succeeds {
+    (old db).materials.row(seen.value.id) is some(was)
+      and db.materials.row(seen.value.id) == state.Material {
+        ..was,
+        chute,
+        last_change: RuleChange { old_chute: was.chute, reason, at: tx.now },
+      }
+  }
+
   access.check_lead(user, "change a rule")
   id = seen.value.id
   saved = db.material(id)

@@ -129,3 +129,17 @@ pub spec fn State.card_is_right(self, tub: Tub) -> Bool {
       and tub.card[i].chute == material.chute
   }
 }
+
+// Whether all that differs from `was` is the history and this tub. That takes in any table that's
+// added later.
+pub spec fn State.changes_only_tub(self, was: State, number: Int) -> Bool {
+  identical(self, State { ..was, tubs: @tubs, history: @history })
+    and every other: Int { other == number or @tubs.row(other) == was.tubs.row(other) }
+}
+
+// Whether all that differs from `was` is the history and this material.
+pub spec fn State.changes_only_material(self, was: State, id: Str) -> Bool {
+  identical(self, State { ..was, materials: @materials, history: @history }) and every other: Text {
+    other == id or @materials.row(other) == was.materials.row(other)
+  }
+}

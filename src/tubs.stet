@@ -127,6 +127,17 @@ export mutation confirm_card(
       and db.card_is_right(fixed)
   }
 
+  // No other card is replaced. The card is all that's fixed, and not the contents or a rule.
+  claim db.changes_only_tub(old db, number)
+  claim if succeeds {
+    (old db).tubs.row(number) is some(was)
+      and db.tubs.row(number) == state.Tub {
+        ..was,
+        card: seen.value.correct,
+        confirmed: Stamp { user_id: user.id, at: tx.now },
+      }
+  }
+
   var tub = access.tub_to_change(db, user, number, "confirm a card")
   card = Card(db, tub)
   seen.check_unchanged(
