@@ -6,6 +6,7 @@ import ../share/chutes { Chute }
 import ../share/looks { Color, Shape }
 import ./access
 import ./history
+import ./roles
 import ./state { Name, Note, RuleChange, State }
 
 // What the lead can edit without changing a rule.
@@ -59,6 +60,13 @@ export mutation change_rule(
   chute: Chute,
   reason: Note,
 ) {
+  // The lead is refused only if their screen is behind, or the chute is the same.
+  claim succeeds
+    == (roles.is_lead(user.role)
+      and (old db).materials.row(seen.value.id) is some(asked)
+      and seen.value == Material(seen.value.id, asked)
+      and chute != asked.chute)
+
   // No card that sends this material anywhere else counts as current afterward.
   claim if succeeds {
     every number: Int {

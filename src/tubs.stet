@@ -7,6 +7,7 @@ import ./account
 import ./cards { Correction, Line }
 import ./history
 import ./materials { Material }
+import ./roles
 import ./state { Contents, Name, Note, Stamp, State }
 
 // What the lead can edit.
@@ -121,6 +122,13 @@ export mutation confirm_card(
   number: Int,
   seen: Seen<Card>,
 ) {
+  // The rules would all hold if a flagged tub could never be fixed, so this says exactly when it
+  // is.
+  claim succeeds
+    == (roles.is_lead(user.role)
+      and (old db).tubs.row(number) is some(asked)
+      and asked.loan is none
+      and seen.value == Card(old db, asked))
   claim if succeeds {
     db.tubs.row(number) is some(fixed)
       and fixed.card == seen.value.correct
