@@ -24,6 +24,9 @@ pub fn corrections(printed: [Line], correct: [Line]) -> List<Correction> {
       and fix.correct == correct.get(fix.number - 1)
   }
 
+  // They're in the card's order, and none comes twice.
+  claim every i in 1..result.size { result[i - 1].number < result[i].number }
+
   var fixes = List<Correction>()
   for i in 0..max(printed.size, correct.size) {
     if printed.get(i) != correct.get(i) {

@@ -10,10 +10,7 @@ import ./state { Loan, State, Tub }
 
 export mutation borrow(user: User, edit db: State, edit tx: Tx, number: Int) {
   // The rules would all hold if every request were refused, so this says exactly when one isn't.
-  claim succeeds
-    == ((old db).tubs.row(number) is some(asked)
-      and asked.loan is none
-      and (old db).card_is_right(asked))
+  claim succeeds == (old db).can_lend(number)
   claim if succeeds { db.tubs.row(number)?.loan?.holder_id == user.id }
 
   // The loan is all that's new, in this tub or any other.

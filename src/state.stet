@@ -130,6 +130,17 @@ pub spec fn State.card_is_right(self, tub: Tub) -> Bool {
   }
 }
 
+// When a tub can be borrowed. Both `borrow` and the page's "Ready" are proved to follow this.
+pub spec fn State.can_lend(self, number: Int) -> Bool {
+  @tubs.row(number) is some(tub) and tub.loan is none and @card_is_right(tub)
+}
+
+// What a card's line should say, counting from 0. It's none past the tub's last material.
+pub spec fn State.right_line(self, tub: Tub, index: Int) -> Line? {
+  material = try @materials.row(try tub.contents.get(index))
+  Line { material: material.name, chute: material.chute }
+}
+
 // Whether all that differs from `was` is the history and this tub. That takes in any table that's
 // added later.
 pub spec fn State.changes_only_tub(self, was: State, number: Int) -> Bool {

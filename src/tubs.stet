@@ -27,6 +27,42 @@ pub data Tub {
   card: Card,
   confirmed: Confirmation?,
   loan: Loan?,
+  is_ready: Bool,
+}
+
+// Whether this is the truth about its tub, as told to `user`.
+spec fn Tub.is_true_of(self, db: State, user: User) -> Bool {
+  db.tubs.row(@number) is some(saved)
+    and @details.name == saved.name
+    and @details.contents == saved.contents
+    and @pieces.size == saved.contents.size
+    and every i, piece in @pieces {
+      piece.id == saved.contents[i] and piece.details.name == db.materials.row(piece.id)?.name
+    }
+    and @card.is_true_of(db, saved)
+    and @loan?.id == saved.loan?.id
+    and (@loan?.is_mine == true) == (saved.loan?.holder_id == user.id)
+    and @is_ready == db.can_lend(@number)
+}
+
+// There's one correction for each line that's wrong, and for no other, with the words that it
+// needs.
+spec fn Card.is_true_of(self, db: State, saved: state.Tub) -> Bool {
+  @printed == saved.card
+    and @corrections.is_empty() == db.card_is_right(saved)
+    and every i in 0..max(@correct.size, saved.contents.size) {
+      @correct.get(i) == db.right_line(saved, i)
+    }
+    and every i in 0..max(saved.card.size, saved.contents.size) {
+      saved.card.get(i) == db.right_line(saved, i)
+        or any fix in @corrections { fix.number == i + 1 }
+    }
+    and every i in 1..@corrections.size { @corrections[i - 1].number < @corrections[i].number }
+    and every fix in @corrections {
+      fix.printed != fix.correct
+        and fix.printed == saved.card.get(fix.number - 1)
+        and fix.correct == db.right_line(saved, fix.number - 1)
+    }
 }
 
 fn Details.new(saved: state.Tub) -> Details {
@@ -35,6 +71,7 @@ fn Details.new(saved: state.Tub) -> Details {
 
 fn Card.new(db: State, saved: state.Tub) -> Card {
   claim result.corrections.is_empty() == db.card_is_right(saved)
+  claim result.is_true_of(db, saved)
 
   // Nobody is left teaching a wrong chute: each such line has a correction with today's.
   claim every i in 0..saved.contents.size {
@@ -54,24 +91,46 @@ fn Loan.new(db: State, user: User, saved: state.Loan) -> Loan {
 }
 
 fn Tub.new(db: State, user: User, number: Int, saved: state.Tub) -> Tub {
+  card = Card(db, saved)
+  is_ready = saved.loan is none and card.corrections.is_empty()
   Tub {
     number,
     details: Details(saved),
     pieces: saved.contents.map(id => Material(id, db.material(id))),
-    card: Card(db, saved),
+    card,
     confirmed: saved.confirmed.map(stamp => Confirmation {
       name: account.name_of(db, stamp.user_id),
       at: stamp.at,
     }),
     loan: saved.loan.map(loan => Loan(db, user, loan)),
+    is_ready,
   }
 }
 
 export query list(user: User, db: State) -> List<Tub> {
+  // Every tub is listed once, so no holder's is missing.
+  claim if succeeds {
+    every number: Int {
+      if db.tubs.row(number) is not none {
+        any tub in result { tub.number == number }
+      }
+    }
+  }
+
+  claim if succeeds {
+    every i in 1..result.size { result[i - 1].number < result[i].number }
+  }
+
+  claim if succeeds {
+    every tub in result { tub.is_true_of(db, user) }
+  }
+
   db.tubs.all().keys().map(number => Tub(db, user, number, db.tub(number)))
 }
 
 export query one(user: User, db: State, number: Int) -> Tub {
+  claim if succeeds { result.number == number and result.is_true_of(db, user) }
+
   Tub(db, user, number, db.tub(number))
 }
 

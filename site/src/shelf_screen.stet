@@ -8,7 +8,7 @@ import ./drawings { TubPicture }
 import ./layout { Field }
 import ./shell { Shell }
 import ./tub_forms { NewTubButton }
-import ./tub_parts { Badges, BorrowButton, is_flagged, is_ready }
+import ./tub_parts { Badges, BorrowButton, is_flagged }
 
 table Filter | label: Str {
   everything | "All"
@@ -20,7 +20,7 @@ table Filter | label: Str {
 fn Filter.admits(self, tub: Tub) -> Bool {
   match self {
     :everything => true
-    :ready => is_ready(tub)
+    :ready => tub.is_ready
     :out => tub.loan is not none
     :flagged => is_flagged(tub)
   }
@@ -76,7 +76,7 @@ view Tile(tub: Tub) {
       <p class="holds muted">{tub.pieces.map(piece => piece.details.name).join(", ")}</p>
       <footer>
         <Badges tub={tub}/>
-        if is_ready(tub) { <BorrowButton tub={tub}/> }
+        if tub.is_ready { <BorrowButton tub={tub}/> }
       </footer>
     </div>
   </li>

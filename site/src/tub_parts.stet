@@ -8,7 +8,6 @@ import ../../src/tubs { Loan, Tub }
 import ./drawings { TubPicture }
 
 pub fn is_flagged(tub: Tub) -> Bool { not tub.card.corrections.is_empty() }
-pub fn is_ready(tub: Tub) -> Bool { tub.loan is none and not is_flagged(tub) }
 pub fn is_mine(tub: Tub) -> Bool { tub.loan?.is_mine == true }
 
 // A tub's picture, with what's said about it alongside.
@@ -18,7 +17,7 @@ pub view TubPanel(tub: Tub, children: view()) {
 
 pub view Badges(tub: Tub) {
   <div class="badges">
-    if is_ready(tub) {
+    if tub.is_ready {
       <span class="badge success"><Icon name={icons.check}/>"Ready"</span>
     }
     if tub.loan is some(loan) {

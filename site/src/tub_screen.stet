@@ -7,9 +7,7 @@ import ./confirm_card { FixCardButton }
 import ./drawings { Piece }
 import ./shell { Shell }
 import ./tub_forms { EditTubButtons }
-import ./tub_parts {
-  Badges, BorrowButton, CheckInButton, is_flagged, is_ready, ReturnButton, TubPanel,
-}
+import ./tub_parts { Badges, BorrowButton, CheckInButton, is_flagged, ReturnButton, TubPanel }
 
 view TubScreen(number: Int) at "/tubs/{number}" in Shell {
   live tub = await Server.tubs.one(number)
@@ -37,7 +35,7 @@ view Actions(tub: Tub, is_lead: Bool) {
     some(loan) if loan.is_mine => <ReturnButton tub={tub} loan={loan}/>
     some(loan) => if is_lead { <CheckInButton tub={tub} loan={loan}/> }
     none => {
-      if is_ready(tub) { <BorrowButton tub={tub}/> }
+      if tub.is_ready { <BorrowButton tub={tub}/> }
       if is_lead and is_flagged(tub) { <FixCardButton tub={tub}/> }
       if is_lead { <EditTubButtons tub={tub}/> }
     }
