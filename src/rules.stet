@@ -64,11 +64,15 @@ pub State is saved_state.Stored {
 
   fn invariants(before: State, after: State, edit checks: saved_state.Checks) {
     State { materials, tubs, .. } = after
-    checks.guard_rule(
+    materials_exist = checks.keeps_rule(
       "a tub's materials exist",
-      tubs.all_new_values(before.tubs, tub => tub.contents, ids => after.has_materials(ids))
-        and materials.all_changes(before.materials, (_, _, material) => material is not none),
+      tubs.all_changes(before.tubs, (_, was, now) => {
+        tub = now else return true
+        was?.contents == tub.contents or after.has_materials(tub.contents)
+      }) and materials.all_changes(before.materials, (_, _, material) => material is not none),
     )
+    proved require materials_exist
+    proved require if before.is_valid() and checks.have_passed() { after.is_valid() }
   }
 }
 

@@ -94,7 +94,11 @@ pub fn State.material(self, id: Str) -> Material {
   @materials.get(id) else fail calls.not_found("There's no such material.")
 }
 
-pub fn State.has_materials(self, ids: [Text]) -> Bool { ids.all(id => @materials.has(id)) }
+pub fn State.has_materials(self, ids: [Text]) -> Bool {
+  claim result == every id in ids { @materials.row(id) is not none }
+
+  ids.all(id => @materials.has(id))
+}
 
 pub fn State.tub(self, number: Int) -> Tub {
   @tubs.get(number) else fail calls.not_found("There's no tub {number}. It may have been retired.")
@@ -134,6 +138,17 @@ pub spec fn State.card_is_right(self, tub: Tub) -> Bool {
 pub spec fn State.can_lend(self, number: Int) -> Bool {
   @tubs.row(number) is some(tub) and tub.loan is none and @card_is_right(tub)
 }
+
+// Every tub's materials exist. `State.invariants` proves that this always holds.
+pub spec fn State.is_valid(self) -> Bool {
+  every number: Int {
+    if @tubs.row(number) is some(tub) {
+      every id in tub.contents { @materials.row(id) is not none }
+    }
+  }
+}
+
+pub proof fn new_state_is_valid() { claim State {}.is_valid() }
 
 // What a card's line should say, counting from 0. It's none past the tub's last material.
 pub spec fn State.right_line(self, tub: Tub, index: Int) -> Line? {

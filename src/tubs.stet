@@ -108,6 +108,8 @@ fn Tub.new(db: State, user: User, number: Int, saved: state.Tub) -> Tub {
 }
 
 export query list(user: User, db: State) -> List<Tub> {
+  claim if db.is_valid() { succeeds }
+
   // Every tub is listed once, so no holder's is missing.
   claim if succeeds {
     every number: Int {
@@ -129,6 +131,7 @@ export query list(user: User, db: State) -> List<Tub> {
 }
 
 export query one(user: User, db: State, number: Int) -> Tub {
+  claim if db.is_valid() { succeeds == (db.tubs.row(number) is not none) }
   claim if succeeds { result.number == number and result.is_true_of(db, user) }
 
   Tub(db, user, number, db.tub(number))
