@@ -1,6 +1,7 @@
 // Proves what several calls do in a row, made as the page makes them. Nothing runs this code.
 import calls { Seen }
 import server/backend { Tx, User }
+import ../share/chutes { Chute }
 import ./loans
 import ./materials { Material }
 import ./roles
@@ -29,4 +30,43 @@ pub fn can_be_made_ready(
   } catch _ {
     false
   }
+}
+
+// The brief's own story. A rule changes while a tub is out, and makes a line of its card wrong.
+// The holder's loans then have that line's correction, their return works, and nobody gets the tub.
+pub fn holder_is_told_and_tub_is_held_back(
+  edit db: State,
+  edit tx: Tx,
+  lead: User,
+  holder: User,
+  next: User,
+  number: Int,
+  index: Int,
+  chute: Chute,
+  reason: Note,
+) -> Bool fails nothing {
+  proved require db.is_valid() and roles.is_lead(lead.role)
+  claim result
+
+  saved = db.tubs.get(number) else return true
+  id = saved.contents.get(index) else return true
+  material = db.materials.get(id) else return false
+  if saved.loan?.holder_id != holder.id { return true }
+  if material.chute == chute or saved.card.get(index)?.chute == chute { return true }
+
+  {
+    materials.change_rule(lead, edit db, edit tx, Seen.of(Material(id, material)), chute, reason)
+    shown = tubs.list(holder, db).first_where(tub => tub.number == number) else return false
+    loan = shown.loan else return false
+    is_told = loan.is_mine
+      and shown.card.corrections.any(fix => fix.number == index + 1 and fix.correct?.chute == chute)
+    loans.give_back(holder, edit db, edit tx, number, loan.id)
+    returned = tubs.one(next, db, number)
+    if not is_told or returned.loan is not none or returned.is_ready { return false }
+  } catch _ {
+    return false
+  }
+
+  loans.borrow(next, edit db, edit tx, number) catch _ { return true }
+  false
 }
