@@ -2,6 +2,7 @@
 // second finds the first one's loan.
 import calls
 import server/backend { Tx, User }
+import server/store
 import ./access
 import ./account
 import ./history
@@ -37,6 +38,9 @@ export mutation borrow(user: User, edit db: State, edit tx: Tx, number: Int) {
 // If that loan is already over, there's nothing to do. So a return from a screen that's out of date
 // still works, and can't end a later loan.
 export mutation give_back(user: User, edit db: State, edit tx: Tx, number: Int, loan_id: Text) {
+  // A panic would get past the other claims. The exception is for the store making an id twice.
+  claim never panics except [store.panic_key_is_taken]
+
   // The only thing that's refused is a trainer ending someone else's loan.
   claim fails
     == ((old db).tubs.row(number)?.loan is some(open)
