@@ -27,6 +27,18 @@ const max_entries = 1_000
 
 // Gives the newest first.
 export query recent(_user: User, db: State) -> List<Entry> {
+  claim succeeds and result.size == min(db.history.size(), 1_000)
+  claim succeeds and every i in 1..result.size { result[i - 1].id > result[i].id }
+
+  claim succeeds and every entry in result {
+    db.history.row(entry.id) is some(event)
+      and entry.action == event.action.label
+      and entry.subject == event.subject
+      and entry.detail == event.detail
+      and entry.at == event.at
+      and entry.person == (db.names.row(event.user_id) else "")
+  }
+
   db.history.all().reversed().limit(max_entries).map(row => {
     Event { user_id, at, action, subject, detail } = row.value()
     Entry {

@@ -45,3 +45,17 @@ test "a retired tub stays in the history" {
     ]
   })
 }
+
+test "of over 1,000 events, it's the oldest that aren't listed" {
+  set_time_limit(5m)
+  play(() => {
+    plant = sample_plant()
+    plant.amara.send(Server.loans.borrow(2))
+    confirming = Server.tubs.confirm_card(1, Seen.of(tub(plant.lead, 1).card))
+    for _ in 0..999 { plant.lead.send(confirming) }
+    plant.bruno.send(Server.loans.borrow(3))
+    listed = plant.amara.send(Server.history.recent())
+    expect listed.size == 1_000 and listed[0].person == "Bruno Silva"
+    expect listed[1..].all(entry => entry.action == "Card confirmed")
+  })
+}

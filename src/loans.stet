@@ -20,6 +20,8 @@ export mutation borrow(user: User, edit db: State, edit tx: Tx, number: Int) {
     db.tubs.row(number) is some(lent) and (old db).tubs.row(number) == Tub { ..lent, loan: none }
   }
 
+  claim if succeeds { db.has_one_more_event(old db) }
+
   var tub = db.tub(number)
   if tub.loan is some(loan) {
     if access.holds(user, loan) { fail calls.invalid("You already have {tub.name}.") }
@@ -57,7 +59,11 @@ export mutation give_back(user: User, edit db: State, edit tx: Tx, number: Int, 
 
   // No other loan ends, even if it's the lead who asks, and a retired tub doesn't come back.
   claim db.changes_only_tub(old db, number)
-  claim if (old db).tubs.row(number)?.loan?.id != loan_id { identical(db, old db) }
+  claim if (old db).tubs.row(number)?.loan?.id != loan_id {
+    identical(db, old db)
+  } else {
+    fails or db.has_one_more_event(old db)
+  }
 
   var tub = db.tubs.get(number) else return
   loan = copy (tub.loan else return)

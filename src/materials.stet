@@ -91,6 +91,8 @@ export mutation change_rule(
       }
   }
 
+  claim if succeeds { db.has_one_more_event(old db) }
+
   access.check_lead(user, "change a rule")
   id = seen.value.id
   saved = db.material(id)

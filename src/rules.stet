@@ -60,6 +60,35 @@ pub State is saved_state.Stored {
       history.all_old_rows(before.history, _ => false),
     )
     proved require history_is_kept
+
+    events_are_signed = tx.keeps_rule(
+      "a new event has the user and the time of its change",
+      history.all_changes(before.history, (_, was, now) => {
+        was is not none
+          or (now is some(event) and event.user_id == tx.user_id and event.at == tx.now)
+      }),
+    )
+    proved require events_are_signed
+
+    // Only the samples put tubs in a library that had no materials, and they aren't recorded.
+    tubs_are_recorded = tx.keeps_rule(
+      "the history records what's done to each tub",
+      before.materials.size() == 0 or tubs.all_changes(before.tubs, (number, was, now) => {
+        name = now?.name else was?.name else ""
+        after.has_new_event(before, action_between(was, now), "{name} (tub {number})")
+      }),
+    )
+    proved require tubs_are_recorded
+
+    rules_are_recorded = tx.keeps_rule(
+      "the history records each change of rule",
+      materials.all_changes(before.materials, (_, was, now) => {
+        (some(old_rule), some(new_rule)) = (was, now) else return true
+        old_rule.chute == new_rule.chute
+          or after.has_new_event(before, :rule_changed, new_rule.name)
+      }),
+    )
+    proved require rules_are_recorded
   }
 
   fn invariants(before: State, after: State, edit checks: saved_state.Checks) {
@@ -80,4 +109,26 @@ pub State is saved_state.Stored {
 fn differ_only_in_loan(was: Tub?, now: Tub?) -> Bool {
   (some(old_tub), some(new_tub)) = (was, now) else return false
   Tub { ..old_tub, loan: new_tub.loan } == new_tub
+}
+
+// What has been done to a tub that has changed.
+fn action_between(was: Tub?, now: Tub?) -> Action {
+  old_tub = was else return :tub_added
+  new_tub = now else return :tub_retired
+  if old_tub.loan != new_tub.loan {
+    return if new_tub.loan is none { :returned } else { :borrowed }
+  }
+
+  if old_tub.card != new_tub.card or old_tub.confirmed != new_tub.confirmed {
+    return :card_confirmed
+  }
+
+  :tub_edited
+}
+
+// `all_changes` reads only this change's events, so a long history costs nothing.
+fn State.has_new_event(self, before: State, action: Action, subject: Str) -> Bool {
+  not @history.all_changes(before.history, (_, _, event) => {
+    event?.action != action or event?.subject != subject
+  })
 }

@@ -156,6 +156,11 @@ pub spec fn State.right_line(self, tub: Tub, index: Int) -> Line? {
   Line { material: material.name, chute: material.chute }
 }
 
+// `State.rules` makes sure of the right event, so this rules out any other.
+pub spec fn State.has_one_more_event(self, was: State) -> Bool {
+  @history.size() == was.history.size() + 1
+}
+
 // Whether all that differs from `was` is the history and this tub. That takes in any table that's
 // added later.
 pub spec fn State.changes_only_tub(self, was: State, number: Int) -> Bool {

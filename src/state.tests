@@ -37,12 +37,32 @@ fn sample_state() -> State {
 }
 
 // Returns whether the rules let this user make the edit. Everyone but "lead" is a trainer.
-fn is_allowed(user_id: Str, make_edit: fn(edit State)) -> Bool {
+fn is_allowed_alone(user_id: Str, make_edit: fn(edit State)) -> Bool {
   (before, role) = (sample_state(), if user_id == "lead" { Role.lead } else { Role.trainer })
   var after = copy before, tx = saved_state.fake_tx(user_id, Moment.epoch(), role.rank)
   make_edit(edit after)
   saved_state.run_rules(before, after, edit tx)
   tx.broken_rule is none
+}
+
+// This also adds every event that the edit could need. Otherwise the history's rules would refuse
+// it, and hide that the rule being tested hadn't.
+fn is_allowed(user_id: Str, make_edit: fn(edit State)) -> Bool {
+  is_allowed_alone(user_id, db => {
+    make_edit(edit db)
+    add_event(edit db, user_id, :rule_changed, "Tray")
+    for action in Action.all {
+      for number in 1..=9 {
+        for name in ["Trays", "Renamed"] {
+          add_event(edit db, user_id, action, "{name} (tub {number})")
+        }
+      }
+    }
+  })
+}
+
+fn add_event(edit db: State, user_id: Str, action: Action, subject: Str) {
+  db.history.insert("{action.name} {subject}", Event { ..event, user_id, action, subject })
 }
 
 fn may_save(user_id: Str, number: Int, tub: Tub) -> Bool {
@@ -91,6 +111,59 @@ test "the history is only ever added to" {
   expect is_allowed("ann", db => db.history.put("second", event))
   expect not is_allowed("lead", db => db.history.put("first", Event { ..event, user_id: "bo" }))
   expect not is_allowed("lead", db => db.history.remove("first"))
+}
+
+test "a new event has the user and the time of its change" {
+  expect not is_allowed("lead", db => db.history.put("second", event))
+  expect not is_allowed("ann", db => db.history.put("second", Event { ..event, at: event.at + 1h }))
+}
+
+// Makes the edit that `action` stands for.
+fn carry_out(edit db: State, action: Action) {
+  current = tray_tub(:plastics)
+  match action {
+    :borrowed => db.tubs.put(ready, lent(current, "lead"))
+    :returned => db.tubs.put(out, current)
+    :rule_changed => db.materials.put("tray", Material { ..tray, chute: :film })
+    :card_confirmed => db.tubs.put(flagged, current)
+    :tub_added => db.tubs.put(9, current)
+    :tub_edited => db.tubs.put(ready, Tub { ..current, name: "Renamed" })
+    :tub_retired => db.tubs.remove(ready)
+  }
+}
+
+table subject_of(action: Action) -> Str {
+  :borrowed or :tub_retired => "Trays (tub 1)"
+  :returned                 => "Trays (tub 4)"
+  :rule_changed             => "Tray"
+  :card_confirmed           => "Trays (tub 2)"
+  :tub_added                => "Trays (tub 9)"
+  :tub_edited               => "Renamed (tub 1)"
+}
+
+fn may_record(done: Action, recorded: Action, subject: Str) -> Bool {
+  is_allowed_alone("lead", db => {
+    carry_out(edit db, done)
+    add_event(edit db, "lead", recorded, subject)
+  })
+}
+
+test "the history records what's done to each tub, and each change of rule" {
+  for done in Action.all {
+    expect not is_allowed_alone("lead", db => carry_out(edit db, done))
+    expect not may_record(done, done, "Trays (tub 3)")
+    for recorded in Action.all {
+      expect may_record(done, recorded, subject_of(done)) == (recorded == done)
+    }
+  }
+}
+
+test "one event doesn't cover the end of two loans" {
+  expect not is_allowed_alone("lead", db => {
+    db.tubs.put(out, tray_tub(:plastics))
+    db.tubs.put(out_and_flagged, tray_tub(:paper))
+    add_event(edit db, "lead", :returned, "Trays (tub 4)")
+  })
 }
 
 test "a tub's materials exist" {

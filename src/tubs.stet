@@ -208,6 +208,8 @@ export mutation confirm_card(
       }
   }
 
+  claim if succeeds { db.has_one_more_event(old db) }
+
   var tub = access.tub_to_change(db, user, number, "confirm a card")
   card = Card(db, tub)
   seen.check_unchanged(
