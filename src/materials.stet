@@ -34,6 +34,14 @@ export mutation add(
   details: Details,
   chute: Chute,
 ) -> Text {
+  claim if succeeds {
+    db.changes_only_material(old db, result)
+      and (old db).materials.row(result) is none
+      and db.materials.row(result) is some(added)
+      and added.chute == chute
+      and Details(added) == details
+  }
+
   access.check_lead(user, "add a material")
   Details { name, tip, shape, color } = details
   id = tx.new_id()
@@ -43,6 +51,10 @@ export mutation add(
 }
 
 export mutation update(user: User, edit db: State, id: Text, change: Edit<Details>) -> Details {
+  // No rule changes, and no card is brought up to date behind the lead's back.
+  claim db.changes_only_material(old db, id)
+  claim db.materials.row(id)?.chute == (old db).materials.row(id)?.chute
+
   access.check_lead(user, "edit a material")
   saved = db.material(id)
   details = change.over(Details(saved))

@@ -8,7 +8,7 @@ pub State is saved_state.Stored {
   staff_role = Role.lead.rank
 
   fn rules(before: State, after: State, edit tx: saved_state.Tx) {
-    State { names, materials, tubs, history, last_tub_number: _ } = after
+    State { names, materials, tubs, history, last_tub_number } = after
     is_lead = tx.role >= Role.lead.rank
 
     only_own_name = names.all_changes(before.names, (id, _, _) => id == tx.user_id)
@@ -25,6 +25,15 @@ pub State is saved_state.Stored {
       tubs.all_changes(before.tubs, (_, was, now) => is_lead or differ_only_in_loan(was, now)),
     )
     proved require lead_keeps_tubs
+
+    numbers_are_new = tx.keeps_rule(
+      "a tub's number is never used again",
+      last_tub_number >= before.last_tub_number
+        and tubs.all_changes(before.tubs, (number, was, _) => {
+          was is not none or before.last_tub_number < number <= last_tub_number
+        }),
+    )
+    proved require numbers_are_new
 
     new_cards_are_current = tx.keeps_rule(
       "a card is only ever replaced by a current one",

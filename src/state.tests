@@ -32,6 +32,7 @@ fn sample_state() -> State {
   sample.tubs.insert(flagged, tray_tub(:paper))
   sample.tubs.insert(out_and_flagged, lent(tray_tub(:paper), "ann"))
   sample.tubs.insert(out, lent(tray_tub(:plastics), "ann"))
+  sample.last_tub_number = 8  // The rest have been retired.
   sample.history.insert("first", event)
   sample
 }
@@ -66,7 +67,10 @@ fn add_event(edit db: State, user_id: Str, action: Action, subject: Str) {
 }
 
 fn may_save(user_id: Str, number: Int, tub: Tub) -> Bool {
-  is_allowed(user_id, db => db.tubs.put(number, tub))
+  is_allowed(user_id, db => {
+    db.tubs.put(number, tub)
+    db.last_tub_number = max(db.last_tub_number, number)
+  })
 }
 
 test "only the quality lead can set someone else's name" {
@@ -86,6 +90,12 @@ test "only the quality lead can confirm a card, or add, edit or retire a tub" {
   expect not may_save("ann", flagged, tray_tub(:plastics))
   expect is_allowed("lead", db => db.tubs.remove(ready))
   expect not is_allowed("ann", db => db.tubs.remove(ready))
+}
+
+test "a tub's number is never used again" {
+  expect not may_save("lead", 8, tray_tub(:plastics))
+  expect not is_allowed("lead", db => db.tubs.put(9, tray_tub(:plastics)))
+  expect not is_allowed("lead", db => { db.last_tub_number = 7 })
 }
 
 test "a card is only ever replaced by a current one" {
@@ -126,7 +136,7 @@ fn carry_out(edit db: State, action: Action) {
     :returned => db.tubs.put(out, current)
     :rule_changed => db.materials.put("tray", Material { ..tray, chute: :film })
     :card_confirmed => db.tubs.put(flagged, current)
-    :tub_added => db.tubs.put(9, current)
+    :tub_added => _ = db.add_tub(current)
     :tub_edited => db.tubs.put(ready, Tub { ..current, name: "Renamed" })
     :tub_retired => db.tubs.remove(ready)
   }

@@ -139,6 +139,19 @@ export query one(user: User, db: State, number: Int) -> Tub {
 
 // A new tub has a blank card, so it's held back until the lead has confirmed one.
 export mutation add(user: User, edit db: State, edit tx: Tx, details: Details) -> Int {
+  claim succeeds == (roles.is_lead(user.role) and (old db).has_materials(details.contents))
+  claim if succeeds {
+    db.tubs.row(result) is some(added)
+      and Details(added) == details
+      and added.card.is_empty()
+      and not db.can_lend(result)
+  }
+
+  claim if succeeds {
+    State { ..db, last_tub_number: (old db).last_tub_number }.changes_only_tub(old db, result)
+      and db.has_one_more_event(old db)
+  }
+
   access.check_lead(user, "add a tub")
   Details { name, about, color, contents } = details
   check_materials_exist(db, contents)
@@ -156,6 +169,15 @@ export mutation update(
   number: Int,
   change: Edit<Details>,
 ) -> Details {
+  claim db.changes_only_tub(old db, number)
+  claim if succeeds {
+    (old db).tubs.row(number) is some(was)
+      and db.tubs.row(number) is some(now)
+      and Details(now) == result
+      and now.card == was.card
+      and now.confirmed == was.confirmed
+  }
+
   saved = access.tub_to_change(db, user, number, "edit a tub")
   details = change.over(Details(saved))
   Details { name, about, color, contents } = details
@@ -170,6 +192,16 @@ export mutation update(
 }
 
 export mutation retire(user: User, edit db: State, edit tx: Tx, number: Int, seen: Seen<Details>) {
+  claim succeeds
+    == (roles.is_lead(user.role)
+      and (old db).tubs.row(number) is some(asked)
+      and asked.loan is none
+      and seen.value == Details(asked))
+  claim db.changes_only_tub(old db, number)
+  claim if succeeds {
+    db.tubs.row(number) is none and db.has_one_more_event(old db)
+  }
+
   saved = access.tub_to_change(db, user, number, "retire a tub")
   seen.check_unchanged(Details(saved))
   db.tubs.remove(number)
