@@ -1,107 +1,115 @@
-// Plays random shifts against the real server and against a plain model of the brief.
-import server/scenarios
+// A plain model of the brief and of NOTES.md, which shifts.tests compares the server with. It
+// shares no code with the server.
 import ../share/chutes { Chute }
-import ./loans { return_call }
-import ./main { play }
-import ./materials { send_to }
-import ./samples { Plant, sample_plant }
-import ./tubs { confirm, tub }
 
 // There are few of each, so that random steps often meet.
-type Person = lead | amara | bruno
-type Piece = black_tray | foil_pouch
+pub type Person = lead | amara | bruno
+pub type Piece = tray | cup | can
+pub type Word = tray | cup | can | pouch
+pub type Belt = Chute where it is :paper | :film | :metals
 
-table Kit | number: Int {
-  lunch   | 1
-  trays   | 2
+// A place on the shelf, which wraps around so that it names a tub while there are any.
+pub type Place = Int where 0 <= it <= 2
+
+pub table Packing | pieces: List<Piece> {
+  tray_and_cup    | [:tray, :cup]
+  cup_and_tray    | [:cup, :tray]
+  cup_and_can     | [:cup, :can]
+  just_tray       | [:tray]
+  everything      | [:tray, :cup, :can]
 }
 
-type Step = borrow(Person, Kit) | give_back(Person, Kit) | move(Person, Piece) | fix(Person, Kit)
+pub type Deed =
+  | borrow(Place)
+  | give_back(Place)
+  | move(Piece, Belt)
+  | fix(Place)
+  | rename(Piece, Word)
+  | pack(Packing)
+  | repack(Place, Packing)
+  | retire(Place)
 
-table line_of(kit: Kit, piece: Piece) -> Int? {
-  :lunch | :black_tray => 2
-  :lunch | :foil_pouch => 3
-  :trays | :black_tray => 3
-  :trays | :foil_pouch => none
+pub data Printed { word: Word, chute: Chute }
+pub data Kit { packing: Packing, card: List<Printed> = [], holder: Person? = none }
+
+pub data Model {
+  rules: Map<Piece, Printed> = Map(),
+  kits: Map<Int, Kit> = Map(),
+  last_number: Int = 0,
+  events: List<Text> = [],
 }
 
-// Each piece moves back and forth between its first chute and Film.
-table chute_of(piece: Piece, is_moved: Bool) -> Chute {
-  _           | true  => :film
-  :black_tray | false => :plastics
-  :foil_pouch | false => :residue
+pub fn Model.number_at(self, place: Place) -> Int? {
+  numbers = @kits.keys().sorted()
+  if numbers.is_empty() { none } else { numbers[place % numbers.size] }
 }
 
-type Model {
-  moved: Set<Piece> = Set(),
-  moved_on_card: Map<Kit, Set<Piece>> = Map(),
-  holders: Map<Kit, Person> = Map(),
+pub fn Model.right_card(self, kit: Kit) -> List<Printed> {
+  kit.packing.pieces.map(piece => @rules[piece])
 }
 
-fn Model.corrections(self, kit: Kit) -> List<(Int, Chute?)> {
-  var found = List<(Int, Chute?)>()
-  for piece in Piece.all {
-    line = line_of(kit, piece) else continue
-    is_moved = @moved.has(piece)
-    if is_moved != (@moved_on_card.get(kit)?.has(piece) else false) {
-      found.push((line, chute_of(piece, is_moved)))
+pub fn Model.is_ready(self, kit: Kit) -> Bool {
+  kit.holder is none and kit.card == @right_card(kit)
+}
+
+// Returns whether the deed is allowed.
+pub fn Model.apply(edit self, person: Person, deed: Deed) -> Bool {
+  is_lead = person == :lead
+  match deed {
+    :borrow(place) => {
+      number = @number_at(place) else return false
+      if not @is_ready(@kits[number]) { return false }
+      @kits[number].holder = person
+      @record_tub(person, "Borrowed", number)
     }
-  }
+    :give_back(place) => {
+      number = @number_at(place) else return false
+      holder = @kits[number].holder else return true
+      if holder != person and not is_lead { return false }
+      @kits[number].holder = none
+      @record_tub(person, "Returned", number)
+    }
+    :move(piece, chute) => {
+      if not is_lead or @rules[piece].chute == chute { return false }
+      @rules[piece].chute = chute
+      @events.push("{person.name}: Rule changed {@rules[piece].word.name}")
+    }
+    :rename(piece, word) => {
+      if not is_lead or @rules.any((other, rule) => other != piece and rule.word == word) {
+        return false
+      }
 
-  found
-}
-
-// Returns whether the step is allowed.
-fn Model.apply(edit self, step: Step) -> Bool {
-  match step {
-    :borrow(person, kit) => {
-      if @holders.has(kit) or not @corrections(kit).is_empty() { return false }
-      @holders[kit] = person
+      @rules[piece].word = word
     }
-    :give_back(person, kit) => {
-      if person != :lead and (@holders.get(kit) else person) != person { return false }
-      _ = @holders.swap_remove(kit)
+    :pack(packing) => {
+      if not is_lead { return false }
+      @last_number += 1
+      @kits[@last_number] = Kit { packing }
+      @record_tub(person, "Tub added", @last_number)
     }
-    :move(person, piece) => {
-      if person != :lead { return false }
-      if not @moved.add(piece) { _ = @moved.swap_remove(piece) }
+    :fix(place) => {
+      number = @number_at(place) else return false
+      if not is_lead or @kits[number].holder is not none { return false }
+      @kits[number].card = @right_card(@kits[number])
+      @record_tub(person, "Card confirmed", number)
     }
-    :fix(person, kit) => {
-      if person != :lead or @holders.has(kit) { return false }
-      @moved_on_card[kit] = @moved
+    :repack(place, packing) => {
+      number = @number_at(place) else return false
+      if not is_lead or @kits[number].holder is not none { return false }
+      if @kits[number].packing != packing { @record_tub(person, "Tub edited", number) }
+      @kits[number].packing = packing
+    }
+    :retire(place) => {
+      number = @number_at(place) else return false
+      if not is_lead or @kits[number].holder is not none { return false }
+      _ = @kits.swap_remove(number)
+      @record_tub(person, "Tub retired", number)
     }
   }
 
   true
 }
 
-fn send_step(plant: Plant, model: Model, step: Step) {
-  clients = [copy plant.lead, copy plant.amara, copy plant.bruno]
-  match step {
-    :borrow(person, kit) => clients[Int(person)].send(Server.loans.borrow(kit.number))
-    :give_back(person, kit) => clients[Int(person)].send(return_call(plant.lead, kit.number))
-    :move(person, piece) =>
-      send_to(clients[Int(person)], piece.name, chute_of(piece, not model.moved.has(piece)))
-    :fix(person, kit) => confirm(clients[Int(person)], kit.number)
-  }
-}
-
-type Shift = List<Step> where it.size <= 40
-
-test "the server allows, lends and flags just what the model does" (shift: Shift) with scenarios {
-  set_time_limit(5m)
-  play(() => {
-    plant = sample_plant()
-    var model = Model {}
-    for step in shift {
-      is_refused = send_step(plant, model, step) fails _
-      expect model.apply(step) != is_refused
-      for kit in Kit.all {
-        shown = tub(plant.amara, kit.number)
-        expect shown.card.corrections.map(it => (it.number, it.correct?.chute))
-          == model.corrections(kit)
-        expect shown.loan?.is_mine == model.holders.get(kit).map(holder => holder == :amara)
-      }
-    }
-  })
+fn Model.record_tub(edit self, person: Person, action: Str, number: Int) {
+  @events.push("{person.name}: {action} Kit (tub {number})")
 }
