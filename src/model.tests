@@ -28,18 +28,23 @@ pub type Deed =
   | pack(Packing)
   | repack(Place, Packing)
   | retire(Place)
+  | set_lead(Person, Bool)
 
 pub data Printed { word: Word, chute: Chute }
-pub data Kit { packing: Packing, card: List<Printed> = [], holder: Person? = none }
+
+// `loans` counts the times that it's been borrowed, which tells one loan from the next.
+pub data Kit { packing: Packing, card: List<Printed> = [], holder: Person? = none, loans: Int = 0 }
 
 pub data Model {
+  leads: List<Person> = [:lead],
   rules: Map<Piece, Printed> = Map(),
+  moves: Map<Piece, Int> = Map(),
   kits: Map<Int, Kit> = Map(),
   last_number: Int = 0,
   events: List<Text> = [],
 }
 
-pub fn Model.number_at(self, place: Place) -> Int? {
+fn Model.number_at(self, place: Place) -> Int? {
   numbers = @kits.keys().sorted()
   if numbers.is_empty() { none } else { numbers[place % numbers.size] }
 }
@@ -52,33 +57,35 @@ pub fn Model.is_ready(self, kit: Kit) -> Bool {
   kit.holder is none and kit.card == @right_card(kit)
 }
 
-// Returns whether the deed is allowed.
-pub fn Model.apply(edit self, person: Person, deed: Deed) -> Bool {
-  is_lead = person == :lead
+// Returns whether the deed is allowed. `seen` is the library as the person's screen shows it.
+pub fn Model.apply(edit self, person: Person, deed: Deed, seen: Model) -> Bool {
+  is_lead = @leads.has(person)
   match deed {
     :borrow(place) => {
-      number = @number_at(place) else return false
-      if not @is_ready(@kits[number]) { return false }
-      @kits[number].holder = person
+      number = seen.number_at(place) else return false
+      kit = copy (@kits.get(number) else return false)
+      if not @is_ready(kit) { return false }
+      @kits[number] = Kit { ..kit, holder: person, loans: kit.loans + 1 }
       @record_tub(person, "Borrowed", number)
     }
     :give_back(place) => {
-      number = @number_at(place) else return false
-      holder = @kits[number].holder else return true
+      number = seen.number_at(place) else return false
+      holder = seen.kits[number].holder else return true
+      if @kits.get(number) != seen.kits[number] { return true }  // That loan is already over.
       if holder != person and not is_lead { return false }
       @kits[number].holder = none
       @record_tub(person, "Returned", number)
     }
     :move(piece, chute) => {
       if not is_lead or @rules[piece].chute == chute { return false }
+      if seen.rules[piece] != @rules[piece] or seen.moves.get(piece) != @moves.get(piece) { return false }
       @rules[piece].chute = chute
+      @moves.get_or_insert(piece, 0) += 1
       @events.push("{person.name}: Rule changed {@rules[piece].word.name}")
     }
     :rename(piece, word) => {
-      if not is_lead or @rules.any((other, rule) => other != piece and rule.word == word) {
-        return false
-      }
-
+      if not is_lead or seen.rules[piece].word != @rules[piece].word { return false }
+      if @rules.any((other, rule) => other != piece and rule.word == word) { return false }
       @rules[piece].word = word
     }
     :pack(packing) => {
@@ -88,26 +95,39 @@ pub fn Model.apply(edit self, person: Person, deed: Deed) -> Bool {
       @record_tub(person, "Tub added", @last_number)
     }
     :fix(place) => {
-      number = @number_at(place) else return false
-      if not is_lead or @kits[number].holder is not none { return false }
-      @kits[number].card = @right_card(@kits[number])
+      number = @number_to_change(person, place, seen) else return false
+      (kit, shown) = (copy @kits[number], seen.kits[number])
+      if shown.card != kit.card or seen.right_card(shown) != @right_card(kit) { return false }
+      @kits[number].card = seen.right_card(shown)
       @record_tub(person, "Card confirmed", number)
     }
     :repack(place, packing) => {
-      number = @number_at(place) else return false
-      if not is_lead or @kits[number].holder is not none { return false }
+      number = @number_to_change(person, place, seen) else return false
+      if seen.kits[number].packing != @kits[number].packing { return false }
       if @kits[number].packing != packing { @record_tub(person, "Tub edited", number) }
       @kits[number].packing = packing
     }
     :retire(place) => {
-      number = @number_at(place) else return false
-      if not is_lead or @kits[number].holder is not none { return false }
+      number = @number_to_change(person, place, seen) else return false
+      if seen.kits[number].packing != @kits[number].packing { return false }
       _ = @kits.swap_remove(number)
       @record_tub(person, "Tub retired", number)
+    }
+    :set_lead(other, is_made_lead) => {
+      if not is_lead or other == person { return false }
+      @leads.retain(lead => lead != other)
+      if is_made_lead { @leads.push(other) }
     }
   }
 
   true
+}
+
+// Returns none unless the person is a lead and the tub is on the shelf.
+fn Model.number_to_change(self, person: Person, place: Place, seen: Model) -> Int? {
+  number = try seen.number_at(place)
+  kit = try @kits.get(number)
+  if @leads.has(person) and kit.holder is none { number } else { none }
 }
 
 fn Model.record_tub(edit self, person: Person, action: Str, number: Int) {

@@ -1,6 +1,7 @@
 // Plays shifts against the real server and against the model, and compares them after each step.
 import calls { Edit, Seen }
-import server/scenarios { TestClient }
+import test_tabs { css }
+import server/scenarios { TestClient, kill, start, wait }
 import ./account { signed_in }
 import ./cards { Correction, Line }
 import ./history
@@ -8,17 +9,26 @@ import ./loans
 import ./main { play }
 import ./materials { Material }
 import ./model { Deed, Kit, Model, Packing, Person, Piece, Place, Printed }
-import ./people { invited }
+import ./people { id_of, invited }
 import ./tubs { Tub }
 
-with scenarios
+with scenarios, test_tabs
 
-data Step { person: Person, deed: Deed }
+// How many of the steps that were allowed the person's screen has missed.
+type Lag = Int where 0 <= it <= 3
 
-// What the page has fetched, from which it makes its calls.
-data Screen { tubs: List<Tub>, materials: List<Material> }
+data Step { person: Person, deed: Deed, lag: Lag = 0 }
 
-type Shift { clients: List<TestClient>, ids: Map<Piece, Text> = Map(), model: Model = Model {} }
+// What the page has fetched, from which it makes its calls, and the model as it was then.
+data Screen { tubs: List<Tub>, materials: List<Material>, model: Model }
+
+type Shift {
+  clients: List<TestClient>,
+  ids: Map<Piece, Text> = Map(),
+  user_ids: List<Text> = [],
+  model: Model = Model {},
+  screens: List<Screen> = [],
+}
 
 // It starts with two tubs that are ready, and that share the tray.
 fn Shift.new() -> Shift {
@@ -37,6 +47,8 @@ fn Shift.new() -> Shift {
     shift.model.rules[piece] = rule
   }
 
+  shift.user_ids = Person.all.map(person => id_of(lead, person.name))
+  shift.keep_screen()
   for deed in [Deed.pack(:tray_and_cup), :pack(:everything), :fix(0), :fix(1)] {
     expect shift.take_step(Step { person: :lead, deed })
   }
@@ -44,21 +56,28 @@ fn Shift.new() -> Shift {
   shift
 }
 
+fn Shift.keep_screen(edit self) {
+  reader = copy @clients[0]
+  @screens.push(Screen {
+    tubs: reader.send(Server.tubs.list()),
+    materials: reader.send(Server.materials.list()),
+    model: @model,
+  })
+}
+
 // Returns whether the step was allowed.
 fn Shift.take_step(edit self, step: Step) -> Bool {
-  client = copy @clients[Int(step.person)]
-  screen = Screen {
-    tubs: client.send(Server.tubs.list()),
-    materials: client.send(Server.materials.list()),
-  }
-
-  is_accepted = @send(client, screen, step.deed) catch e {
-    expect e.kind is :invalid | :forbidden | :not_found
+  wait(1s)  // so that two changes of a rule never look alike
+  screen = copy @screens[@screens.size - 1 - step.lag]
+  is_accepted = @send(@clients[Int(step.person)], screen, step.deed) catch e {
+    // A store rule that's broken would refuse it too, but as the server's own fault.
+    expect e.kind is :invalid | :forbidden | :not_found or e.code == "changed_elsewhere"
     false
   }
 
-  expect is_accepted == @model.apply(step.person, step.deed)
+  expect is_accepted == @model.apply(step.person, step.deed, screen.model)
   for person in Person.all { @compare_shelf(person) }
+  if is_accepted { @keep_screen() }
   is_accepted
 }
 
@@ -95,6 +114,9 @@ fn Shift.send(self, client: TestClient, screen: Screen, deed: Deed) -> Bool {
       tub = screen.tub_at(place) else return false
       client.send(Server.tubs.retire(tub.number, Seen.of(tub.details)))
     }
+    :set_lead(other, is_lead) => client.send(
+      Server.people.set_role(@user_ids[Int(other)], if is_lead { :lead } else { :trainer })
+    )
   }
 
   true
@@ -144,17 +166,164 @@ fn Shift.compare_history(self) {
   expect entries.map(it => "{it.person}: {it.action} {it.subject}") == @model.events
 }
 
-// Plays the steps, and returns whether each was allowed.
-fn play_shift(steps: [Step]) -> List<Bool> {
-  var shift = Shift()
-  answers = steps.map(step => shift.take_step(step))
-  shift.compare_history()
-  answers
+// Reads what the page makes of the shelf, which no claim covers.
+fn Shift.compare_page(self, person: Person) {
+  tab = @clients[Int(person)].open_tab("/")
+  kits = @model.kits.keys().sorted().map(number => @model.kits[number])
+  for i, kit in kits {
+    expect (tab.count(css(".tile:nth-child({i + 1}) button")) == 1) == @model.is_ready(kit)
+  }
+
+  held = kits.filter(kit => kit.holder == person)
+  expect (tab.count(css(".alert")) == 1) == held.any(kit => kit.card != @model.right_card(kit))
+  tab.visit("/loans")
+  expect tab.count(css(".tub-panel")) == held.size
+  expect tab.texts(css(".correction"))
+    == held.flat_map(kit => instructions(kit.card, @model.right_card(kit)))
+  tab.close()
 }
 
-type Steps = List<Step> where it.size <= 60
+// A tub that's out has a line for each piece, since it can't be repacked.
+fn instructions(card: [Printed], right: [Printed]) -> List<Text> {
+  var found = List<Text>()
+  for i, was in card {
+    (now, line) = (right[i], "Line {i + 1}")
+    if now.word != was.word {
+      found.push(
+        "{line}: Change “{was.word.name} → {was.chute.label}” to “{now.word.name} → {now.chute.label}”."
+      )
+    } else if now.chute != was.chute {
+      found.push(
+        "{line}: {now.word.name} now goes to {now.chute.label} instead of {was.chute.label}."
+      )
+    }
+  }
 
-test "the server allows, lends, flags and records just what the model does" (steps: Steps) {
+  found
+}
+
+// All that was accepted has to outlast a crash.
+fn Shift.finish(self) {
+  kill()
+  start([])
+  @compare_history()
+  for person in Person.all {
+    @compare_shelf(person)
+    @compare_page(person)
+  }
+}
+
+// Most deeds are the lead's, so if anyone tried them from any screen, little would ever happen.
+data Draw { step: Step, is_by_a_lead: Bool, is_up_to_date: Bool }
+type Draws = List<Draw> where it.size <= 60
+
+test "the server allows, lends, flags and records just what the model does" (draws: Draws) {
   set_time_limit(5m)
-  play(() => { _ = play_shift(steps) })
+  play(() => {
+    var shift = Shift()
+    for draw in draws {
+      var step = copy draw.step
+      if draw.is_by_a_lead { step.person = shift.model.leads[0] }
+      if draw.is_up_to_date { step.lag = 0 }
+      _ = shift.take_step(step)
+    }
+
+    shift.finish()
+  })
+}
+
+// The shifts below are ones that chance seldom reaches. Each step says whether it's allowed, which
+// checks the model too.
+fn play_script(script: [(Step, Bool)]) {
+  play(() => {
+    var shift = Shift()
+    for (step, is_allowed) in script { expect shift.take_step(step) == is_allowed }
+    shift.finish()
+  })
+}
+
+fn may(person: Person, deed: Deed, lag: Lag = 0) -> (Step, Bool) {
+  (Step { person, deed, lag }, true)
+}
+
+fn may_not(person: Person, deed: Deed, lag: Lag = 0) -> (Step, Bool) {
+  (Step { person, deed, lag }, false)
+}
+
+test "a material goes to a third chute, and another is renamed, while their tubs are out" {
+  play_script([
+    may(:amara, :borrow(0)),
+    may(:bruno, :borrow(1)),
+    may(:lead, :move(:tray, :paper)),
+    may(:lead, :move(:tray, :metals)),
+    may(:lead, :rename(:can, :pouch)),
+    may_not(:lead, :fix(0)),
+  ])
+}
+
+test "a confirmation from a screen that's behind doesn't cover a third chute, a name or a repacking" {
+  play_script([
+    may(:lead, :move(:tray, :paper)),
+    may(:lead, each(Deed.move(:tray, :metals), :rename(:cup, :pouch), :repack(0, :cup_and_tray))),
+    may_not(:lead, :fix(0), lag: 1),
+    may_not(:amara, :borrow(0)),
+    may(:lead, :fix(0)),
+    may(:amara, :borrow(0)),
+  ])
+}
+
+test "two materials that swap names flag their lines, though every name is still on the card" {
+  play_script([
+    may_not(:lead, :rename(:cup, :can)),
+    may(:lead, :rename(:cup, :pouch)),
+    may(:lead, :rename(:can, :cup)),
+    may(:lead, :rename(:cup, :can)),
+    may_not(:amara, :borrow(1)),
+  ])
+}
+
+test "a screen that's behind can't end a later loan, or reach the tub that took a retired one's place" {
+  play_script([
+    may(:amara, :borrow(0)),
+    may(:amara, :give_back(0)),
+    may(:bruno, :borrow(0)),
+    may(:lead, :give_back(0), lag: 2),
+    may(:bruno, :give_back(0)),
+    may(:lead, :retire(0)),
+    may_not(:amara, :borrow(0), lag: 1),
+    may(:bruno, :give_back(0), lag: 2),
+    may(:lead, :pack(:just_tray)),
+    may_not(:amara, :borrow(1)),
+  ])
+}
+
+test "a lead's screen that's behind can't undo or retire what another lead has done" {
+  play_script([
+    may(:lead, :set_lead(:amara, true)),
+    may(:amara, :repack(0, :cup_and_can)),
+    may_not(:lead, :repack(0, :just_tray), lag: 1),
+    may_not(:lead, :retire(0), lag: 1),
+    may(:amara, :rename(:tray, :pouch)),
+    may_not(:lead, :rename(:tray, :tray), lag: 1),
+    may(:amara, :move(:cup, :film)),
+    may(:amara, :move(:cup, :paper)),
+    may_not(:lead, :move(:cup, :metals), lag: 2),
+  ])
+}
+
+test "the lead's powers go with the role, and a former lead can still return their own tub" {
+  play_script([
+    may(:lead, :borrow(0)),
+    may(:bruno, :borrow(1)),
+    may_not(:amara, :set_lead(:amara, true)),
+    may(:lead, :set_lead(:amara, true)),
+    may(:amara, :set_lead(:lead, false)),
+    may_not(:amara, :set_lead(:amara, false)),
+    may_not(:lead, :move(:tray, :paper), lag: 1),
+    may(:amara, :move(:tray, :paper)),
+    may_not(:lead, :give_back(1)),
+    may(:lead, :give_back(0)),
+    may_not(:lead, :fix(0)),
+    may(:amara, :fix(0)),
+  ])
 }
