@@ -78,7 +78,10 @@ pub fn Model.apply(edit self, person: Person, deed: Deed, seen: Model) -> Bool {
     }
     :move(piece, chute) => {
       if not is_lead or @rules[piece].chute == chute { return false }
-      if seen.rules[piece] != @rules[piece] or seen.moves.get(piece) != @moves.get(piece) { return false }
+      if seen.rules[piece] != @rules[piece] or seen.moves.get(piece) != @moves.get(piece) {
+        return false
+      }
+
       @rules[piece].chute = chute
       @moves.get_or_insert(piece, 0) += 1
       @events.push("{person.name}: Rule changed {@rules[piece].word.name}")

@@ -1,5 +1,6 @@
 // Plays shifts against the real server and against the model, and compares them after each step.
 import calls { Edit, Seen }
+import tasks
 import test_tabs { css }
 import server/scenarios { TestClient, kill, start, wait }
 import ./account { signed_in }
@@ -69,16 +70,19 @@ fn Shift.keep_screen(edit self) {
 fn Shift.take_step(edit self, step: Step) -> Bool {
   wait(1s)  // so that two changes of a rule never look alike
   screen = copy @screens[@screens.size - 1 - step.lag]
-  is_accepted = @send(@clients[Int(step.person)], screen, step.deed) catch e {
-    // A store rule that's broken would refuse it too, but as the server's own fault.
-    expect e.kind is :invalid | :forbidden | :not_found or e.code == "changed_elsewhere"
-    false
-  }
-
+  is_accepted = @is_accepted(step, screen)
   expect is_accepted == @model.apply(step.person, step.deed, screen.model)
   for person in Person.all { @compare_shelf(person) }
   if is_accepted { @keep_screen() }
   is_accepted
+}
+
+fn Shift.is_accepted(self, step: Step, screen: Screen) -> Bool {
+  @send(@clients[Int(step.person)], screen, step.deed) catch e {
+    // A store rule that's broken would refuse it too, but as the server's own fault.
+    expect e.kind is :invalid | :forbidden | :not_found or e.code == "changed_elsewhere"
+    false
+  }
 }
 
 // Returns false if the screen has no tub to do it to.
@@ -161,9 +165,9 @@ fn lines(card: [Printed]) -> List<Line> {
   card.map(line => Line { material: line.word.name, chute: line.chute })
 }
 
-fn Shift.compare_history(self) {
+fn Shift.events(self) -> List<Text> {
   entries = @clients[0].send(Server.history.recent()).reversed()
-  expect entries.map(it => "{it.person}: {it.action} {it.subject}") == @model.events
+  entries.map(it => "{it.person}: {it.action} {it.subject}")
 }
 
 // Reads what the page makes of the shelf, which no claim covers.
@@ -206,7 +210,7 @@ fn instructions(card: [Printed], right: [Printed]) -> List<Text> {
 fn Shift.finish(self) {
   kill()
   start([])
-  @compare_history()
+  expect @events() == @model.events
   for person in Person.all {
     @compare_shelf(person)
     @compare_page(person)
@@ -326,4 +330,61 @@ test "the lead's powers go with the role, and a former lead can still return the
     may_not(:lead, :fix(0)),
     may(:amara, :fix(0)),
   ])
+}
+
+// Sends two steps at once. The answers, the history and the shelf have to be as if one came first.
+fn Shift.race(self, steps: [Step]) {
+  screen = copy @screens[@screens.size - 1]
+  simulate(only: [], () => {
+    answers = tasks.map_index(2, i => @is_accepted(steps[i], screen))
+    events = @events()
+    var outcomes = List<Model>()
+    for order in [[0, 1], [1, 0]] {
+      var after = copy @model
+      has_same_answers =
+        order.all(i => after.apply(steps[i].person, steps[i].deed, screen.model) == answers[i])
+      if has_same_answers and after.events == events { outcomes.push(after) }
+    }
+
+    expect not outcomes.is_empty()
+    Shift { ..self, model: outcomes[0] }.compare_shelf(:bruno)
+  })
+}
+
+// Amara is a second lead, Bruno has the second tub, and the first is ready.
+fn play_race(first: Step, second: Step) {
+  play(() => {
+    var shift = Shift()
+    expect shift.take_step(by(:lead, :set_lead(:amara, true)))
+    expect shift.take_step(by(:bruno, :borrow(1)))
+    shift.race([first, second])
+  })
+}
+
+fn by(person: Person, deed: Deed) -> Step { Step { person, deed } }
+
+test "someone borrows a tub just as it's repacked or retired, or its holder returns it" {
+  set_time_limit(5m)
+  (other, place) = each(
+    (by(:lead, :repack(0, :just_tray)), 0),
+    (by(:lead, :retire(0)), 0),
+    (by(:bruno, :give_back(1)), 1),
+  )
+  play_race(by(:amara, :borrow(place)), other)
+}
+
+test "a lead changes a rule just as another changes it, confirms a card or demotes them" {
+  set_time_limit(5m)
+  other = each(Deed.move(:tray, :metals), :fix(0), :set_lead(:lead, false))
+  play_race(by(:lead, :move(:tray, :paper)), by(:amara, other))
+}
+
+test "a holder returns a tub just as the lead checks it in" {
+  set_time_limit(5m)
+  play_race(by(:bruno, :give_back(1)), by(:lead, :give_back(1)))
+}
+
+test "of two leads who demote each other at once, one is left" {
+  set_time_limit(5m)
+  play_race(by(:lead, :set_lead(:amara, false)), by(:amara, :set_lead(:lead, false)))
 }
