@@ -1,11 +1,14 @@
 import server/access_test { Customer }
-import server/scenarios { anonymous }
+import server/scenarios { Reply, TestClient, anonymous, checkpoint }
 import server/two_worlds
-import ./account { signed_in }
+import ./account { mailed_code, signed_in }
+import ./loans { return_call }
 import ./main { play }
 import ./materials
 import ./people { id_of, invited }
-import ./tubs
+import ./reset
+import ./samples { Plant, sample_plant }
+import ./tubs { confirm }
 
 // This fails if a trainer can see or change what's another's, or use what's only for the quality
 // lead. It finds each export by itself. What's meant for everyone is listed as `:shared`.
@@ -34,6 +37,35 @@ test "only the lead can tell what someone's email address is" with scenarios {
       () => lead.post_call(Server.people.invite("Ann", "amy@example.com", :trainer)),
     )
   })
+}
+
+// An invitation is in no loan, card or event. So here Ann joins, and leaves her mark on each.
+test "nothing that someone does gives their email address away" with scenarios {
+  set_time_limit(5m)
+
+  // The outsider tries Ann's own password, which has to work. The test above covers a wrong one.
+  two_worlds.run(play, except: ["POST /_calls/account/sign_in"], worlds => {
+    Plant { lead, bruno, .. } = sample_plant()
+    _ = worlds.secretly_either(
+      owner: lead,
+      outsiders: [copy bruno],
+      () => join_and_work(lead, "ann"),
+      () => join_and_work(lead, "amy"),
+    )
+    expect bruno.send(Server.loans.borrow(1)) fails e and e.kind is :invalid
+    expect bruno.send(return_call(bruno, 1)) fails e and e.kind is :forbidden
+  })
+}
+
+fn join_and_work(lead: TestClient, mailbox: Str) -> Reply {
+  since = checkpoint()
+  lead.send(Server.people.invite("Ann", "{mailbox}@example.com", :lead))
+  anonymous().send(Server.reset.set_password(mailed_code(mailbox, since), "a-password"))
+  ann = signed_in(mailbox)
+  confirm(ann, 1)
+  ann.send(Server.loans.borrow(2))
+  lead.send(return_call(lead, 2))
+  ann.post_call(Server.loans.borrow(1))
 }
 
 // This lists what a trainer may use after `except`, so that a new route is refused too.
