@@ -14,6 +14,11 @@ export mutation borrow(user: User, edit db: State, edit tx: Tx, number: Int) {
   claim succeeds == (old db).can_lend(number)
   claim if succeeds { db.tubs.row(number)?.loan?.holder_id == user.id }
 
+  // `give_back` tells one loan from the next by its id, so that has to be a new one.
+  claim if succeeds {
+    any Tx.new_id() returned id { db.tubs.row(number)?.loan?.id == id }
+  }
+
   // The loan is all that's new, in this tub or any other.
   claim db.changes_only_tub(old db, number)
   claim if succeeds {

@@ -23,6 +23,20 @@ pub fn Material.new(id: Str, saved: state.Material) -> Material {
 }
 
 export query list(_user: User, db: State) -> List<Material> {
+  // Every material is listed with today's chute, just as `change_rule` expects to get it back.
+  claim succeeds and every id: Text {
+    if db.materials.row(id) is not none {
+      any material in result { material.id == id }
+    }
+  }
+
+  claim succeeds and every material in result {
+    db.materials.row(material.id) is some(saved)
+      and material == Material(material.id, saved)
+      and material.details.name == saved.name
+      and material.chute == saved.chute
+  }
+
   all = db.materials.all().map(row => Material(row.key(), row.value()))
   all.sorted_by(material => unicode.lower(material.details.name))
 }
