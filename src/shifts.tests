@@ -20,6 +20,8 @@ type Lag = Int where 0 <= it <= 3
 
 data Step { person: Person, deed: Deed, lag: Lag = 0 }
 
+fn by(person: Person, deed: Deed) -> Step { Step { person, deed } }
+
 // What the page has fetched, from which it makes its calls, and the model as it was then.
 data Screen { tubs: List<Tub>, materials: List<Material>, model: Model }
 
@@ -217,19 +219,27 @@ fn Shift.finish(self) {
   }
 }
 
-// Most deeds are the lead's, so if anyone tried them from any screen, little would ever happen.
-data Draw { step: Step, is_by_a_lead: Bool, is_up_to_date: Bool }
-type Draws = List<Draw> where it.size <= 60
+// Evenly drawn steps are mostly refused, or leave every tub flagged, so that few are ever lent. So
+// half of them are a lead's, and each follows a routine one from a screen that's up to date.
+type Routine = borrow | give_back | fix
+data Draw { routine: Routine, place: Place, step: Step, is_by_a_lead: Bool }
+type Draws = List<Draw> where 10 <= it.size <= 30
 
 test "the server allows, lends, flags and records just what the model does" (draws: Draws) {
   set_time_limit(5m)
   play(() => {
     var shift = Shift()
     for draw in draws {
-      var step = copy draw.step
-      if draw.is_by_a_lead { step.person = shift.model.leads[0] }
-      if draw.is_up_to_date { step.lag = 0 }
-      _ = shift.take_step(step)
+      lead = shift.model.leads[0]
+      _ = shift.take_step(match draw.routine {
+        :borrow => by(draw.step.person, :borrow(draw.place))
+        :give_back => by(lead, :give_back(draw.place))
+        :fix => by(lead, :fix(draw.place))
+      })
+
+      _ = shift.take_step(
+        if draw.is_by_a_lead { Step { ..draw.step, person: lead } } else { draw.step }
+      )
     }
 
     shift.finish()
@@ -360,8 +370,6 @@ fn play_race(first: Step, second: Step) {
     shift.race([first, second])
   })
 }
-
-fn by(person: Person, deed: Deed) -> Step { Step { person, deed } }
 
 test "someone borrows a tub just as it's repacked or retired, or its holder returns it" {
   set_time_limit(5m)
