@@ -12,26 +12,56 @@ Open http://127.0.0.1:8081 and sign in with those details, which make you the qu
 Real trainers are invited from **People**, in the account menu, and `stet run` prints the mail. Any quality lead can demote or disable another.
 
 ## What's proved and what's tested
-`stet prove` shows these, for calls that don't panic, and trusting Stet's store.
+### Proved
+`stet prove` shows these, for calls that don't panic. It trusts Stet's store, and that signing in gives the right person and role.
 
 For every mutation, including any that's added later (src/rules.stet):
 - Only a quality lead can add a material, change a rule, confirm a card, or add, edit or retire a tub.
 - A tub is only lent from the shelf, with a current card, to whoever asked. So two people can't both get it.
 - All that can happen to a tub that's out is a return, by its holder or a quality lead.
 - A card is only ever replaced by a current one.
+- A tub's materials exist, and its number is never used again.
+- Each change of rule, and each loan, return or other change to a tub, adds an event that says what was done, to what, by whom and when. The exception is tubs that are added to a library that had no materials, as the samples are.
 - The history is only ever added to.
 
-For the functions that do the work:
+For today's mutations:
 - Borrowing succeeds exactly when the tub is on the shelf and its card is current.
-- A return is refused only if a trainer tries to end someone else's loan. It leaves the tub's card and the rules as they were, so any flag stays, and it doesn't end a later loan of that tub.
-- After a rule change, no card that sends that material elsewhere counts as current.
-- A card has no corrections exactly when it's current. Each line with a wrong chute gets one, with today's chute.
-- A confirmed card is current, and is the one that the lead's page sent back.
+- A return is refused only if a trainer tries to end someone else's loan. It leaves the tub's card and the rules as they were, so any flag stays. It ends only the loan that it names, and each loan gets a new id from the store. It can't panic unless the store makes an id twice.
+- A rule change is accepted exactly when a lead sends a different chute, from a screen that shows the material as it is. Afterward, no card that sends that material elsewhere counts as current.
+- A confirmation is accepted exactly when it's a lead's, the tub is on the shelf, and the card that they were shown is unchanged. That's the card that's saved, and it's current.
+- A new tub is held back. Editing a tub or a material changes no card and no chute.
+- Each mutation in src/loans.stet, src/tubs.stet and src/materials.stet changes its own tub or material, and no other. A loan, a return, a rule change or a confirmation adds just one event, and a repeated return adds none.
 
-The rest is only tested, by `stet test --thorough --scripts`. That includes everything that the page shows, such as the correction on a holder's loan, and also signing in, who can see email addresses, what the history says, and what happens in a race, a lost reply or a crash. src/model.tests compares the server with a plain model of the brief. Nothing can check that the paper card in a tub is the one that the lead confirmed.
+For what the page is sent:
+- The shelf can always be listed, and has every tub once, with the materials that it holds.
+- A tub is marked as ready exactly when borrowing it would succeed, and as yours exactly when you hold it.
+- A tub has one correction for each line of its card that's wrong, with the words that it needs, and no others.
+- Every material is listed with today's chute.
+- The history's entries are real events, newest first, and there are 1,000 unless fewer have happened.
+
+For several calls in a row, with nobody else's in between (src/journeys.stet):
+- No tub is ever stuck. The lead can check it in and confirm the card that they're shown, and then anyone can borrow it.
+- If a rule change makes a line wrong while its tub is out, the holder is sent that line's correction. Their return works, and the next person is refused.
+
+The proofs stop at the server's reply, and say nothing of what the page draws or sends. The rules for every mutation are about changes, and not about rows that another release saved.
+
+### Checked in other ways
+- On every change, at run time: the rules for every mutation again, and that only a lead sets someone else's name.
+- When a new release starts: that the saved tubs' materials exist.
+- By the compiler: that only the files for accounts can look up an email address, and that no change skips its proof (package.stet).
+
+### Only tested
+`stet test --thorough --scripts` covers the rest:
+- Everything that the page shows, such as the Borrow button, the correction on a holder's loan and the holder's name.
+- Signing in, invitations and changes of role, and that no reply gives a trainer or a visitor someone's email address.
+- That a valid new material or a valid edit is accepted, that an edit from a screen that's behind isn't, and that two materials can't share a name.
+- An event's detail, such as which lines were fixed, and that the 1,000 listed are the latest.
+- What happens in a race, a lost reply or a crash. Each race is tried in only some of its orders.
+
+src/shifts.tests compares the server with a plain model of the brief (src/model.tests), in which rules, names, contents and leads change, and people act from screens that are behind. Nothing can check that the paper card in a tub is the one that the lead confirmed.
 
 ## Reading the code
-Start with src/state.stet, src/rules.stet and src/loans.stet. The other files in src/ export what the screens in site/src/ call. No table is private, since everyone who has signed in may see them all, and email addresses are kept with Stet's accounts.
+Start with src/state.stet, src/rules.stet and src/loans.stet. Most of the other files in src/ export what the screens in site/src/ call. No table is private, since everyone who has signed in may see them all, and email addresses are kept with Stet's accounts.
 
 The page uses Stet's look, data tables, dialogs, menus, toasts, MultiSelect, avatars and icons. It leaves out these parts:
 - extra/sortable, for dragging a material between chutes. A rule change holds tubs back, so it has a dialog that lists them first.

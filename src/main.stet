@@ -11,7 +11,7 @@ import server/config
 import server/earlier_pages
 import server/http
 import server/saved_state
-import ./journeys
+import ./journeys  // so that it's proved
 import ./people
 import ./routes
 import ./state { database }

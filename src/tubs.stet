@@ -216,8 +216,7 @@ export mutation confirm_card(
   number: Int,
   seen: Seen<Card>,
 ) {
-  // The rules would all hold if a flagged tub could never be fixed, so this says exactly when it
-  // is.
+  // The rules would all hold if no card could be confirmed, so this says exactly when one can.
   claim succeeds
     == (roles.is_lead(user.role)
       and (old db).tubs.row(number) is some(asked)
