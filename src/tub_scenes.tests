@@ -2,7 +2,9 @@
 import test_tabs { BrowserTab, css }
 import server/scenarios
 import ./main { play }
+import ./materials
 import ./samples { sample_plant }
+import ./tubs { tub }
 
 with scenarios, test_tabs
 
@@ -59,6 +61,36 @@ test "taking out a middle piece lists each line that moves" {
       "Line 2: Change “Foil pouch → Residue” to “Toothpaste tube → Residue”.",
       "Line 3: Remove “Toothpaste tube → Residue”.",
     ]
+  })
+}
+
+test "the lead can empty a tub and fill it afresh, but can't save it empty" {
+  play(() => {
+    lead = sample_plant().lead
+    tab = lead.open_tab("/tubs/7")
+    tab.click("Edit")
+    for name in ["Shopping bag", "Foil pouch", "Toothpaste tube"] { tab.click("Remove: {name}") }
+    tab.click("Save")
+    expect tab.has_text(css("dialog"), "Choose from 1 to 12 different materials.")
+    pick_material(tab, "Jam jar")
+    tab.click("Save")
+    expect tub(lead, 7).details.contents == ["jam_jar"]
+  })
+}
+
+test "a lead who picks a 13th material is told the limit, and can take one out" {
+  play(() => {
+    lead = sample_plant().lead
+    picked = copy lead.send(Server.materials.list())[..13]
+    tab = lead.open_tab("/")
+    tab.click("Pack a tub")
+    tab.type("Name", "Big")
+    for material in picked { pick_material(tab, material.details.name) }
+    tab.click("Add tub")
+    expect tab.has_text(css("dialog"), "Choose from 1 to 12 different materials.")
+    tab.click("Remove: {picked[0].details.name}")
+    tab.click("Add tub")
+    expect tub(lead, 9).details.contents == picked[1..].map(material => material.id)
   })
 }
 
