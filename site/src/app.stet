@@ -1,5 +1,9 @@
 // The page. Each screen is a view with an address. To add one, write it in a file of its own and
 // import that file here.
+
+// No press or entry may break a `where`, an index or a sum, in any screen.
+must only panic explicitly
+
 import calls { CallError }
 import site
 import ./layout { Layout }
