@@ -6,7 +6,7 @@ pub data Line { material: Text, chute: Chute }
 
 // A line to fix, counting from 1. `printed` is none if the card lacks that line, and `correct` is
 // none if it shouldn't have it.
-pub data Correction { key number: Int, printed: Line?, correct: Line? }
+pub data Correction { key number: Size, printed: Line?, correct: Line? }
 
 // Compares what a card says with what it should say.
 pub fn corrections(printed: [Line], correct: [Line]) -> List<Correction> {

@@ -59,14 +59,12 @@ pub view Piece(shape: Shape, color: Color) {
 const max_pieces_drawn = 6
 
 pub view TubPicture(tub: Tub) {
-  live drawn = tub.pieces[..min(tub.pieces.size, max_pieces_drawn)]
-
   <TubDrawing
     color={tub.details.color}
     mark="{tub.number}"
     is_flagged={not tub.card.corrections.is_empty()}
   >
-    for piece in @drawn {
+    for i, piece in tub.pieces if i < max_pieces_drawn {
       <Piece shape={piece.details.shape} color={piece.details.color}/>
     }
   </TubDrawing>

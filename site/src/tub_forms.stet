@@ -96,6 +96,12 @@ view TubFields(edit draft: Draft<Details>) {
     @draft.contents.filter_map(id => @options.first_where(option => option.value == id.text()))
   var search = ""
 
+  // This edits the draft's rows, since there may be too few or too many until the form is saved.
+  fn choose(picked: [combobox.Option]) {
+    @draft.contents.clear()
+    for option in picked { @draft.contents.add().set(option.value) }
+  }
+
   <Field label="Name" value={edit @draft.name} required autocomplete="off"/>
   <Field label="What it teaches" value={edit @draft.about} autocomplete="off"/>
   <div class="stack" style.gap="0.4rem">
@@ -106,7 +112,7 @@ view TubFields(edit draft: Draft<Details>) {
       chosen={@chosen}
       options={@options.filter(option => text_search.contains(option.label, @search))}
       on.search={@search = value}
-      on.change={@draft.contents.set(value.map(option => option.value))}
+      on.change={choose(value)}
     />
   </div>
   <ColorPicker color={edit @draft.color}/>
