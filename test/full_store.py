@@ -1,0 +1,77 @@
+#!/usr/bin/env python3
+# Fills the built server's memory, and checks that a tub can still be returned.
+import http.client, json, os, subprocess, time, uuid
+from concurrent.futures import ThreadPoolExecutor
+
+PORT = int(os.environ["PORT"])
+PASSWORD = "a-password"
+NO_ROOM = 507
+
+
+def call(cookie, path, **arguments):
+    connection = http.client.HTTPConnection("127.0.0.1", PORT, timeout=60)
+    headers = {
+        "content-type": "application/json",
+        "cookie": cookie,
+        "idempotency-key": str(uuid.uuid4()),
+        "origin": f"http://127.0.0.1:{PORT}",
+    }
+    connection.request("POST", f"/_calls/{path}", json.dumps(arguments), headers)
+    return connection.getresponse()
+
+
+def send(cookie, path, **arguments):
+    reply = call(cookie, path, **arguments)
+    assert reply.status == 200, f"{path} got {reply.status}: {reply.read()}"
+    return json.load(reply)
+
+
+def sign_in(name):
+    for _ in range(300):
+        try:
+            reply = call("", "account/sign_in", email=f"{name}@example.com", password=PASSWORD)
+            return reply.getheader("set-cookie").split(";")[0]
+        except ConnectionRefusedError:
+            time.sleep(0.1)
+    raise AssertionError("the server didn't start")
+
+
+def give_back(returner, number):
+    loan = send(returner, "tubs/one", number=number)["loan"]
+    send(returner, "loans/give_back", number=number, loan_id=loan["id"])
+    assert send(returner, "tubs/one", number=number)["is_ready"]
+
+
+# A long history would do too, but the largest tubs fill it sooner.
+def fill_until_borrowing_is_refused(lead, trainer):
+    details = {"name": "🧴" * 40, "about": "🧴" * 200, "color": "red", "contents": ["jam_jar"]}
+    with ThreadPoolExecutor(8) as pool:
+        for _ in range(1_000):
+            list(pool.map(lambda _: call(lead, "tubs/add", details=details).read(), range(100)))
+            if call(trainer, "loans/borrow", number=3).status == NO_ROOM:
+                return
+            give_back(trainer, 3)
+    raise AssertionError("the store never filled up")
+
+
+def check():
+    lead = sign_in("lead")
+    send(lead, "samples/load", password=PASSWORD)
+    amara = sign_in("amara")
+    for number in 1, 2:
+        send(amara, "loans/borrow", number=number)
+
+    fill_until_borrowing_is_refused(lead, amara)
+    give_back(amara, 1)
+    give_back(lead, 2)
+
+
+settings = {"ADMIN_EMAIL": "lead@example.com", "ADMIN_PASSWORD": PASSWORD, "STET_MEMORY": "64M"}
+server = subprocess.Popen(
+    [os.environ["PROGRAM"]], env=os.environ | settings, stderr=subprocess.DEVNULL
+)
+try:
+    check()
+finally:
+    server.terminate()
+    server.wait()
