@@ -74,6 +74,9 @@ export mutation give_back(user: User, edit db: State, edit tx: Tx, number: Int, 
   loan = copy (tub.loan else return)
   if loan.id != loan_id { return }
   access.check_may_return(user, loan)
+
+  // A full store refuses new loans, so this can only happen once more for each tub.
+  tx.allow_when_full()
   detail = if access.holds(user, loan) { "" } else { "For {account.name_of(db, loan.holder_id)}" }
   history.record_tub(edit db, edit tx, :returned, number, tub, detail)
   tub.loan = none
