@@ -66,6 +66,7 @@ def check():
     give_back(lead, 2)
 
 
+os.nice(19)  # Scripts run side by side, and play.sh's Chromium can fail on a busy machine.
 settings = {"ADMIN_EMAIL": "lead@example.com", "ADMIN_PASSWORD": PASSWORD, "STET_MEMORY": "64M"}
 server = subprocess.Popen(
     [os.environ["PROGRAM"]], env=os.environ | settings, stderr=subprocess.DEVNULL
