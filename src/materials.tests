@@ -1,8 +1,10 @@
 import test_tabs { css }
 import server/scenarios { TestClient, anonymous, wait }
 import ./account { signed_in }
+import ./loans
 import ./main { play }
 import ./people { invited }
+import ./samples { sample_plant }
 
 with scenarios
 
@@ -70,5 +72,27 @@ test "two materials can't share a name, however it's typed" {
     expect lead.send(Server.materials.add(twin, :film)) fails e and e.message == refusal
     expect lead.send(Server.materials.update(id, Edit.of(cup, twin))) fails e
       and e.message == refusal
+  })
+}
+
+test "a character that can't be seen doesn't make a name a different one" {
+  play(() => {
+    lead = signed_in("lead")
+    _ = lead.send(Server.materials.add(Details { name: "Black tray", tip: "" }, :plastics))
+    twin = Details { name: "Black\u{200b} tray", tip: "" }
+    expect lead.send(Server.materials.add(twin, :film)) fails e
+      and e.message == "There's already a material called Black tray."
+  })
+}
+
+test "a stray space after a material's name doesn't hold its tubs back" with test_tabs {
+  play(() => {
+    plant = sample_plant()
+    tab = plant.lead.open_tab("/rules")
+    tab.click("Edit Black tray")
+    tab.type("Name", "Black tray ")
+    tab.click("Save")
+    expect plant.amara.open_tab("/cards").texts(css(".correction")).is_empty()
+    plant.amara.send(Server.loans.borrow(1))
   })
 }
