@@ -4,7 +4,9 @@ import ./account { signed_in }
 import ./loans
 import ./main { play }
 import ./people { invited }
+import ./retyping { Retyping }
 import ./samples { sample_plant }
+import ./tubs { confirm, tub }
 
 with scenarios
 
@@ -94,5 +96,32 @@ test "a stray space after a material's name doesn't hold its tubs back" with tes
     tab.click("Save")
     expect plant.amara.open_tab("/cards").texts(css(".correction")).is_empty()
     plant.amara.send(Server.loans.borrow(1))
+  })
+}
+
+fn rename(lead: TestClient, id: Str, name: Name) {
+  all = lead.send(Server.materials.list())
+  was = copy (all.first_where(material => material.id == id) else panic("not listed")).details
+  _ = lead.send(Server.materials.update(id, Edit.of(was, Details { ..was, name })))
+}
+
+test "a name is the same name however it's typed" (first: Retyping, second: Retyping) {
+  set_time_limit(5m)
+  play(() => {
+    (lead, retyped) = (signed_in("lead"), Details { name: second.apply("Café cup"), tip: "" })
+    id = lead.send(Server.materials.add(Details { name: first.apply("Café cup"), tip: "" }, :paper))
+    confirm(lead, lead.send(Server.tubs.add(tubs.Details {
+      name: "Cups",
+      about: "",
+      contents: [id],
+    })))
+
+    expect lead.send(Server.materials.add(retyped, :film)) fails e and e.kind is :invalid
+
+    // The tub is held back just while its card reads differently from the rule.
+    for (name, is_ready) in [(retyped.name, true), ("Cafe cup", false), (retyped.name, true)] {
+      rename(lead, id, name)
+      expect tub(lead, 1).is_ready == is_ready
+    }
   })
 }
