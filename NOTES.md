@@ -38,7 +38,8 @@ The history:
 
 ## Other rules that a user would notice
 - Loans have no due date, and a trainer may hold any number of tubs.
-- Two materials can't share a name, whatever its case or spacing. A material can be edited, but not removed.
+- Two materials can't share a name, whatever its case or spacing. Stray spaces and invisible characters are dropped from a material's name, so they flag nothing.
+- A material can be edited, but not removed.
 - A tub holds from 1 to 12 different materials, so that its card fits on one sheet.
 - A new tub is held back until its first card is confirmed.
 - Changing what's in a tub, or renaming a material, flags the lines that no longer match.

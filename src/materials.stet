@@ -7,6 +7,7 @@ import ../share/looks { Color, Shape }
 import ./access
 import ./history
 import ./roles
+import ./spelling
 import ./state { Name, Note, RuleChange, State }
 
 // What the lead can edit without changing a rule.
@@ -53,11 +54,13 @@ export mutation add(
       and (old db).materials.row(result) is none
       and db.materials.row(result) is some(added)
       and added.chute == chute
-      and Details(added) == details
+      and added.name == spelling.tidy(details.name)
+      and Details(added) == Details { ..details, name: added.name }
   }
 
   access.check_lead(user, "add a material")
-  Details { name, tip, shape, color } = details
+  Details { tip, shape, color, .. } = details
+  name = tidy_name(details.name)
   id = tx.new_id()
   check_name_is_free(db, name, id)
   db.materials.insert(id, state.Material { name, tip, shape, color, chute })
@@ -71,11 +74,15 @@ export mutation update(user: User, edit db: State, id: Text, change: Edit<Detail
 
   access.check_lead(user, "edit a material")
   saved = db.material(id)
-  details = change.over(Details(saved))
-  Details { name, tip, shape, color } = details
+  Details { name: typed, tip, shape, color } = change.over(Details(saved))
+
+  // A name that looks the same stays as it's printed, even if that was never tidied.
+  is_renamed = spelling.tidy(typed) != spelling.tidy(saved.name)
+  name = if is_renamed { tidy_name(typed) } else { saved.name }
   check_name_is_free(db, name, id)
-  db.materials.put(id, state.Material { ..saved, name, tip, shape, color })
-  details
+  edited = state.Material { ..saved, name, tip, shape, color }
+  db.materials.put(id, edited)
+  Details(edited)
 }
 
 export mutation change_rule(
@@ -137,10 +144,12 @@ export mutation change_rule(
 fn check_name_is_free(db: State, name: Str, id: Str) {
   for row in db.materials.all() {
     other = row.value().name
-    if row.key() != id and name_key(other) == name_key(name) {
+    if row.key() != id and spelling.are_alike(other, name) {
       fail calls.invalid("There's already a material called {other}.")
     }
   }
 }
 
-fn name_key(name: Str) -> Text { unicode.name_key(unicode.words(name).join(" ")) }
+fn tidy_name(typed: Str) -> Name {
+  Name.of(spelling.tidy(typed)) else fail calls.invalid("Enter a name of up to 40 characters.")
+}

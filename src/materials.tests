@@ -125,3 +125,11 @@ test "a name is the same name however it's typed" (first: Retyping, second: Rety
     }
   })
 }
+
+test "a name of which nothing can be seen is refused" {
+  play(() => {
+    unseen = Details { name: "\u{200e}", tip: "" }
+    expect signed_in("lead").send(Server.materials.add(unseen, :film)) fails e
+      and e.message == "Enter a name of up to 40 characters."
+  })
+}
