@@ -3,6 +3,7 @@ import test_tabs { BrowserTab, open_tab }
 import server/scenarios { Checkpoint, TestClient, anonymous, as_user, becomes_true, last_as_reply }
 import ./main { play }
 import ./people { invited }
+import ./samples { sample_plant }
 
 // Returns the code in the newest mail to them, which starts with a link that ends in it.
 pub fn mailed_code(name: Str, since: Checkpoint) -> Text {
@@ -48,5 +49,17 @@ test "the first lead gives themselves a name, but not a blank one" with scenario
     tab.type("Your name, as others see it", "Dana Reyes")
     tab.click("Change name")
     expect lead.send(Server.account.my_name()) == "Dana Reyes"
+  })
+}
+
+test "a trainer can't take someone else's name, and so borrow in it" with scenarios, test_tabs {
+  play(() => {
+    plant = sample_plant()
+    tab = plant.amara.open_tab("/account")
+    tab.type("Your name, as others see it", "Bruno Silva")
+    tab.click("Change name")
+    tab.visit("/")
+    tab.click("Borrow Lunch rush")
+    expect plant.lead.open_tab("/tubs/1").is_visible("With Amara Okafor")
   })
 }
