@@ -1,5 +1,7 @@
+import calls { Edit }
+import tasks
 import test_tabs { css }
-import server/scenarios { TestClient, anonymous, checkpoint }
+import server/scenarios { TestClient, anonymous, checkpoint, start }
 import ./account { mailed_code, signed_in }
 import ./main { play }
 import ./people
@@ -62,5 +64,38 @@ test "a lead can disable another, even the first, but not themselves" with scena
     expect first.send(Server.people.list()) fails e and e.kind is :signed_out
     expect ann.send(Server.people.set_disabled(id_of(ann, "ann"), true)) fails e
       and e.kind is :forbidden
+  })
+}
+
+test "the lead can't invite someone under a name that's taken, but can invite them again"
+    with scenarios {
+  play(() => {
+    lead = signed_in("lead")
+    for _ in 0..2 {
+      lead.send(Server.people.invite("Ann Lee", "ann@example.com", :trainer))
+    }
+
+    expect lead.send(Server.people.invite("ann lee", "lee@example.com", :trainer)) fails e
+      and e.message == "Someone is already called Ann Lee. Add something to tell the two apart."
+    expect lead.send(Server.people.list()).size == 2
+  })
+}
+
+test "of two people who ask for one name at once, exactly one gets it" with scenarios {
+  play(() => {
+    askers = [invited("ann"), invited("bo")]
+    renamings = ["ann", "bo"].map(name => Server.account.rename(Edit.of(name, "Cy")))
+    simulate(only: [], () => {
+      statuses = tasks.map_index(2, i => askers[i].post_call(renamings[i]).status())
+      expect statuses.sorted() == [200, 400]
+    })
+  })
+}
+
+test "a new ADMIN_EMAIL adds a lead, under a name that's free" with scenarios {
+  play(() => {
+    _ = invited("ann").send(Server.account.rename(Edit.of("ann", "quality lead 2")))
+    start(["ADMIN_EMAIL=rescue@example.com"])
+    expect signed_in("rescue").send(Server.account.my_name()) == "Quality lead 3"
   })
 }

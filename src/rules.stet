@@ -14,6 +14,15 @@ pub State is saved_state.Stored {
     only_own_name = names.all_changes(before.names, (id, _, _) => id == tx.user_id)
     tx.guard_rule("only the quality lead can set someone else's name", only_own_name or is_lead)
 
+    names_differ = names.all_changes(before.names, (id, was, now) => {
+      name = now else return true
+      was == now or names.all()
+        .to_list()
+        .all(((other_id, other)) => { other_id == id or not spelling.are_alike(other, name) })
+    })
+
+    tx.guard_rule("nobody is given a name that someone else has", names_differ)
+
     lead_sets_rules = tx.keeps_rule(
       "only the quality lead can add a material or change a rule",
       materials.all_changes(before.materials, (_, _, _) => is_lead),

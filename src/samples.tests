@@ -37,3 +37,11 @@ test "a trainer can't load the samples, and nor can the lead with a weak passwor
     expect lead.send(Server.tubs.list()).is_empty()
   })
 }
+
+test "the samples aren't loaded if a real trainer has one of their names" {
+  play(() => {
+    lead = signed_in("lead")
+    lead.send(Server.people.invite("Chen Wei", "wei@example.com", :trainer))
+    expect lead.send(Server.samples.load("a-password")) fails e and e.kind is :invalid
+  })
+}

@@ -9,6 +9,7 @@ import ../share/chutes { Chute }
 import ../share/looks { Color, Shape }
 import ./cards { Line }
 import ./roles { Role }
+import ./spelling
 
 // A form shows the message that follows each `where`.
 pub type UserName = Text

@@ -1,5 +1,6 @@
 // These tests break each rule on purpose. The mutations never do, so nothing else would notice if
 // one were weakened.
+import ./retyping { Retyping }
 
 const tray = Material { name: "Tray", tip: "", shape: :tray, color: :black, chute: :plastics }
 
@@ -27,6 +28,7 @@ fn lent(tub: Tub, holder_id: Str) -> Tub {
 
 fn sample_state() -> State {
   var sample = State {}
+  sample.names.insert("cy", "Cy Young")
   sample.materials.insert("tray", tray)
   sample.tubs.insert(ready, tray_tub(:plastics))
   sample.tubs.insert(flagged, tray_tub(:paper))
@@ -76,6 +78,12 @@ fn may_save(user_id: Str, number: Int, tub: Tub) -> Bool {
 test "only the quality lead can set someone else's name" {
   expect is_allowed(each("ann", "lead"), db => db.names.put("ann", "Ann"))
   expect not is_allowed("bo", db => db.names.put("ann", "Ann"))
+}
+
+test "nobody is given a name that someone else has" (retyping: Retyping) {
+  name = retyping.apply(each("Cy Young", "cy YOUNG"))
+  expect is_allowed("cy", db => db.names.put("cy", name))
+  expect not is_allowed(each("ann", "lead"), db => db.names.put("ann", name))
 }
 
 test "only the quality lead can add a material or change a rule" {
