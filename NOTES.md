@@ -21,7 +21,7 @@ Who may see and do what:
 Lending:
 - A tub can be borrowed exactly when it's on the shelf and its card is current.
 - Two people who ask at once can't both get it.
-- Nobody borrows in someone else's name.
+- Nobody borrows in someone else's name, or is given a name that someone else has.
 - Returning a tub always works, and leaves any flag in place.
 - A return that's late or repeated never ends a later loan.
 
@@ -37,6 +37,7 @@ The history:
 - It's only ever added to.
 
 ## Other rules that a user would notice
+- Two people can't share a name, whatever its case or spacing, and a disabled account keeps its name. A lead who's added by ADMIN_EMAIL is called Quality lead, with a number if that's taken.
 - Loans have no due date, and a trainer may hold any number of tubs.
 - Two materials can't share a name, whatever its case or spacing. Stray spaces and invisible characters are dropped from a material's name, so they flag nothing.
 - A material can be edited, but not removed.

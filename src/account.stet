@@ -14,7 +14,7 @@ export query my_name(user: User, db: State) -> UserName {
 
 export mutation rename(user: User, edit db: State, name: Edit<UserName>) -> UserName {
   new_name = name.over(my_name(user, db))
-  db.names.put(user.id, new_name)
+  db.set_name(user.id, new_name)
   new_name
 }
 

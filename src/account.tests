@@ -1,5 +1,5 @@
 // Scenes get their users from `signed_in`, and from `invited` in people.tests.
-import test_tabs { BrowserTab, open_tab }
+import test_tabs { BrowserTab, css, open_tab }
 import server/scenarios { Checkpoint, TestClient, anonymous, as_user, becomes_true, last_as_reply }
 import ./main { play }
 import ./people { invited }
@@ -58,6 +58,7 @@ test "a trainer can't take someone else's name, and so borrow in it" with scenar
     tab = plant.amara.open_tab("/account")
     tab.type("Your name, as others see it", "Bruno Silva")
     tab.click("Change name")
+    expect tab.has_text(css("main"), "Someone is already called Bruno Silva.")
     tab.visit("/")
     tab.click("Borrow Lunch rush")
     expect plant.lead.open_tab("/tubs/1").is_visible("With Amara Okafor")

@@ -22,8 +22,20 @@ pub fn add_first_admin() {
     "ADMIN_PASSWORD",
     database,
     Role.lead.rank,
-    (draft, lead) => { draft.state.names.insert(lead.id, "Quality lead") },
+    (draft, lead) => {
+      draft.state.names.insert(lead.id, free_lead_name(draft.state, lead.id))
+    },
   )
+}
+
+fn free_lead_name(db: State, id: Str) -> UserName {
+  var name: UserName = "Quality lead", count = 1
+  while db.namesake(id, name) is not none {
+    count += 1
+    name = UserName.of("Quality lead {count}") else panic("the name is short")
+  }
+
+  name
 }
 
 pub data Person {
@@ -64,7 +76,7 @@ Invitation is backend.Change {
   fn save(self, staff: Staff, edit db: State, edit tx: Tx) {
     member = password_reset.invite(edit tx, @email, members.as_staff(staff), database)
     members.set_role(edit tx, member.id, @role.rank, members.as_staff(staff), database)
-    db.names.put(member.id, @name)
+    db.set_name(member.id, @name)
   }
 }
 

@@ -25,7 +25,7 @@ Samples is backend.Change {
 
     for trainer in SampleTrainer.all {
       member = members.add_account(edit tx, "{trainer.name}@example.com", @password, database)
-      db.names.put(member.id, trainer.full_name)
+      db.set_name(member.id, trainer.full_name)
     }
   }
 }

@@ -91,6 +91,24 @@ pub const store_options: saved_state.Options = saved_state.Options {
   },
 }
 
+// Returns the name of anyone else whom `name` could be taken for.
+pub fn State.namesake(self, user_id: Str, name: Str) -> UserName? {
+  for row in @names.all() {
+    if row.key() != user_id and spelling.are_alike(row.value(), name) { return row.value() }
+  }
+
+  none
+}
+
+// A name is all that says who has a tub, or who did something, so two people can't share one.
+pub fn State.set_name(edit self, user_id: Str, name: UserName) {
+  if @namesake(user_id, name) is some(taken) {
+    fail calls.invalid("Someone is already called {taken}. Add something to tell the two apart.")
+  }
+
+  @names.put(user_id, name)
+}
+
 pub fn State.material(self, id: Str) -> Material {
   @materials.get(id) else fail calls.not_found("There's no such material.")
 }
