@@ -3,7 +3,7 @@ import test_tabs { css }
 import server/scenarios
 import ./loans { return_call }
 import ./main { play }
-import ./materials { send_to }
+import ./materials { rename, send_to }
 import ./samples { sample_plant }
 import ./tubs { confirm, tub }
 
@@ -27,6 +27,19 @@ test "the history says who did what, newest first, and has a repeated return onc
       "Lunch rush (tub 1) | Borrowed |  | Amara Okafor",
     ]
     expect cells[4].starts_with("Mar 1, 2027, 9:00")
+  })
+}
+
+test "the history shows who gave a name to a material that goes down another chute" {
+  play(() => {
+    lead = sample_plant().lead
+    rename(lead, "black_tray", "Old tray")
+    rename(lead, "foil_tray", "Black tray")
+    entries = lead.send(Server.history.recent())
+    expect entries.map(it => "{it.person} | {it.action} | {it.subject} | {it.detail}") == [
+      "Quality lead | Material renamed | Black tray | Was Foil tray",
+      "Quality lead | Material renamed | Old tray | Was Black tray",
+    ]
   })
 }
 

@@ -99,7 +99,7 @@ test "a stray space after a material's name doesn't hold its tubs back" with tes
   })
 }
 
-fn rename(lead: TestClient, id: Str, name: Name) {
+pub fn rename(lead: TestClient, id: Str, name: Name) {
   all = lead.send(Server.materials.list())
   was = copy (all.first_where(material => material.id == id) else panic("not listed")).details
   _ = lead.send(Server.materials.update(id, Edit.of(was, Details { ..was, name })))
