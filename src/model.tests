@@ -89,6 +89,7 @@ pub fn Model.apply(edit self, person: Person, deed: Deed, seen: Model) -> Bool {
     :rename(piece, word) => {
       if not is_lead or seen.rules[piece].word != @rules[piece].word { return false }
       if @rules.any((other, rule) => other != piece and rule.word == word) { return false }
+      if @rules[piece].word != word { @events.push("{person.name}: Material renamed {word.name}") }
       @rules[piece].word = word
     }
     :pack(packing) => {

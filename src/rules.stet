@@ -98,12 +98,14 @@ pub State is saved_state.Stored {
     )
     proved require tubs_are_recorded
 
+    // A line has a name and a chute, so no tub is held back by a change that isn't on record.
     rules_are_recorded = tx.keeps_rule(
-      "the history records each change of rule",
+      "the history records each change to a material's line on a card",
       materials.all_changes(before.materials, (_, was, now) => {
         (some(old_rule), some(new_rule)) = (was, now) else return true
-        old_rule.chute == new_rule.chute
-          or after.has_new_event(before, :rule_changed, new_rule.name)
+        Material { name, chute, .. } = new_rule
+        (chute == old_rule.chute or after.has_new_event(before, :rule_changed, name))
+          and (name == old_rule.name or after.has_new_event(before, :material_renamed, name))
       }),
     )
     proved require rules_are_recorded

@@ -54,14 +54,15 @@ pub data Tub {
   loan: Loan? = none,
 }
 
-pub table Action | label: Str {
-  borrowed       | "Borrowed"
-  returned       | "Returned"
-  rule_changed   | "Rule changed"
-  card_confirmed | "Card confirmed"
-  tub_added      | "Tub added"
-  tub_edited     | "Tub edited"
-  tub_retired    | "Tub retired"
+pub table Action   | label: Str {
+  borrowed         | "Borrowed"
+  returned         | "Returned"
+  rule_changed     | "Rule changed"
+  card_confirmed   | "Card confirmed"
+  tub_added        | "Tub added"
+  tub_edited       | "Tub edited"
+  tub_retired      | "Tub retired"
+  material_renamed | "Material renamed"
 }
 
 // `subject` names the tub or the material as it was then, so an event outlasts a rename.

@@ -147,6 +147,7 @@ fn carry_out(edit db: State, action: Action) {
     :tub_added => _ = db.add_tub(current)
     :tub_edited => db.tubs.put(ready, Tub { ..current, name: "Renamed" })
     :tub_retired => db.tubs.remove(ready)
+    :material_renamed => db.materials.put("tray", Material { ..tray, name: "Dish" })
   }
 }
 
@@ -157,6 +158,7 @@ table subject_of(action: Action) -> Str {
   :card_confirmed           => "Trays (tub 2)"
   :tub_added                => "Trays (tub 9)"
   :tub_edited               => "Renamed (tub 1)"
+  :material_renamed         => "Dish"
 }
 
 fn may_record(done: Action, recorded: Action, subject: Str) -> Bool {
@@ -166,7 +168,7 @@ fn may_record(done: Action, recorded: Action, subject: Str) -> Bool {
   })
 }
 
-test "the history records what's done to each tub, and each change of rule" {
+test "the history records what's done to each tub, and to each material's line on a card" {
   for done in Action.all {
     expect not is_allowed_alone("lead", db => carry_out(edit db, done))
     expect not may_record(done, done, "Trays (tub 3)")
