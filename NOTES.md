@@ -7,7 +7,7 @@ The brief leaves these open. Each says what the app does today.
 - **What if a rule is changed and then changed back?** A card that was never corrected is right again, so its flag goes by itself. One that was corrected in between is flagged again. Holders are asked not to write on a card, so that it still says what the library has on record.
 - **Who may return a tub?** Its holder, or the quality lead, who can check in a tub that someone left behind. Another trainer can't end your loan.
 - **Is there only one quality lead?** There's one at first, who can make others, as for holiday cover.
-- **Should the history record a material's new name?** It doesn't, though a rename flags every card that has the material. Nor does it record adding a material, or loading the samples.
+- **Should the history record adding a material, or loading the samples?** It doesn't. Neither can make a card wrong.
 - **Which chutes are there?** Paper, Cartons, Rigid plastics, Film, Metals, Glass and Residue. They're built into the plant, so the app can't add one.
 
 ## Rules that must always hold
@@ -33,7 +33,7 @@ Cards:
 - While a tub is out, its card and contents stay as they are, and it can't be retired.
 
 The history:
-- It records each loan, return, rule change and confirmed card, and each tub that's added, edited or retired, with who did it and when.
+- It records each loan, return, rule change, renamed material and confirmed card, and each tub that's added, edited or retired, with who did it and when.
 - It's only ever added to.
 
 ## Other rules that a user would notice

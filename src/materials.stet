@@ -67,7 +67,13 @@ export mutation add(
   id
 }
 
-export mutation update(user: User, edit db: State, id: Text, change: Edit<Details>) -> Details {
+export mutation update(
+  user: User,
+  edit db: State,
+  edit tx: Tx,
+  id: Text,
+  change: Edit<Details>,
+) -> Details {
   // No rule changes, and no card is brought up to date behind the lead's back.
   claim db.changes_only_material(old db, id)
   claim db.materials.row(id)?.chute == (old db).materials.row(id)?.chute
@@ -82,6 +88,10 @@ export mutation update(user: User, edit db: State, id: Text, change: Edit<Detail
   check_name_is_free(db, name, id)
   edited = state.Material { ..saved, name, tip, shape, color }
   db.materials.put(id, edited)
+  if name != saved.name {
+    history.record(edit db, edit tx, :material_renamed, name, "Was {saved.name}")
+  }
+
   Details(edited)
 }
 
