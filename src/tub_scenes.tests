@@ -1,6 +1,7 @@
 // A tub's own screen, and how the lead packs, edits and retires one.
 import test_tabs { BrowserTab, css }
-import server/scenarios
+import server/scenarios { wait }
+import ./loans { return_call }
 import ./main { play }
 import ./materials
 import ./samples { sample_plant }
@@ -91,6 +92,25 @@ test "a lead who picks a 13th material is told the limit, and can take one out" 
     tab.click("Remove: {picked[0].details.name}")
     tab.click("Add tub")
     expect tub(lead, 9).details.contents == picked[1..].map(material => material.id)
+  })
+}
+
+test "the lead's edit waits, and isn't lost, if someone borrows the tub meanwhile" {
+  play(() => {
+    plant = sample_plant()
+    tab = plant.lead.open_tab("/tubs/7")
+    tab.click("Edit")
+    tab.click("Remove: Foil pouch")
+    pick_material(tab, "Jam jar")
+    plant.amara.send(Server.loans.borrow(7))
+    wait(2s)
+    tab.click("Save")
+    expect tab.has_text(css("dialog"), "Soft and squishy is out on loan. Check it in first.")
+
+    plant.amara.send(return_call(plant.amara, 7))
+    wait(2s)
+    tab.click("Save")
+    expect tub(plant.lead, 7).details.contents == ["shopping_bag", "toothpaste", "jam_jar"]
   })
 }
 
