@@ -5,7 +5,6 @@ import server/scenarios { wait }
 import ./loans { return_call }
 import ./main { play }
 import ./materials { rename, send_to }
-import ./people
 import ./samples { Plant, sample_plant }
 import ./tubs { confirm, tub }
 

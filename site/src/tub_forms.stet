@@ -18,11 +18,10 @@ pub view NewTubButton() {
   if @is_open { <NewTubDialog on.close={@is_open = false}/> }
 }
 
-pub view EditTubButtons(tub: Tub) {
+pub view EditTubButtons(tub: Tub, on.edit) {
   live decision = calls.deciding_on(tub.details)
-  var is_editing = false
 
-  <button class="ghost" on.click={@is_editing = true}><Icon name={icons.pencil}/>"Edit"</button>
+  <button class="ghost" on.click={on.edit()}><Icon name={icons.pencil}/>"Edit"</button>
   <button
     class="ghost"
     on.click={
@@ -35,9 +34,6 @@ pub view EditTubButtons(tub: Tub) {
   >
     <Icon name={icons.archive}/>"Retire"
   </button>
-  if @is_editing {
-    <EditTubDialog tub={tub} on.close={@is_editing = false}/>
-  }
 }
 
 view NewTubDialog(on.close) {
@@ -62,7 +58,7 @@ view NewTubDialog(on.close) {
   </dialog.Dialog>
 }
 
-view EditTubDialog(tub: Tub, on.close) {
+pub view EditTubDialog(tub: Tub, on.close) {
   var draft = Draft.of(tub.details)
 
   <dialog.Dialog aria-label="Tub details" on.close={on.close()}>

@@ -6,12 +6,15 @@ import ./answer_card { AnswerCard, Corrections }
 import ./confirm_card { FixCardButton }
 import ./drawings { Piece }
 import ./shell { Shell }
-import ./tub_forms { EditTubButtons }
+import ./tub_forms { EditTubButtons, EditTubDialog }
 import ./tub_parts { Badges, BorrowButton, CheckInButton, is_flagged, ReturnButton, TubPanel }
 
 view TubScreen(number: Int) at "/tubs/{number}" in Shell {
   live tub = await Server.tubs.one(number)
   live is_lead = await Server.account.is_lead()
+
+  // The screen keeps the open dialog, so that it stays if someone borrows the tub meanwhile.
+  var is_editing = false
 
   <title>{@tub.details.name}</title>
   <TubPanel tub={@tub}>
@@ -22,22 +25,25 @@ view TubScreen(number: Int) at "/tubs/{number}" in Shell {
         <p class="muted">"Borrowed {locale.date_time(loan.since)}"</p>
       }
     </div>
-    <div class="row"><Actions tub={@tub} is_lead={@is_lead}/></div>
+    <div class="row"><Actions tub={@tub} is_lead={@is_lead} on.edit={@is_editing = true}/></div>
   </TubPanel>
   <div class="columns">
     <CardSection tub={@tub}/>
     <ContentsSection tub={@tub}/>
   </div>
+  if @is_editing {
+    <EditTubDialog tub={@tub} on.close={@is_editing = false}/>
+  }
 }
 
-view Actions(tub: Tub, is_lead: Bool) {
+view Actions(tub: Tub, is_lead: Bool, on.edit) {
   match tub.loan {
     some(loan) if loan.is_mine => <ReturnButton tub={tub} loan={loan}/>
     some(loan) => if is_lead { <CheckInButton tub={tub} loan={loan}/> }
     none => {
       if tub.is_ready { <BorrowButton tub={tub}/> }
       if is_lead and is_flagged(tub) { <FixCardButton tub={tub}/> }
-      if is_lead { <EditTubButtons tub={tub}/> }
+      if is_lead { <EditTubButtons tub={tub} on.edit={on.edit()}/> }
     }
   }
 }
