@@ -93,7 +93,7 @@ pub State is saved_state.Stored {
       "the history records what's done to each tub",
       before.materials.size() == 0 or tubs.all_changes(before.tubs, (number, was, now) => {
         name = now?.name else was?.name else ""
-        after.has_new_event(before, action_between(was, now), "{name} (tub {number})")
+        after.has_tub_events(before, was, now, "{name} (tub {number})")
       }),
     )
     proved require tubs_are_recorded
@@ -131,19 +131,18 @@ fn differ_only_in_loan(was: Tub?, now: Tub?) -> Bool {
   Tub { ..old_tub, loan: new_tub.loan } == new_tub
 }
 
-// What has been done to a tub that has changed.
-fn action_between(was: Tub?, now: Tub?) -> Action {
-  old_tub = was else return :tub_added
-  new_tub = now else return :tub_retired
-  if old_tub.loan != new_tub.loan {
-    return if new_tub.loan is none { :returned } else { :borrowed }
-  }
-
-  if old_tub.card != new_tub.card or old_tub.confirmed != new_tub.confirmed {
-    return :card_confirmed
-  }
-
-  :tub_edited
+// Whether there's a new event for each thing that has been done to the tub.
+fn State.has_tub_events(self, before: State, was: Tub?, now: Tub?, subject: Str) -> Bool {
+  tub = now else return @has_new_event(before, :tub_retired, subject)
+  start = was else Tub { ..tub, card: [], confirmed: none, loan: none }
+  has_same_card = start.card == tub.card and start.confirmed == tub.confirmed
+  has_same_details =
+    Tub { ..start, card: tub.card, confirmed: tub.confirmed, loan: tub.loan } == tub
+  loan_action: Action = if tub.loan is none { :returned } else { :borrowed }
+  (was is not none or @has_new_event(before, :tub_added, subject))
+    and (has_same_details or @has_new_event(before, :tub_edited, subject))
+    and (has_same_card or @has_new_event(before, :card_confirmed, subject))
+    and (start.loan == tub.loan or @has_new_event(before, loan_action, subject))
 }
 
 // `all_changes` reads only this change's events, so a long history costs nothing.

@@ -144,7 +144,7 @@ fn carry_out(edit db: State, action: Action) {
     :returned => db.tubs.put(out, current)
     :rule_changed => db.materials.put("tray", Material { ..tray, chute: :film })
     :card_confirmed => db.tubs.put(flagged, current)
-    :tub_added => _ = db.add_tub(current)
+    :tub_added => _ = db.add_tub(Tub { ..current, card: [] })
     :tub_edited => db.tubs.put(ready, Tub { ..current, name: "Renamed" })
     :tub_retired => db.tubs.remove(ready)
     :material_renamed => db.materials.put("tray", Material { ..tray, name: "Dish" })
@@ -176,6 +176,27 @@ test "the history records what's done to each tub, and to each material's line o
       expect may_record(done, recorded, subject_of(done)) == (recorded == done)
     }
   }
+}
+
+test "a change that does several things to a tub has to record each" {
+  done: List<Action> = [:tub_edited, :card_confirmed, :borrowed]
+  for left_out in Action.all {
+    is_saved = is_allowed_alone("lead", db => {
+      db.tubs.put(flagged, lent(Tub { ..tray_tub(:plastics), color: :blue }, "lead"))
+      for action in done {
+        if action != left_out { add_event(edit db, "lead", action, "Trays (tub 2)") }
+      }
+    })
+
+    expect is_saved == not done.has(left_out)
+  }
+}
+
+test "a tub that's added with a card has to record a confirmation too" {
+  expect not is_allowed_alone("lead", db => {
+    _ = db.add_tub(tray_tub(:plastics))
+    add_event(edit db, "lead", :tub_added, "Trays (tub 9)")
+  })
 }
 
 test "one event doesn't cover the end of two loans" {
