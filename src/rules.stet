@@ -53,6 +53,16 @@ pub State is saved_state.Stored {
     )
     proved require new_cards_are_current
 
+    cards_are_signed = tx.keeps_rule(
+      "a new card or confirmation has the user and the time of its change",
+      tubs.all_changes(before.tubs, (_, was, now) => {
+        tub = now else return true
+        ((was?.card else []) == tub.card and was?.confirmed == tub.confirmed)
+          or tub.confirmed == Stamp { user_id: tx.user_id, at: tx.now }
+      }),
+    )
+    proved require cards_are_signed
+
     lends_ready_tubs = tx.keeps_rule(
       "a tub is only lent from the shelf, with a current card, to whoever asked",
       tubs.all_changes(before.tubs, (_, was, now) => {

@@ -13,14 +13,14 @@ export mutation load(_: Staff, password: Password) -> After<Samples, ()> {
 data Samples { password: members.PasswordHash }
 
 Samples is backend.Change {
-  fn save(self, staff: Staff, edit db: State, edit tx: Tx) {
+  fn save(self, _: Staff, edit db: State, edit tx: Tx) {
     if db.materials.size() > 0 or db.tubs.size() > 0 {
       fail calls.invalid("The samples can only be loaded into an empty library.")
     }
 
     add_materials(edit db)
     for sample in SampleTub.all {
-      add_tub(edit db, sample, Stamp { user_id: staff.id, at: tx.now })
+      add_tub(edit db, sample, Stamp { user_id: tx.user_id, at: tx.now })
     }
 
     for trainer in SampleTrainer.all {

@@ -4,9 +4,18 @@ import ./retyping { Retyping }
 
 const tray = Material { name: "Tray", tip: "", shape: :tray, color: :black, chute: :plastics }
 
+fn stamp_of(user_id: Str) -> Stamp { Stamp { user_id, at: Moment.epoch() } }
+
 fn tray_tub(printed_chute: Chute) -> Tub {
   card: List<Line> = [Line { material: "Tray", chute: printed_chute }]
-  Tub { name: "Trays", about: "", color: :red, contents: ["tray"], card }
+  Tub {
+    name: "Trays",
+    about: "",
+    color: :red,
+    contents: ["tray"],
+    card,
+    confirmed: stamp_of("lead"),
+  }
 }
 
 const event = Event {
@@ -68,9 +77,11 @@ fn add_event(edit db: State, user_id: Str, action: Action, subject: Str) {
   db.history.insert("{action.name} {subject}", Event { ..event, user_id, action, subject })
 }
 
+// The user signs a new card, so that it isn't refused just for that.
 fn may_save(user_id: Str, number: Int, tub: Tub) -> Bool {
   is_allowed(user_id, db => {
-    db.tubs.put(number, tub)
+    is_new_card = db.tubs.get(number)?.card != tub.card
+    db.tubs.put(number, if is_new_card { Tub { ..tub, confirmed: stamp_of(user_id) } } else { tub })
     db.last_tub_number = max(db.last_tub_number, number)
   })
 }
@@ -110,6 +121,15 @@ test "a card is only ever replaced by a current one" {
   expect not may_save("lead", each(ready, flagged), tray_tub(:glass))
 }
 
+test "a new card or confirmation has the user and the time of its change" {
+  late = Stamp { user_id: "lead", at: Moment.epoch() + 1h }
+  (number, confirmed) = (each(ready, flagged, 9), each(some(stamp_of("ann")), some(late), none))
+  expect not is_allowed("lead", db => {
+    db.tubs.put(number, Tub { ..tray_tub(:plastics), confirmed })
+    db.last_tub_number = 9
+  })
+}
+
 test "a tub is only lent from the shelf, with a current card, to whoever asked" {
   expect may_save("bo", ready, lent(tray_tub(:plastics), "bo"))
   expect not may_save("lead", out, lent(tray_tub(:plastics), "lead"))
@@ -144,7 +164,7 @@ fn carry_out(edit db: State, action: Action) {
     :returned => db.tubs.put(out, current)
     :rule_changed => db.materials.put("tray", Material { ..tray, chute: :film })
     :card_confirmed => db.tubs.put(flagged, current)
-    :tub_added => _ = db.add_tub(Tub { ..current, card: [] })
+    :tub_added => _ = db.add_tub(Tub { ..current, card: [], confirmed: none })
     :tub_edited => db.tubs.put(ready, Tub { ..current, name: "Renamed" })
     :tub_retired => db.tubs.remove(ready)
     :material_renamed => db.materials.put("tray", Material { ..tray, name: "Dish" })
