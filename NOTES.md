@@ -7,6 +7,8 @@ The brief leaves these open. Each says what the app does today.
 - **What if a rule is changed and then changed back?** A card that was never corrected is right again, so its flag goes by itself. One that was corrected in between is flagged again. Holders are asked not to write on a card, so that it still says what the library has on record.
 - **Who may return a tub?** Its holder, or the quality lead, who can check in a tub that someone left behind. Another trainer can't end your loan.
 - **Is there only one quality lead?** There's one at first, who can make others, as for holiday cover.
+- **Should the history be limited, or kept on disk?** It's all kept in memory. Ordinary use won't fill that, but one trainer with a script can add 100,000 events a day, and push the real ones off the History screen. Once memory is full, tubs can be returned but not borrowed.
+- **Should trainers choose their own names?** They do, and the history shows each person's present name, with no record of a change. A name that's taken is refused, but one that only resembles it isn't, as with a Cyrillic В in Bruno. The lead can tell who is who under People.
 - **Should the history record adding a material, or loading the samples?** It doesn't. Neither can make a card wrong.
 - **Which chutes are there?** Paper, Cartons, Rigid plastics, Film, Metals, Glass and Residue. They're built into the plant, so the app can't add one.
 

@@ -19,14 +19,14 @@ For every mutation, including any that's added later (src/rules.stet):
 - Only a quality lead can add a material, change a rule, confirm a card, or add, edit or retire a tub.
 - A tub is only lent from the shelf, with a current card, to whoever asked. So two people can't both get it.
 - All that can happen to a tub that's out is a return, by its holder or a quality lead.
-- A card is only ever replaced by a current one.
+- A card is only ever replaced by a current one, which is signed with who confirmed it and when.
 - A tub's materials exist, and its number is never used again.
-- Each change of rule, and each loan, return or other change to a tub, adds an event that says what was done, to what, by whom and when. The exception is tubs that are added to a library that had no materials, as the samples are.
+- Each change of a material's chute or name, and each loan, return or other change to a tub, adds an event that says what was done, to what, by whom and when. The exception is tubs that are added to a library that had no materials, as the samples are.
 - The history is only ever added to.
 
 For today's mutations:
 - Borrowing succeeds exactly when the tub is on the shelf and its card is current.
-- A return is refused only if a trainer tries to end someone else's loan. It leaves the tub's card and the rules as they were, so any flag stays. It ends only the loan that it names, and each loan gets a new id from the store. It can't panic unless the store makes an id twice.
+- The library refuses a return only if a trainer tries to end someone else's loan. It leaves the tub's card and the rules as they were, so any flag stays. It ends only the loan that it names, and each loan gets a new id from the store. It can't panic unless the store makes an id twice.
 - A rule change is accepted exactly when a lead sends a different chute, from a screen that shows the material as it is. Afterward, no card that sends that material elsewhere counts as current.
 - A confirmation is accepted exactly when it's a lead's, the tub is on the shelf, and the card that they were shown is unchanged. That's the card that's saved, and it's current.
 - A new tub is held back. Editing a tub or a material changes no card and no chute.
@@ -43,10 +43,12 @@ For several calls in a row, with nobody else's in between (src/journeys.stet):
 - No tub is ever stuck. The lead can check it in and confirm the card that they're shown, and then anyone can borrow it.
 - If a rule change makes a line wrong while its tub is out, the holder is sent that line's correction. Their return works, and the next person is refused.
 
-The proofs stop at the server's reply, and say nothing of what the page draws or sends. The rules for every mutation are about changes, and not about rows that another release saved.
+The page's own code can't panic on an index, an overflow or a value that's outside its type's limits. That doesn't cover Stet's own parts.
+
+Otherwise the proofs stop at the server's reply, and say nothing of what the page draws or sends. They know people by their accounts and not their names, and compare a card's words byte by byte. They also leave out Stet's own refusals: any call can fail if the disk does, or once an account has made 100,000 changes in a day, and most changes are refused while the store is full. The rules for every mutation are about changes, and not about rows that another release saved.
 
 ### Checked in other ways
-- On every change, at run time: the rules for every mutation again, and that only a lead sets someone else's name.
+- On every change, at run time: the rules for every mutation again, that only a lead sets someone else's name, and that nobody is given a name that someone else has.
 - When a new release starts: that the saved tubs' materials exist.
 - By the compiler: that only the files for accounts can look up an email address, and that no change skips its proof (package.stet).
 
@@ -54,7 +56,8 @@ The proofs stop at the server's reply, and say nothing of what the page draws or
 `stet test --thorough --scripts` covers the rest:
 - Everything that the page shows, such as the Borrow button, the correction on a holder's loan and the holder's name.
 - Signing in, invitations and changes of role, and that no reply gives a trainer or a visitor someone's email address.
-- That a valid new material or a valid edit is accepted, that an edit from a screen that's behind isn't, and that two materials can't share a name.
+- That a valid new material or a valid edit is accepted, that an edit from a screen that's behind isn't, that two materials can't share a name, and that retyping a name so that it looks the same flags nothing.
+- That a return works when the server's memory is full (test/full_store.py, which needs Python 3.9).
 - An event's detail, such as which lines were fixed, and that the 1,000 listed are the latest.
 - What happens in a race, a lost reply or a crash. Each race is tried in only some of its orders.
 
@@ -76,5 +79,6 @@ For a hosting service, run `stet release --verify --target x86_64-linux-gnu` and
 - HOST=0.0.0.0 serves other machines, and PORT is 8080 by default. HOSTS lists the names that people call it by, separated by commas, such as notes.example.com or a router's nas.lan or nas.fritz.box. The server refuses any other, apart from an address or a local name such as localhost.
 - STET_BEHIND_PROXY=https says that a proxy in front of it handles TLS. With no proxy, as on a local network, set it to `none`. Passwords and cookies then travel unencrypted.
 - DATA is the folder that it saves in, which has to be on a disk that lasts. After the first start, set DATA_THERE=1, so that it won't start empty if that disk is missing. Back it up with `out/backup --from FOLDER --to NEW_FOLDER`, and never with cp.
+- STET_MEMORY limits its memory, as in 512M. The history is kept there, so raise it if the log says that half is used.
 - ADMIN_EMAIL and ADMIN_PASSWORD add the first quality lead. Use an address that's yours, since its mail can reset the password. If no lead can sign in, a new address adds another.
 - SMTP is the mail relay's HOST:PORT, and SMTP_LOGIN is user:password@HOST if it needs a login. MAIL_FROM is the sender's address, and SITE_URL is where a mail's links lead.
