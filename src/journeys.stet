@@ -56,11 +56,18 @@ pub fn holder_is_told_and_tub_is_held_back(
 
   {
     materials.change_rule(lead, edit db, edit tx, Seen.of(Material(id, material)), chute, reason)
+    prove db.tubs.row(number) == saved and not db.card_is_right(saved)
     shown = tubs.list(holder, db).first_where(tub => tub.number == number) else return false
+    prove shown.number == number and shown.is_true_of(db, holder)
+    prove db.right_line(saved, index)?.chute == chute
+    prove any fix in shown.card.corrections { fix.number == index + 1 }
     loan = shown.loan else return false
     is_told = loan.is_mine
       and shown.card.corrections.any(fix => fix.number == index + 1 and fix.correct?.chute == chute)
+    prove is_told and saved.loan?.id == loan.id
     loans.give_back(holder, edit db, edit tx, number, loan.id)
+    prove db.tubs.row(number) is some(back) and back.loan is none and not db.card_is_right(back)
+    prove db.is_valid()
     returned = tubs.one(next, db, number)
     if not is_told or returned.loan is not none or returned.is_ready { return false }
   } catch _ {

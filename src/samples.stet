@@ -20,6 +20,8 @@ Samples is backend.Change {
 
     add_materials(edit db)
     for sample in SampleTub.all {
+      invariant db.is_valid()
+
       add_tub(edit db, sample, Stamp { user_id: tx.user_id, at: tx.now })
     }
 
@@ -46,6 +48,8 @@ fn add_materials(edit db: State) {
 }
 
 fn add_tub(edit db: State, sample: SampleTub, confirmed: Stamp) {
+  claim if (old db).is_valid() { db.is_valid() }
+
   contents = sample.contents().map(material => Text(material.name))
   var tub = Tub {
     name: sample.label,

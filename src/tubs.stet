@@ -31,7 +31,7 @@ pub data Tub {
 }
 
 // Whether this is the truth about its tub, as told to `user`.
-spec fn Tub.is_true_of(self, db: State, user: User) -> Bool {
+pub spec fn Tub.is_true_of(self, db: State, user: User) -> Bool {
   db.tubs.row(@number) is some(saved)
     and @details.name == saved.name
     and @details.contents == saved.contents
