@@ -1,23 +1,14 @@
 # Notes
 
 ## Open questions
-The brief leaves these open. Each says what the app does today.
-
-- **Can a card be confirmed while its tub is out?** No. The card travels in the tub, and confirming it from a desk would take the correction off the loan of someone who still holds the wrong card.
-- **What if a rule is changed and then changed back?** A card that was never corrected is right again, so its flag goes by itself. One that was corrected in between is flagged again. Holders are asked not to write on a card, so that it still says what the library has on record.
-- **Who may return a tub?** Its holder, or the quality lead, who can check in a tub that someone left behind. Another trainer can't end your loan.
-- **Is there only one quality lead?** There's one at first, who can make others, as for holiday cover.
-- **Should the history be limited, or kept on disk?** It's all kept in memory. Ordinary use won't fill that, but one trainer with a script can add 100,000 events a day, and push the real ones off the History screen. Once memory is full, tubs can be returned but not borrowed.
-- **Should trainers choose their own names?** They do, and the history shows each person's present name, with no record of a change. A name that's taken is refused, but one that only resembles it isn't, as with a Cyrillic В in Bruno. The lead can tell who is who under People.
-- **Should the history record adding a material, or loading the samples?** It doesn't. Neither can make a card wrong.
-- **Which chutes are there?** Paper, Cartons, Rigid plastics, Film, Metals, Glass and Residue. They're built into the plant, so the app can't add one.
+There are none.
 
 ## Rules that must always hold
 Who may see and do what:
 - A visitor sees only the sign-in form. Nobody joins without the quality lead.
 - A trainer sees every tub, card, rule and loan, and the history. They borrow tubs and return their own.
 - The quality lead can do all that, and alone sees email addresses and manages accounts.
-- Only the quality lead adds a material or changes a rule.
+- Only the quality lead adds a material, changes a rule, or makes, replaces or cancels a plan.
 - Only the quality lead confirms a card, or adds, edits or retires a tub.
 
 Lending:
@@ -25,6 +16,7 @@ Lending:
 - Two people who ask at once can't both get it.
 - Nobody borrows in someone else's name, or is given a name that someone else has.
 - Returning a tub always works, and leaves any flag in place.
+- Only a tub's holder or a quality lead can return it.
 - A return that's late or repeated never ends a later loan.
 
 Cards:
@@ -32,20 +24,44 @@ Cards:
 - When a material is sent to a different chute, every tub whose card is then wrong is flagged with the exact line to fix.
 - Whoever holds such a tub sees that correction on their loan.
 - Confirming a card makes it current, and never covers a correction that the lead hasn't seen.
-- While a tub is out, its card and contents stay as they are, and it can't be retired.
+- While a tub is out, its card and contents stay as they are, so its card can't be confirmed, and it can't be retired.
+- A tub that's confirmed with others is confirmed or refused just as it would be alone, by its card as it was when ticked. It has its own event, and a refusal doesn't stop the others.
+- Printing changes nothing.
+
+Plans, which are rule changes for a later time:
+- A material has one plan at most, for a time in the future and a chute that isn't today's.
+- A plan changes no rule and flags nothing before its time. It changes the rule exactly once, unless it's replaced, cancelled or ended first.
+- That happens even if nobody is signed in, the server was off, or the planner has since been demoted or disabled. Open screens follow within ten seconds.
+- From a plan's time on, no tub is lent and no card is confirmed by the old rule, even by the first request after a restart.
+- Any lead can replace or cancel a plan until its time, but not from a screen that's behind.
+- Changing the rule now keeps the plan, unless it's to the plan's own chute, which ends the plan.
+- Each tub that holds the material has a notice of the plan, which never looks like a correction.
 
 The history:
 - It records each loan, return, rule change, renamed material and confirmed card, and each tub that's added, edited or retired, with who did it and when.
+- It records each plan that's made, replaced, cancelled or ended early, with its chute and time.
+- A plan that takes effect is one rule change, at the planned time, in the name of the lead who last set it.
 - It's only ever added to.
 
 ## Other rules that a user would notice
+- There's one quality lead at first, who can make others, as for holiday cover.
+- Trainers choose their own names. The history shows each person's present name, with no record of a change. A name that only resembles another is allowed, as with a Cyrillic В in Bruno, and the lead can tell who is who under People.
 - Two people can't share a name, whatever its case or spacing, and a disabled account keeps its name. A lead who's added by ADMIN_EMAIL is called Quality lead, with a number if that's taken.
 - Loans have no due date, and a trainer may hold any number of tubs.
+- The chutes are Paper, Cartons, Rigid plastics, Film, Metals, Glass and Residue. They're built into the plant, so the app can't add one.
 - Two materials can't share a name, whatever its case or spacing. Stray spaces and invisible characters are dropped from a material's name, so they flag nothing.
 - A material can be edited, but not removed.
 - A tub holds from 1 to 12 different materials, so that its card fits on one sheet.
 - A new tub is held back until its first card is confirmed.
 - Changing what's in a tub, or renaming a material, flags the lines that no longer match.
+- If a rule is changed back, a card that was never corrected loses its flag, and one that was corrected is flagged again. Holders are asked not to write on a card, so that it still says what the library has on record.
+- A plan's time is typed and shown in each device's time zone, and the server's clock says when it has come. A time that the clocks skip moves forward, and one that they repeat is the first.
+- A screen that hasn't yet shown a material's plan can't change its rule now, since that might end the plan.
+- A tub's notices are in order of time and then of line, and go by what's in the tub, even if its card doesn't yet.
+- The cards for a planned time are those of every tub that holds a material which changes then, with all plans up to that time. Each is marked "Use from". It still has to be confirmed once that time has come.
+- Cards print one to a sheet, by tub number, with nothing else of the page. The print of flagged tubs includes those that are out.
+- Only a flagged tub that's on the shelf can be ticked, and none starts ticked. A tick stays if its tub changes or leaves the list, so that the lead is told why it's refused. Pressing Confirm clears the ticks, and so does leaving the screen.
 - Tubs are numbered in the order that they're added, and a retired tub's number isn't used again.
 - The samples can only be loaded into a library that has no materials or tubs.
-- The History screen shows the latest 1,000 events. Older ones stay saved.
+- The history doesn't record adding a material or loading the samples, since neither can make a card wrong.
+- The History screen shows the latest 1,000 events. Older ones stay saved, in memory and with no limit. Once memory is full, tubs can be returned and plans take effect, but nothing can be borrowed.
