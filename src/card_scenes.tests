@@ -4,7 +4,9 @@ import server/scenarios { wait }
 import ./loans
 import ./main { play }
 import ./materials { send_to }
+import ./sample_data { SampleMaterial }
 import ./samples { sample_plant }
+import ./tubs { confirm }
 
 with scenarios, test_tabs
 
@@ -48,5 +50,19 @@ test "only the holder of a flagged tub is warned on other screens" {
     expect bruno.count(css(".alert")) == 0 and bruno.texts(css("nav .count")) == ["1"]
     bruno.visit("/cards")
     expect bruno.count(css("main button")) == 0
+  })
+}
+
+test "a 12-line card's dialog opens at its top, where the correction is" {
+  play(() => {
+    lead = sample_plant().lead
+    contents = SampleMaterial.all[..12].map(material => Text(material.name))
+    number = lead.send(Server.tubs.add(tubs.Details { name: "Dozen", about: "", contents }))
+    confirm(lead, number)
+    send_to(lead, "black_tray", :residue)
+    tab = lead.open_tab("/cards")
+    tab.resize(1280, 700)
+    tab.click("Fix the card of Dozen")
+    expect tab.bounding_box(css("dialog h2")).y > tab.bounding_box(css("dialog")).y
   })
 }

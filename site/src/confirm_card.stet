@@ -32,7 +32,8 @@ view FixCardDialog(tub: Tub, on.close) {
       }
     >
       <div class="stack screen-only">
-        <h2>"Put this card in tub {tub.number}"</h2>
+        // Otherwise the focus would start at the first button, and scroll the correction away.
+        <h2 tabindex="-1" autofocus>"Put this card in tub {tub.number}"</h2>
         if not tub.card.printed.is_empty() { <Corrections tub={tub}/> }
       </div>
       <AnswerCard tub={tub} lines={tub.card.correct}/>
