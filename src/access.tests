@@ -70,7 +70,7 @@ fn join_and_work(lead: TestClient, mailbox: Str) -> Reply {
 
 // This lists what a trainer may use after `except`, so that a new route is refused too.
 const only_for_the_lead = """
-  /_calls/materials/* /_calls/tubs/*
+  /_calls/materials/* /_calls/plans/* /_calls/tubs/*
   except /_calls/materials/list /_calls/tubs/list /_calls/tubs/one
   """
 

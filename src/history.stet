@@ -2,7 +2,7 @@
 import fields
 import server/backend { Tx, User }
 import ./account
-import ./state { Action, Event, State, Tub }
+import ./state { Action, Event, Material, Move, Plan, State, Tub }
 
 pub fn record(edit db: State, edit tx: Tx, action: Action, subject: Str, detail: Str) {
   db.history.insert(tx.new_id(), Event { user_id: tx.user_id, at: tx.now, action, subject, detail })
@@ -19,7 +19,29 @@ pub fn record_tub(
   record(edit db, edit tx, action, "{tub.name} (tub {number})", detail)
 }
 
-pub data Entry { key id: Text, at: Moment, person: Text, action: Text, subject: Text, detail: Text }
+// `was` is the material with the plan that it had, and `plan` is the one that it has now.
+pub fn record_plan(edit db: State, edit tx: Tx, action: Action, was: Material, plan: Plan?) {
+  db.history.insert(tx.new_id(), Event {
+    user_id: tx.user_id,
+    at: tx.now,
+    action,
+    subject: was.name,
+    detail: plan?.reason else "",
+    old_plan: was.plan?.move(),
+    new_plan: plan?.move(),
+  })
+}
+
+pub data Entry {
+  key id: Text,
+  at: Moment,
+  person: Text,
+  action: Text,
+  subject: Text,
+  detail: Text,
+  old_plan: Move?,
+  new_plan: Move?,
+}
 
 pub Entry is fields.Fields
 
@@ -35,12 +57,14 @@ export query recent(_user: User, db: State) -> List<Entry> {
       and entry.action == event.action.label
       and entry.subject == event.subject
       and entry.detail == event.detail
+      and entry.old_plan == event.old_plan
+      and entry.new_plan == event.new_plan
       and entry.at == event.at
       and entry.person == (db.names.row(event.user_id) else "")
   }
 
   db.history.all().reversed().limit(max_entries).map(row => {
-    Event { user_id, at, action, subject, detail } = row.value()
+    Event { user_id, at, action, subject, detail, old_plan, new_plan } = row.value()
     Entry {
       id: row.key(),
       at,
@@ -48,6 +72,8 @@ export query recent(_user: User, db: State) -> List<Entry> {
       action: action.label,
       subject,
       detail,
+      old_plan,
+      new_plan,
     }
   })
 }

@@ -13,14 +13,47 @@ import ./state { Name, Note, RuleChange, State }
 // What the lead can edit without changing a rule.
 pub data Details { name: Name, tip: Note, shape: Shape = :tray, color: Color = :green }
 
-pub data Material { key id: Text, details: Details, chute: Chute, last_change: RuleChange? }
+pub data Plan { id: Text, chute: Chute, at: Moment, reason: Text }
+
+pub data Material {
+  key id: Text,
+  details: Details,
+  chute: Chute,
+  last_change: RuleChange?,
+  plan: Plan?,
+}
 
 fn Details.new(saved: state.Material) -> Details {
   Details { name: saved.name, tip: saved.tip, shape: saved.shape, color: saved.color }
 }
 
 pub fn Material.new(id: Str, saved: state.Material) -> Material {
-  Material { id, details: Details(saved), chute: saved.chute, last_change: saved.last_change }
+  plan = saved.plan.map(it => Plan { id: it.id, chute: it.chute, at: it.at, reason: it.reason })
+  Material { id, details: Details(saved), chute: saved.chute, last_change: saved.last_change, plan }
+}
+
+// Whether a screen that shows this isn't behind. One that shows a plan is behind from its time on.
+pub spec fn is_up_to_date(shown: Material, db: State, now: Moment) -> Bool {
+  db.materials.row(shown.id) is some(saved)
+    and shown == Material(shown.id, saved)
+    and if saved.plan is some(plan) { now < plan.at }
+}
+
+// Returns the material whose rule or plan is to change, and fails if the lead's screen is behind.
+pub fn as_seen(db: State, seen: Seen<Material>, now: Moment) -> state.Material {
+  saved = db.material(seen.value.id)
+  seen.check_unchanged(Material(seen.value.id, saved))
+  if saved.due_plan(now) is some(plan) {
+    fail calls.invalid("Its plan's time has come, so {saved.name} now goes to {plan.chute.label}.")
+  }
+
+  saved
+}
+
+pub fn check_chute_is_new(saved: state.Material, chute: Chute) {
+  if chute == saved.chute {
+    fail calls.invalid("{saved.name} already goes to {chute.label}.")
+  }
 }
 
 export query list(_user: User, db: State) -> List<Material> {
@@ -36,6 +69,8 @@ export query list(_user: User, db: State) -> List<Material> {
       and material == Material(material.id, saved)
       and material.details.name == saved.name
       and material.chute == saved.chute
+      and material.plan?.chute == saved.plan?.chute
+      and material.plan?.at == saved.plan?.at
   }
 
   all = db.materials.all().map(row => Material(row.key(), row.value()))
@@ -74,9 +109,10 @@ export mutation update(
   id: Text,
   change: Edit<Details>,
 ) -> Details {
-  // No rule changes, and no card is brought up to date behind the lead's back.
+  // No rule or plan changes, and no card is brought up to date behind the lead's back.
   claim db.changes_only_material(old db, id)
   claim db.materials.row(id)?.chute == (old db).materials.row(id)?.chute
+  claim db.materials.row(id)?.plan == (old db).materials.row(id)?.plan
 
   access.check_lead(user, "edit a material")
   saved = db.material(id)
@@ -106,9 +142,8 @@ export mutation change_rule(
   // The lead is refused only if their screen is behind, or the chute is the same.
   claim succeeds
     == (roles.is_lead(user.role)
-      and (old db).materials.row(seen.value.id) is some(asked)
-      and seen.value == Material(seen.value.id, asked)
-      and chute != asked.chute)
+      and is_up_to_date(seen.value, old db, tx.now)
+      and chute != seen.value.chute)
 
   // No card that sends this material anywhere else counts as current afterward.
   claim if succeeds {
@@ -123,7 +158,8 @@ export mutation change_rule(
     }
   }
 
-  // This material goes to the chute that was asked for, and keeps its name. No other moves.
+  // This material goes to the chute that was asked for, and keeps its name. No other moves. Its
+  // plan stays, unless that was for the same chute.
   claim db.changes_only_material(old db, seen.value.id)
   claim if succeeds {
     (old db).materials.row(seen.value.id) is some(was)
@@ -131,23 +167,28 @@ export mutation change_rule(
         ..was,
         chute,
         last_change: RuleChange { old_chute: was.chute, reason, at: tx.now },
+        plan: if was.plan?.chute == chute { none } else { was.plan },
       }
   }
 
-  claim if succeeds { db.has_one_more_event(old db) }
-
-  access.check_lead(user, "change a rule")
-  id = seen.value.id
-  saved = db.material(id)
-  seen.check_unchanged(Material(id, saved))
-  if chute == saved.chute {
-    fail calls.invalid("{saved.name} already goes to {chute.label}.")
+  claim if succeeds {
+    db.history.size() - (old db).history.size()
+      == if seen.value.plan?.chute == chute { 2 } else { 1 }
   }
 
+  access.check_lead(user, "change a rule")
+  saved = as_seen(db, seen, tx.now)
+  check_chute_is_new(saved, chute)
+
   last_change = RuleChange { old_chute: saved.chute, reason, at: tx.now }
-  db.materials.put(id, state.Material { ..saved, chute, last_change })
+  ends_plan = saved.plan?.chute == chute
+  plan = if ends_plan { none } else { saved.plan }
+  db.materials.put(seen.value.id, state.Material { ..saved, chute, last_change, plan })
   detail = "{saved.chute.label} → {chute.label}. {reason}"
   history.record(edit db, edit tx, :rule_changed, saved.name, detail.trim())
+  if ends_plan {
+    history.record_plan(edit db, edit tx, :plan_ended, saved, none)
+  }
 }
 
 // A card knows a material only by its name, so two can't share one.

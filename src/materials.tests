@@ -10,11 +10,14 @@ import ./tubs { confirm, tub }
 
 with scenarios
 
+pub fn listed(client: TestClient, id: Str) -> Material {
+  all = client.send(Server.materials.list())
+  all.first_where(material => material.id == id) else panic("not listed")
+}
+
 // Makes the call that would send a material to `chute`, as the client sees it now.
 pub fn rule_change(client: TestClient, id: Str, chute: Chute) -> calls.ExportCall<()> {
-  all = client.send(Server.materials.list())
-  seen = all.first_where(material => material.id == id) else panic("not listed")
-  Server.materials.change_rule(Seen.of(seen), chute, "")
+  Server.materials.change_rule(Seen.of(listed(client, id)), chute, "")
 }
 
 pub fn send_to(client: TestClient, id: Str, chute: Chute) {
@@ -100,8 +103,7 @@ test "a stray space after a material's name doesn't hold its tubs back" with tes
 }
 
 pub fn rename(lead: TestClient, id: Str, name: Name) {
-  all = lead.send(Server.materials.list())
-  was = copy (all.first_where(material => material.id == id) else panic("not listed")).details
+  was = listed(lead, id).details
   _ = lead.send(Server.materials.update(id, Edit.of(was, Details { ..was, name })))
 }
 

@@ -7,6 +7,7 @@ import ./history
 import ./loans
 import ./materials
 import ./people
+import ./plans
 import ./reset
 import ./samples
 import ./state { database }
@@ -26,6 +27,7 @@ pub fn add(edit router: backend.Router) {
   loans.add_routes(edit router)
   materials.add_routes(edit router)
   people.add_routes(edit router)
+  plans.add_routes(edit router)
   reset.add_routes(edit router)
   samples.add_routes(edit router)
   tubs.add_routes(edit router)

@@ -24,10 +24,19 @@ pub State is saved_state.Stored {
     tx.guard_rule("nobody is given a name that someone else has", names_differ)
 
     lead_sets_rules = tx.keeps_rule(
-      "only the quality lead can add a material or change a rule",
+      "only the quality lead can add a material, or change a rule or a plan",
       materials.all_changes(before.materials, (_, _, _) => is_lead),
     )
     proved require lead_sets_rules
+
+    plans_are_ahead = tx.keeps_rule(
+      "a new plan is for a later time, and names whoever set it",
+      materials.all_changes(before.materials, (_, was, now) => {
+        plan = now?.plan else return true
+        was?.plan == plan or (plan.at > tx.now and plan.planner_id == tx.user_id)
+      }),
+    )
+    proved require plans_are_ahead
 
     lead_keeps_tubs = tx.keeps_rule(
       "only the quality lead can confirm a card, or add, edit or retire a tub",
@@ -119,6 +128,15 @@ pub State is saved_state.Stored {
       }),
     )
     proved require rules_are_recorded
+
+    plans_are_recorded = tx.keeps_rule(
+      "the history records each plan that's made, replaced, cancelled or ended early",
+      materials.all_changes(before.materials, (_, was, now) => {
+        material = now else return true
+        was?.plan == material.plan or after.has_plan_event(before, was?.plan, material)
+      }),
+    )
+    proved require plans_are_recorded
   }
 
   fn invariants(before: State, after: State, edit checks: saved_state.Checks) {
@@ -153,6 +171,23 @@ fn State.has_tub_events(self, before: State, was: Tub?, now: Tub?, subject: Str)
     and (has_same_details or @has_new_event(before, :tub_edited, subject))
     and (has_same_card or @has_new_event(before, :card_confirmed, subject))
     and (start.loan == tub.loan or @has_new_event(before, loan_action, subject))
+}
+
+// Whether there's a new event for the step from `old_plan` to the material's plan, with the chute
+// and the time of each.
+fn State.has_plan_event(self, before: State, old_plan: Plan?, material: Material) -> Bool {
+  action: Action = match (old_plan, material.plan) {
+    (none, _) => :plan_made
+    (some(_), some(_)) => :plan_replaced
+    (some(plan), none) => if plan.chute == material.chute { :plan_ended } else { :plan_cancelled }
+  }
+
+  not @history.all_changes(before.history, (_, _, event) => {
+    event?.action != action
+      or event?.subject != material.name
+      or event?.old_plan != old_plan?.move()
+      or event?.new_plan != material.plan?.move()
+  })
 }
 
 // `all_changes` reads only this change's events, so a long history costs nothing.

@@ -22,6 +22,14 @@ pub type Note = Text where it.char_count() <= 200, "Keep this to 200 characters.
 
 pub data RuleChange { old_chute: Chute, reason: Note, at: Moment }
 
+// A rule change for a later time. `id` tells it from an earlier plan that read the same.
+pub data Plan { id: Text, chute: Chute, at: Moment, reason: Note, planner_id: Text }
+
+// What the history keeps of a plan.
+pub data Move { chute: Chute, at: Moment }
+
+pub fn Plan.move(self) -> Move { Move { chute: @chute, at: @at } }
+
 // `tip` says how to recognize it, and `chute` is the plant's rule for it.
 pub data Material {
   name: Name,
@@ -30,6 +38,13 @@ pub data Material {
   color: Color,
   chute: Chute,
   last_change: RuleChange? = none,
+  plan: Plan? = none,
+} where plan?.chute != chute
+
+// Returns the plan, if its time has come by `now`.
+pub fn Material.due_plan(self, now: Moment) -> Plan? {
+  plan = try @plan
+  if plan.at <= now { plan } else { none }
 }
 
 // The ids of a tub's materials, in the order of its card.
@@ -63,10 +78,24 @@ pub table Action   | label: Str {
   tub_edited       | "Tub edited"
   tub_retired      | "Tub retired"
   material_renamed | "Material renamed"
+  plan_made        | "Plan made"
+  plan_replaced    | "Plan replaced"
+  plan_cancelled   | "Plan cancelled"
+  plan_ended       | "Plan ended early"
 }
 
 // `subject` names the tub or the material as it was then, so an event outlasts a rename.
-pub data Event { user_id: Text, at: Moment, action: Action, subject: Text, detail: Text }
+// `old_plan` is a plan that it put an end to, and `new_plan` one that it made. Their times aren't
+// in `detail`, since the page shows them in the reader's zone.
+pub data Event {
+  user_id: Text,
+  at: Moment,
+  action: Action,
+  subject: Text,
+  detail: Text,
+  old_plan: Move? = none,
+  new_plan: Move? = none,
+}
 
 // Everyone who has signed in may see all of these rows.
 pub type State {

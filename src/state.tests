@@ -4,6 +4,17 @@ import ./retyping { Retyping }
 
 const tray = Material { name: "Tray", tip: "", shape: :tray, color: :black, chute: :plastics }
 
+// The rules are run at the epoch, so this is still ahead.
+const plan = Plan {
+  id: "plan",
+  chute: :residue,
+  at: Moment.epoch() + 1h,
+  reason: "",
+  planner_id: "lead",
+}
+
+const cup = Material { ..tray, name: "Cup", plan }
+
 fn stamp_of(user_id: Str) -> Stamp { Stamp { user_id, at: Moment.epoch() } }
 
 fn tray_tub(printed_chute: Chute) -> Tub {
@@ -39,6 +50,7 @@ fn sample_state() -> State {
   var sample = State {}
   sample.names.insert("cy", "Cy Young")
   sample.materials.insert("tray", tray)
+  sample.materials.insert("cup", cup)
   sample.tubs.insert(ready, tray_tub(:plastics))
   sample.tubs.insert(flagged, tray_tub(:paper))
   sample.tubs.insert(out_and_flagged, lent(tray_tub(:paper), "ann"))
@@ -62,8 +74,8 @@ fn is_allowed_alone(user_id: Str, make_edit: fn(edit State)) -> Bool {
 fn is_allowed(user_id: Str, make_edit: fn(edit State)) -> Bool {
   is_allowed_alone(user_id, db => {
     make_edit(edit db)
-    add_event(edit db, user_id, :rule_changed, "Tray")
     for action in Action.all {
+      for name in ["Tray", "Cup"] { add_event(edit db, user_id, action, name) }
       for number in 1..=9 {
         for name in ["Trays", "Renamed"] {
           add_event(edit db, user_id, action, "{name} (tub {number})")
@@ -74,7 +86,15 @@ fn is_allowed(user_id: Str, make_edit: fn(edit State)) -> Bool {
 }
 
 fn add_event(edit db: State, user_id: Str, action: Action, subject: Str) {
-  db.history.insert("{action.name} {subject}", Event { ..event, user_id, action, subject })
+  added = Event { ..event, user_id, action, subject }
+  db.history.insert("{action.name} {subject}", added)
+
+  // An event about a material's plan has to say what that was and is.
+  for (id, material) in db.materials.all().to_list() {
+    if material.name != subject { continue }
+    (old_plan, new_plan) = (sample_state().materials.get(id)?.plan?.move(), material.plan?.move())
+    db.history.put("{action.name} {subject}", Event { ..added, old_plan, new_plan })
+  }
 }
 
 // The user signs a new card, so that it isn't refused just for that.
@@ -101,6 +121,23 @@ test "only the quality lead can add a material or change a rule" {
   (id, material) = (each("tray", "new"), Material { ..tray, chute: :residue })
   expect is_allowed("lead", db => db.materials.put(id, material))
   expect not is_allowed("ann", db => db.materials.put(id, material))
+}
+
+test "only the quality lead can make, replace or cancel a plan" {
+  (user_id, step) = (each("lead", "ann"), each(0..3))
+  own = Plan { ..plan, id: "new", planner_id: user_id }
+  (id, material) = [
+    ("tray", Material { ..tray, plan: own }),
+    ("cup", Material { ..cup, plan: own }),
+    ("cup", Material { ..cup, plan: none }),
+  ][step]
+  expect is_allowed(user_id, db => db.materials.put(id, material)) == (user_id == "lead")
+}
+
+test "a new plan is for a later time, and names whoever set it" {
+  wrong = each(Plan { ..plan, at: Moment.epoch() }, Plan { ..plan, planner_id: "ann" })
+  expect not is_allowed("lead", db => db.materials.put("tray", Material { ..tray, plan: wrong }))
+  expect not is_allowed("lead", db => db.materials.put("cup", Material { ..cup, plan: wrong }))
 }
 
 test "only the quality lead can confirm a card, or add, edit or retire a tub" {
@@ -168,17 +205,31 @@ fn carry_out(edit db: State, action: Action) {
     :tub_edited => db.tubs.put(ready, Tub { ..current, name: "Renamed" })
     :tub_retired => db.tubs.remove(ready)
     :material_renamed => db.materials.put("tray", Material { ..tray, name: "Dish" })
+    :plan_made => db.materials.put("tray", Material { ..tray, plan })
+    :plan_replaced =>
+      db.materials.put("cup", Material { ..cup, plan: Plan { ..plan, chute: :film } })
+    :plan_cancelled => db.materials.put("cup", Material { ..cup, plan: none })
+    :plan_ended => {
+      db.materials.put("cup", Material { ..cup, chute: :residue, plan: none })
+      db.history.insert("moved", Event {
+        ..event,
+        user_id: "lead",
+        action: :rule_changed,
+        subject: "Cup",
+      })
+    }
   }
 }
 
 table subject_of(action: Action) -> Str {
-  :borrowed or :tub_retired => "Trays (tub 1)"
-  :returned                 => "Trays (tub 4)"
-  :rule_changed             => "Tray"
-  :card_confirmed           => "Trays (tub 2)"
-  :tub_added                => "Trays (tub 9)"
-  :tub_edited               => "Renamed (tub 1)"
-  :material_renamed         => "Dish"
+  :borrowed or :tub_retired                        => "Trays (tub 1)"
+  :returned                                        => "Trays (tub 4)"
+  :rule_changed or :plan_made                      => "Tray"
+  :plan_replaced or :plan_cancelled or :plan_ended => "Cup"
+  :card_confirmed                                  => "Trays (tub 2)"
+  :tub_added                                       => "Trays (tub 9)"
+  :tub_edited                                      => "Renamed (tub 1)"
+  :material_renamed                                => "Dish"
 }
 
 fn may_record(done: Action, recorded: Action, subject: Str) -> Bool {
@@ -196,6 +247,29 @@ test "the history records what's done to each tub, and to each material's line o
       expect may_record(done, recorded, subject_of(done)) == (recorded == done)
     }
   }
+}
+
+test "a plan's event has its chute and its time" {
+  right = Event {
+    ..event,
+    user_id: "lead",
+    action: :plan_made,
+    subject: "Tray",
+    new_plan: plan.move(),
+  }
+
+  recorded = each(
+    right,
+    Event { ..right, new_plan: Move { chute: :film, at: plan.at } },
+    Event { ..right, new_plan: Move { chute: :residue, at: event.at } },
+    Event { ..right, old_plan: plan.move() },
+  )
+  is_saved = is_allowed_alone("lead", db => {
+    carry_out(edit db, :plan_made)
+    db.history.insert("second", recorded)
+  })
+
+  expect is_saved == (recorded == right)
 }
 
 test "a change that does several things to a tub has to record each" {
