@@ -1,6 +1,7 @@
 // A record of who did what, as for finding out who taught from a card before it was corrected.
 import fields
 import server/backend { Tx, User }
+import ../share/chutes { Chute }
 import ./account
 import ./state { Action, Event, Material, Move, Plan, State, Tub }
 
@@ -17,6 +18,11 @@ pub fn record_tub(
   detail: Str = "",
 ) {
   record(edit db, edit tx, action, "{tub.name} (tub {number})", detail)
+}
+
+pub fn describe_change(from: Chute, to: Chute, reason: Str) -> Text {
+  detail = "{from.label} → {to.label}. {reason}"
+  detail.trim()
 }
 
 // `was` is the material with the plan that it had, and `plan` is the one that it has now.

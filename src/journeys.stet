@@ -1,11 +1,12 @@
 // Proves what several calls do in a row, made as the page makes them. Nothing runs this code.
+// `is_caught_up` leaves out the moment between a plan's time and its being saved as the rule.
 import calls { Seen }
 import server/backend { Tx, User }
 import ../share/chutes { Chute }
 import ./loans
 import ./materials { Material }
 import ./roles
-import ./state { Note, State }
+import ./state { as_saved, Note, State }
 import ./tubs
 
 // No tub is ever stuck. Whatever state it's in, the lead can check it in and confirm the card that
@@ -18,6 +19,7 @@ pub fn can_be_made_ready(
   number: Int,
 ) -> Bool fails nothing {
   proved require db.is_valid() and db.tubs.row(number) is not none and roles.is_lead(lead.role)
+  proved require db.is_caught_up(tx.now)
   claim result
 
   {
@@ -45,7 +47,7 @@ pub fn holder_is_told_and_tub_is_held_back(
   chute: Chute,
   reason: Note,
 ) -> Bool fails nothing {
-  proved require db.is_valid() and roles.is_lead(lead.role)
+  proved require db.is_valid() and db.is_caught_up(tx.now) and roles.is_lead(lead.role)
   claim result
 
   saved = db.tubs.get(number) else return true
@@ -56,17 +58,19 @@ pub fn holder_is_told_and_tub_is_held_back(
 
   {
     materials.change_rule(lead, edit db, edit tx, Seen.of(Material(id, material)), chute, reason)
-    prove db.tubs.row(number) == saved and not db.card_is_right(saved)
+    prove db.tubs.row(number) == saved and not db.card_is_right(saved, as_saved)
     shown = tubs.list(holder, db).first_where(tub => tub.number == number) else return false
     prove shown.number == number and shown.is_true_of(db, holder)
-    prove db.right_line(saved, index)?.chute == chute
+    prove db.right_line(saved, index, as_saved)?.chute == chute
     prove any fix in shown.card.corrections { fix.number == index + 1 }
     loan = shown.loan else return false
     is_told = loan.is_mine
       and shown.card.corrections.any(fix => fix.number == index + 1 and fix.correct?.chute == chute)
     prove is_told and saved.loan?.id == loan.id
     loans.give_back(holder, edit db, edit tx, number, loan.id)
-    prove db.tubs.row(number) is some(back) and back.loan is none and not db.card_is_right(back)
+    prove db.tubs.row(number) is some(back)
+      and back.loan is none
+      and not db.card_is_right(back, as_saved)
     prove db.is_valid()
     returned = tubs.one(next, db, number)
     if not is_told or returned.loan is not none or returned.is_ready { return false }

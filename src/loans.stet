@@ -11,8 +11,17 @@ import ./state { Loan, State, Tub }
 
 export mutation borrow(user: User, edit db: State, edit tx: Tx, number: Int) {
   // The rules would all hold if every request were refused, so this says exactly when one isn't.
-  claim succeeds == (old db).can_lend(number)
+  claim succeeds == (old db).can_lend(number, tx.now)
   claim if succeeds { db.tubs.row(number)?.loan?.holder_id == user.id }
+
+  // Nobody walks off with a card that a plan has made wrong, even if that isn't saved yet.
+  claim if succeeds and db.tubs.row(number) is some(taken) {
+    every i, id in taken.contents {
+      if db.materials.row(id)?.plan is some(plan) and plan.at <= tx.now {
+        taken.card.get(i)?.chute == plan.chute
+      }
+    }
+  }
 
   // `give_back` tells one loan from the next by its id, so that has to be a new one.
   claim if succeeds {
@@ -33,7 +42,7 @@ export mutation borrow(user: User, edit db: State, edit tx: Tx, number: Int) {
     fail calls.invalid("{account.name_of(db, loan.holder_id)} has already borrowed {tub.name}.")
   }
 
-  if not db.has_current_card(tub) {
+  if not db.has_current_card(tub, tx.now) {
     fail calls.invalid("{tub.name} is held back until the quality lead has fixed its card.")
   }
 

@@ -8,7 +8,7 @@ import ./access
 import ./history
 import ./roles
 import ./spelling
-import ./state { Name, Note, RuleChange, State }
+import ./state { as_saved, Name, Note, RuleChange, State }
 
 // What the lead can edit without changing a rule.
 pub data Details { name: Name, tip: Note, shape: Shape = :tray, color: Color = :green }
@@ -151,7 +151,7 @@ export mutation change_rule(
       if (old db).tubs.row(number) is some(tub) {
         db.tubs.row(number) == tub and every i in 0..tub.contents.size {
           if tub.contents[i] == seen.value.id and tub.card.get(i)?.chute != chute {
-            not db.card_is_right(tub)
+            not db.card_is_right(tub, as_saved)
           }
         }
       }
@@ -184,8 +184,8 @@ export mutation change_rule(
   ends_plan = saved.plan?.chute == chute
   plan = if ends_plan { none } else { saved.plan }
   db.materials.put(seen.value.id, state.Material { ..saved, chute, last_change, plan })
-  detail = "{saved.chute.label} → {chute.label}. {reason}"
-  history.record(edit db, edit tx, :rule_changed, saved.name, detail.trim())
+  detail = history.describe_change(saved.chute, chute, reason)
+  history.record(edit db, edit tx, :rule_changed, saved.name, detail)
   if ends_plan {
     history.record_plan(edit db, edit tx, :plan_ended, saved, none)
   }

@@ -1,12 +1,15 @@
 // Rule changes that the lead has planned for a later time.
 import calls { Seen }
+import logging
 import server/backend { Tx, User }
+import server/jobs
+import server/rules
 import ../share/chutes { Chute }
 import ./access
 import ./history
 import ./materials { Material }
 import ./roles
-import ./state { Action, Note, Plan, State }
+import ./state { Action, database, Event, Note, Plan, RuleChange, State }
 
 // Makes a plan, in place of any that the material has.
 export mutation set(
@@ -67,4 +70,57 @@ export mutation cancel(user: User, edit db: State, edit tx: Tx, seen: Seen<Mater
 
   db.materials.put(seen.value.id, state.Material { ..saved, plan: none })
   history.record_plan(edit db, edit tx, :plan_cancelled, saved, none)
+}
+
+// Makes a plan the rule, as if its planner had changed that at its time. Their role doesn't matter
+// any more.
+pub fn take_effect(edit db: State, edit tx: Tx, id: Str) {
+  claim succeeds and db.changes_only_material(old db, id)
+
+  // The plan goes as the rule changes, so a second call does nothing, and nor does an early one.
+  claim if (old db).materials.row(id) is some(was) and was.plan is some(due) and due.at <= tx.now {
+    db.has_one_more_event(old db)
+      and db.materials.row(id) == state.Material {
+        ..was,
+        chute: due.chute,
+        last_change: RuleChange { old_chute: was.chute, reason: due.reason, at: due.at },
+        plan: none,
+      }
+  } else {
+    identical(db, old db)
+  }
+
+  saved = db.materials.get(id) else return
+  plan = saved.due_plan(tx.now) else return
+  Plan { chute, at, reason, .. } = plan
+
+  // A full store refuses new plans, so this can only happen once more for each material.
+  tx.allow_when_full()
+  last_change = RuleChange { old_chute: saved.chute, reason, at }
+  db.materials.put(id, state.Material { ..saved, chute, last_change, plan: none })
+  db.history.insert(tx.new_id(), Event {
+    user_id: plan.planner_id,
+    at,
+    action: :rule_changed,
+    subject: saved.name,
+    detail: history.describe_change(saved.chute, chute, reason),
+    old_plan: plan.move(),
+  })
+}
+
+// Makes each plan take effect at its time, until the server stops.
+pub fn keep_time() {
+  jobs.when_due(database, db => db.materials.times(it => it.planned), take_effect)
+}
+
+// Does the same for those that came due while the server was off. It runs before the first request,
+// so that no screen shows an old rule, and the history has them in order.
+pub fn catch_up() {
+  due = database.state().materials.all_by(it => it.planned.index).through(Clock.now()).keys()
+  for id in due {
+    database.change(rules.no_caller(), (db, tx) => take_effect(edit db, edit tx, id)) catch e {
+      logging.warn("a plan that's due couldn't be saved as the rule, and will be tried again: {e}")
+      return
+    }
+  }
 }

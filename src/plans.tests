@@ -1,19 +1,29 @@
 // The scenes start at 09:00 on 1 March 2027. "The plan" sends Black tray from Rigid plastics to
 // Residue at 06:00 on 8 March.
 import calls { ExportCall }
+import tasks
 import time
-import server/scenarios { TestClient }
+import server/scenarios { TestClient, checkpoint, kill, move_clock, start, wait }
+import ./account { signed_in }
+import ./loans
 import ./main { play }
 import ./materials { listed, rule_change, send_to }
-import ./people { invited }
+import ./people { id_of, invited }
 import ./samples { Plant, sample_plant }
-import ./tubs
+import ./tubs { confirm, tub }
 
 with scenarios
 
 pub fn march(day: Int, clock: Str = "06:00") -> Moment {
   time.parse("2027-03-{day.zero_pad(2)}T{clock}:00Z") else panic("that's no time")
 }
+
+fn time_until(at: Moment) -> Duration { at - Moment.from_ms(checkpoint().at) }
+
+pub fn wait_until(at: Moment) { wait(time_until(at)) }
+
+// The next request arrives at `at`, before the server has noticed that a plan is due.
+fn jump_to(at: Moment) { move_clock(time_until(at)) }
 
 // Makes the call that would set a material's plan, as the client sees it now.
 pub fn planning(
@@ -101,5 +111,151 @@ test "changing the rule now keeps the plan, unless it's to the plan's own chute"
     send_to(lead, "black_tray", :residue)
     expect tray_plan(lead) is none
     expect actions(lead) == ["Plan made", "Rule changed", "Rule changed", "Plan ended early"]
+  })
+}
+
+fn rule_changes(client: TestClient) -> List<(Text, Moment, Text)> {
+  client.send(Server.history.recent())
+    .filter(entry => entry.action == "Rule changed")
+    .map(entry => (entry.person, entry.at, entry.detail))
+}
+
+test "a plan takes effect once after an outage, though its planner is demoted or disabled" {
+  play(() => {
+    Plant { lead, amara, .. } = sample_plant()
+    chen = id_of(lead, "chen")
+    lead.send(Server.people.set_role(chen, :lead))
+    make_the_plan(signed_in("chen"))
+    lead.send(Server.people.set_role(chen, :trainer))
+    lead.send(Server.people.set_disabled(chen, each(false, true)))
+    wait_until(march(7))
+    kill()
+    wait_until(march(9))
+    start([])
+    expect amara.send(Server.loans.borrow(8)) fails e and e.message.contains("held back")
+    expect held_back(amara) == [1, 2, 8] and tray_plan(amara) is none
+    start([])
+    wait(1m)
+    expect rule_changes(amara) == [("Chen Wei", march(8), "Rigid plastics → Residue. New buyer")]
+  })
+}
+
+test "plans that came due in an outage are recorded in order, before the first request" {
+  play(() => {
+    Plant { lead, amara, .. } = sample_plant()
+    make_the_plan(lead)
+    lead.send(planning(lead, "foil_pouch", :film, march(7)))
+    kill()
+    wait_until(march(9))
+    start([])
+    amara.send(Server.loans.borrow(5))
+    expect amara.send(Server.history.recent())[..3].map(entry => entry.subject)
+      == ["Bottle bank (tub 5)", "Black tray", "Foil pouch"]
+  })
+}
+
+test "a plan can be cancelled a minute before its time" {
+  play(() => {
+    lead = sample_plant().lead
+    make_the_plan(lead)
+    wait_until(march(8, "05:59"))
+    lead.send(cancellation(lead))
+    wait_until(march(8, "06:01"))
+    expect held_back(lead).is_empty() and rule_changes(lead).is_empty()
+  })
+}
+
+test "at its very time, a plan can't be undone, and the old rule lends and confirms nothing" {
+  play(() => {
+    lead = sample_plant().lead
+    make_the_plan(lead)
+    send_to(lead, "punnet", :film)
+    late = [
+      cancellation(lead),
+      planning(lead, "black_tray", :film, march(10)),
+      rule_change(lead, "black_tray", :film),
+      rule_change(lead, "black_tray", :residue),
+      Server.loans.borrow(1),
+      Server.tubs.confirm_card(2, Seen.of(tub(lead, 2).card)),
+    ]
+
+    is_saved_first = each(false, true)
+    if is_saved_first { wait_until(march(8, "06:01")) } else { jump_to(march(8)) }
+    expect (tray_plan(lead) is none) == is_saved_first
+
+    // Any mutation has the server look for plans that are due, so each gets a run of its own.
+    expect lead.send(late[each(0..6)]) fails e and e.kind is :invalid
+    wait(10s)
+    expect listed(lead, "black_tray").chute == :residue and held_back(lead) == [1, 2, 8]
+    expect actions(lead) == ["Plan made", "Rule changed", "Rule changed"]
+  })
+}
+
+test "a tub whose card a plan makes right again can be borrowed from its very time" {
+  play(() => {
+    Plant { lead, amara, .. } = sample_plant()
+    send_to(lead, "black_tray", :film)
+    lead.send(planning(lead, "black_tray", :plastics, march(8)))
+    jump_to(march(8))
+    expect amara.send(Server.loans.borrow(1)) succeeds
+  })
+}
+
+test "a plan that was replaced never takes effect, and its replacement does" {
+  play(() => {
+    (lead, cover) = (sample_plant().lead, invited("dee", :lead))
+    make_the_plan(lead)
+    cover.send(planning(cover, "black_tray", :film, march(10)))
+    wait_until(march(9))
+    expect held_back(lead).is_empty()
+    wait_until(march(10) + 1s)
+    expect listed(lead, "black_tray").chute == :film
+    expect rule_changes(lead) == [("dee", march(10), "Rigid plastics → Film.")]
+  })
+}
+
+test "a card that's confirmed meanwhile lasts until the plan's time, or on if the plan was ended" {
+  (chute, is_ended) = each((Chute.film, false), (Chute.residue, true))
+  play(() => {
+    lead = sample_plant().lead
+    make_the_plan(lead)
+    send_to(lead, "black_tray", chute)
+    confirm(lead, 2)
+    expect tub(lead, 2).card.printed[2].chute == chute
+    wait_until(march(8, "05:59"))
+    expect tub(lead, 2).is_ready
+    wait_until(march(8) + 1s)
+    expect tub(lead, 2).is_ready == is_ended
+    wait_until(march(9))
+    expect tub(lead, 2).is_ready == is_ended
+    expect rule_changes(lead).size == if is_ended { 1 } else { 2 }
+  })
+}
+
+test "of two leads who set or cancel a plan at once, just one does" {
+  play(() => {
+    leads = [sample_plant().lead, invited("dee", :lead)]
+    make_the_plan(leads[0])
+    both = [cancellation(leads[0]), planning(leads[1], "black_tray", :film, march(10))]
+    simulate(only: [], () => {
+      is_done = tasks.map_index(2, i => leads[i].post_call(both[i]).status() == 200)
+      expect is_done[0] != is_done[1] and (tray_plan(leads[0]) is none) == is_done[0]
+    })
+  })
+}
+
+test "a plan takes effect exactly once, even if the server crashes or its disk fails just then" {
+  set_time_limit(5m)
+  play(() => {
+    Plant { lead, amara, .. } = sample_plant()
+    make_the_plan(lead)
+    jump_to(march(8))
+    simulate(() => {
+      _ = amara.post_call(Server.loans.borrow(1))
+      wait(3s)
+    })
+
+    wait(2m)
+    expect held_back(amara) == [1, 2, 8] and actions(amara) == ["Plan made", "Rule changed"]
   })
 }

@@ -33,6 +33,7 @@ pub fn add(edit router: backend.Router) {
   tubs.add_routes(edit router)
   backend.add_sign_out(edit router, database)
   router.background(() => account_mail.send_links(database))
+  router.background(() => plans.keep_time())
 }
 
 // Says who sent each request.

@@ -25,9 +25,21 @@ pub State is saved_state.Stored {
 
     lead_sets_rules = tx.keeps_rule(
       "only the quality lead can add a material, or change a rule or a plan",
-      materials.all_changes(before.materials, (_, _, _) => is_lead),
+      materials.all_changes(before.materials, (_, was, now) => {
+        is_lead or is_plan_taking_effect(was, now, tx.now)
+      }),
     )
     proved require lead_sets_rules
+
+    due_plans_stand = tx.keeps_rule(
+      "once a plan's time has come, it's all that can change its material's rule, and can't be undone",
+      materials.all_changes(before.materials, (_, was, now) => {
+        was?.due_plan(tx.now) is none
+          or (now?.plan == was?.plan and now?.chute == was?.chute)
+          or is_plan_taking_effect(was, now, tx.now)
+      }),
+    )
+    proved require due_plans_stand
 
     plans_are_ahead = tx.keeps_rule(
       "a new plan is for a later time, and names whoever set it",
@@ -57,7 +69,7 @@ pub State is saved_state.Stored {
       "a card is only ever replaced by a current one",
       tubs.all_changes(before.tubs, (_, was, now) => {
         tub = now else return true
-        was is none or was?.card == tub.card or after.has_current_card(tub)
+        was is none or was?.card == tub.card or after.has_current_card(tub, tx.now)
       }),
     )
     proved require new_cards_are_current
@@ -78,7 +90,9 @@ pub State is saved_state.Stored {
         tub = now else return true
         loan = tub.loan else return true
         was?.loan == loan
-          or (was?.loan is none and after.has_current_card(tub) and loan.holder_id == tx.user_id)
+          or (was?.loan is none
+            and after.has_current_card(tub, tx.now)
+            and loan.holder_id == tx.user_id)
       }),
     )
     proved require lends_ready_tubs
@@ -99,10 +113,15 @@ pub State is saved_state.Stored {
     proved require history_is_kept
 
     events_are_signed = tx.keeps_rule(
-      "a new event has the user and the time of its change",
+      "a new event has the user and the time of its change, or of a plan that takes effect in it",
       history.all_changes(before.history, (_, was, now) => {
-        was is not none
-          or (now is some(event) and event.user_id == tx.user_id and event.at == tx.now)
+        if was is not none { return true }
+        event = now else return false
+        (event.user_id == tx.user_id and event.at == tx.now)
+          or not materials.all_changes(before.materials, (_, old_rule, new_rule) => {
+            not (is_plan_taking_effect(old_rule, new_rule, tx.now)
+              and is_plans_own(event, old_rule))
+          })
       }),
     )
     proved require events_are_signed
@@ -130,9 +149,15 @@ pub State is saved_state.Stored {
     proved require rules_are_recorded
 
     plans_are_recorded = tx.keeps_rule(
-      "the history records each plan that's made, replaced, cancelled or ended early",
+      "the history records each plan that's made, replaced, cancelled, ended early or carried out",
       materials.all_changes(before.materials, (_, was, now) => {
         material = now else return true
+        if is_plan_taking_effect(was, now, tx.now) {
+          return not history.all_changes(before.history, (_, _, added) => {
+            not (added is some(event) and is_plans_own(event, was))
+          })
+        }
+
         was?.plan == material.plan or after.has_plan_event(before, was?.plan, material)
       }),
     )
@@ -151,6 +176,24 @@ pub State is saved_state.Stored {
     proved require materials_exist
     proved require if before.is_valid() and checks.have_passed() { after.is_valid() }
   }
+}
+
+// Whether all that has happened to a material is that a plan whose time has come is now its rule.
+fn is_plan_taking_effect(was: Material?, now: Material?, time: Moment) -> Bool {
+  material = was else return false
+  plan = material.plan else return false
+  last_change = RuleChange { old_chute: material.chute, reason: plan.reason, at: plan.at }
+  plan.at <= time and now == Material { ..material, chute: plan.chute, last_change, plan: none }
+}
+
+// Whether the event records the material's plan as a rule change, by its planner and at its time.
+fn is_plans_own(event: Event, material: Material?) -> Bool {
+  plan = material?.plan else return false
+  event.action == :rule_changed
+    and event.subject == material?.name
+    and event.user_id == plan.planner_id
+    and event.at == plan.at
+    and event.old_plan == plan.move()
 }
 
 // This is false for a tub that's being added or removed.

@@ -42,9 +42,16 @@ pub data Material {
 } where plan?.chute != chute
 
 // Returns the plan, if its time has come by `now`.
-pub fn Material.due_plan(self, now: Moment) -> Plan? {
+pub fn Material.due_plan(self, now: Moment?) -> Plan? {
   plan = try @plan
-  if plan.at <= now { plan } else { none }
+  if plan.at <= try now { plan } else { none }
+}
+
+// `jobs.when_due` makes each plan take effect by this.
+pub data MaterialIndexes { planned: store.Due }
+
+pub MaterialIndexes is store.Indexes<Text, Material> {
+  fn add_keys(edit self, _id: Text, material: Material) { @planned.add(material.plan?.at) }
 }
 
 // The ids of a tub's materials, in the order of its card.
@@ -101,8 +108,9 @@ pub data Event {
 pub type State {
   // By user id. Show these to others, and not email addresses.
   pub names: store.Table<Text, UserName> = store.Table(),
-  pub materials: store.Table<Text, Material> = store.Table(),  // by id
-  pub tubs: store.Table<Int, Tub> = store.Table(),             // by the number on its side
+  // By id.
+  pub materials: store.Table<Text, Material, store.InMemory, MaterialIndexes> = store.Table(),
+  pub tubs: store.Table<Int, Tub> = store.Table(),  // by the number on its side
   pub last_tub_number: Int = 0,
   pub history: store.Table<Text, Event> = store.Table(),  // by id, which sorts by time
 }
@@ -160,32 +168,54 @@ pub fn State.add_tub(edit self, take tub: Tub) -> Int {
   @last_tub_number
 }
 
+// A plan is the rule from its time on, though it takes a moment to be saved as one. So whatever
+// lends a tub or confirms a card passes the time as `now`. A query passes this instead, since one
+// that took the time would be run every two seconds for each open screen.
+pub const as_saved: Moment? = none
+
 // Returns what the tub's card should say under today's rules.
-pub fn State.correct_card(self, tub: Tub) -> List<Line> {
+pub fn State.correct_card(self, tub: Tub, now: Moment?) -> List<Line> {
   tub.contents.map(id => {
     material = @materials.get(id) else panic("a tub's materials exist")
-    Line { material: material.name, chute: material.chute }
+    Line { material: material.name, chute: material.due_plan(now)?.chute else material.chute }
   })
 }
 
-pub fn State.has_current_card(self, tub: Tub) -> Bool {
-  claim result == @card_is_right(tub)
+pub fn State.has_current_card(self, tub: Tub, now: Moment) -> Bool {
+  claim result == @card_is_right(tub, now)
 
-  tub.card == @correct_card(tub)
+  tub.card == @correct_card(tub, now)
+}
+
+// Where a material goes at `now`, or by its saved rule for `as_saved`.
+pub spec fn Material.chute_at(self, now: Moment?) -> Chute {
+  if @plan is some(plan) and now is some(time) and time >= plan.at { plan.chute } else { @chute }
+}
+
+// Whether each plan whose time has come has been saved as the rule.
+pub spec fn State.is_caught_up(self, now: Moment) -> Bool {
+  every id: Text {
+    if @materials.row(id)?.plan is some(plan) { now < plan.at }
+  }
 }
 
 // What "current" means, for the claims. It shares no code with the functions that it checks.
-pub spec fn State.card_is_right(self, tub: Tub) -> Bool {
+pub spec fn State.card_is_right(self, tub: Tub, now: Moment?) -> Bool {
   tub.card.size == tub.contents.size and every i in 0..tub.contents.size {
     @materials.row(tub.contents[i]) is some(material)
       and tub.card[i].material == material.name
-      and tub.card[i].chute == material.chute
+      and tub.card[i].chute == material.chute_at(now)
   }
 }
 
 // When a tub can be borrowed. Both `borrow` and the page's "Ready" are proved to follow this.
-pub spec fn State.can_lend(self, number: Int) -> Bool {
-  @tubs.row(number) is some(tub) and tub.loan is none and @card_is_right(tub)
+pub spec fn State.can_lend(self, number: Int, now: Moment?) -> Bool {
+  @tubs.row(number) is some(tub) and tub.loan is none and @card_is_right(tub, now)
+}
+
+// So the page and `borrow` only differ between a plan's time and its being saved as the rule.
+pub proof fn ready_tubs_can_be_lent(db: State, number: Int, now: Moment) {
+  claim if db.is_caught_up(now) { db.can_lend(number, as_saved) == db.can_lend(number, now) }
 }
 
 // Every tub's materials exist. `State.invariants` proves that this always holds.
@@ -200,9 +230,9 @@ pub spec fn State.is_valid(self) -> Bool {
 pub proof fn new_state_is_valid() { claim State {}.is_valid() }
 
 // What a card's line should say, counting from 0. It's none past the tub's last material.
-pub spec fn State.right_line(self, tub: Tub, index: Int) -> Line? {
+pub spec fn State.right_line(self, tub: Tub, index: Int, now: Moment?) -> Line? {
   material = try @materials.row(try tub.contents.get(index))
-  Line { material: material.name, chute: material.chute }
+  Line { material: material.name, chute: material.chute_at(now) }
 }
 
 // `State.rules` makes sure of the right event, so this rules out any other.

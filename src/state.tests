@@ -15,6 +15,10 @@ const plan = Plan {
 
 const cup = Material { ..tray, name: "Cup", plan }
 
+// This one's time has come, but it hasn't been saved as the rule.
+const due_plan = Plan { ..plan, at: Moment.epoch() - 1s, planner_id: "cy" }
+const can = Material { ..tray, name: "Can", plan: due_plan }
+
 fn stamp_of(user_id: Str) -> Stamp { Stamp { user_id, at: Moment.epoch() } }
 
 fn tray_tub(printed_chute: Chute) -> Tub {
@@ -41,6 +45,15 @@ const ready = 1
 const flagged = 2
 const out_and_flagged = 3
 const out = 4
+const overtaken = 5
+
+fn can_tub(printed_chute: Chute) -> Tub {
+  Tub {
+    ..tray_tub(:paper),
+    contents: ["can"],
+    card: [Line { material: "Can", chute: printed_chute }],
+  }
+}
 
 fn lent(tub: Tub, holder_id: Str) -> Tub {
   Tub { ..tub, loan: Loan { id: "loan", holder_id, since: Moment.epoch() } }
@@ -51,6 +64,9 @@ fn sample_state() -> State {
   sample.names.insert("cy", "Cy Young")
   sample.materials.insert("tray", tray)
   sample.materials.insert("cup", cup)
+  sample.materials.insert("can", can)
+  sample.tubs.insert(overtaken, can_tub(:plastics))
+  sample.tubs.insert(overtaken + 1, can_tub(:paper))
   sample.tubs.insert(ready, tray_tub(:plastics))
   sample.tubs.insert(flagged, tray_tub(:paper))
   sample.tubs.insert(out_and_flagged, lent(tray_tub(:paper), "ann"))
@@ -75,7 +91,7 @@ fn is_allowed(user_id: Str, make_edit: fn(edit State)) -> Bool {
   is_allowed_alone(user_id, db => {
     make_edit(edit db)
     for action in Action.all {
-      for name in ["Tray", "Cup"] { add_event(edit db, user_id, action, name) }
+      for name in ["Tray", "Cup", "Can"] { add_event(edit db, user_id, action, name) }
       for number in 1..=9 {
         for name in ["Trays", "Renamed"] {
           add_event(edit db, user_id, action, "{name} (tub {number})")
@@ -138,6 +154,59 @@ test "a new plan is for a later time, and names whoever set it" {
   wrong = each(Plan { ..plan, at: Moment.epoch() }, Plan { ..plan, planner_id: "ann" })
   expect not is_allowed("lead", db => db.materials.put("tray", Material { ..tray, plan: wrong }))
   expect not is_allowed("lead", db => db.materials.put("cup", Material { ..cup, plan: wrong }))
+}
+
+// Returns the material as its plan leaves it, and the event that records that.
+fn carried_out(was: Material) -> (Material, Event) {
+  done = was.plan else panic("it has a plan")
+  last_change = RuleChange { old_chute: was.chute, reason: done.reason, at: done.at }
+  (
+    Material { ..was, chute: done.chute, last_change, plan: none },
+    Event {
+      user_id: done.planner_id,
+      at: done.at,
+      action: :rule_changed,
+      subject: was.name,
+      detail: "",
+      old_plan: done.move(),
+    },
+  )
+}
+
+fn may_carry_out(id: Str, material: Material, recorded: Event) -> Bool {
+  is_allowed("", db => {
+    db.materials.put(id, material)
+    db.history.insert("carried out", recorded)
+  })
+}
+
+test "a plan takes effect with nobody signed in, but not early, and just as it was set" {
+  ((material, recorded), (early, early_event)) = (carried_out(can), carried_out(cup))
+  expect may_carry_out("can", material, recorded)
+  expect not may_carry_out("cup", early, early_event)
+  wrong = each(Material { ..material, chute: :film }, Material { ..material, tip: "New" })
+  expect not may_carry_out("can", wrong, recorded)
+}
+
+test "a plan that takes effect is recorded in its planner's name and at its time, and only then" {
+  (material, recorded) = carried_out(can)
+  wrong = each(Event { ..recorded, user_id: "" }, Event { ..recorded, at: Moment.epoch() })
+  expect not may_carry_out("can", material, wrong)
+  expect not is_allowed("lead", db => db.materials.put("can", material))
+  expect not may_carry_out("can", can, recorded)
+}
+
+test "once a plan's time has come, not even the lead can undo it or get in ahead of it" {
+  expect is_allowed("lead", db => db.materials.put("can", Material { ..can, tip: "New" }))
+  material =
+    each(Material { ..can, plan: none }, Material { ..can, plan }, Material { ..can, chute: :film })
+  expect not is_allowed("lead", db => db.materials.put("can", material))
+}
+
+test "once a plan's time has come, no tub is lent and no card is confirmed by the old rule" {
+  expect not may_save("bo", overtaken, lent(can_tub(:plastics), "bo"))
+  expect not may_save("lead", overtaken + 1, can_tub(:plastics))
+  expect may_save("lead", overtaken + 1, can_tub(:residue))
 }
 
 test "only the quality lead can confirm a card, or add, edit or retire a tub" {

@@ -8,7 +8,7 @@ import ./cards { Correction, Line }
 import ./history
 import ./materials { Material }
 import ./roles
-import ./state { Contents, Name, Note, Stamp, State }
+import ./state { as_saved, Contents, Name, Note, Stamp, State }
 
 // What the lead can edit.
 pub data Details { name: Name, about: Note, color: Color = :green, contents: Contents }
@@ -39,29 +39,29 @@ pub spec fn Tub.is_true_of(self, db: State, user: User) -> Bool {
     and every i, piece in @pieces {
       piece.id == saved.contents[i] and piece.details.name == db.materials.row(piece.id)?.name
     }
-    and @card.is_true_of(db, saved)
+    and @card.is_true_of(db, saved, as_saved)
     and @loan?.id == saved.loan?.id
     and (@loan?.is_mine == true) == (saved.loan?.holder_id == user.id)
-    and @is_ready == db.can_lend(@number)
+    and @is_ready == db.can_lend(@number, as_saved)
 }
 
 // There's one correction for each line that's wrong, and for no other, with the words that it
 // needs.
-spec fn Card.is_true_of(self, db: State, saved: state.Tub) -> Bool {
+spec fn Card.is_true_of(self, db: State, saved: state.Tub, now: Moment?) -> Bool {
   @printed == saved.card
-    and @corrections.is_empty() == db.card_is_right(saved)
+    and @corrections.is_empty() == db.card_is_right(saved, now)
     and every i in 0..max(@correct.size, saved.contents.size) {
-      @correct.get(i) == db.right_line(saved, i)
+      @correct.get(i) == db.right_line(saved, i, now)
     }
     and every i in 0..max(saved.card.size, saved.contents.size) {
-      saved.card.get(i) == db.right_line(saved, i)
+      saved.card.get(i) == db.right_line(saved, i, now)
         or any fix in @corrections { fix.number == i + 1 }
     }
     and every i in 1..@corrections.size { @corrections[i - 1].number < @corrections[i].number }
     and every fix in @corrections {
       fix.printed != fix.correct
         and fix.printed == saved.card.get(fix.number - 1)
-        and fix.correct == db.right_line(saved, fix.number - 1)
+        and fix.correct == db.right_line(saved, fix.number - 1, now)
     }
 }
 
@@ -69,19 +69,21 @@ fn Details.new(saved: state.Tub) -> Details {
   Details { name: saved.name, about: saved.about, color: saved.color, contents: saved.contents }
 }
 
-fn Card.new(db: State, saved: state.Tub) -> Card {
-  claim result.corrections.is_empty() == db.card_is_right(saved)
-  claim result.is_true_of(db, saved)
+fn Card.new(db: State, saved: state.Tub, now: Moment?) -> Card {
+  claim result.corrections.is_empty() == db.card_is_right(saved, now)
+  claim result.is_true_of(db, saved, now)
 
   // Nobody is left teaching a wrong chute: each such line has a correction with today's.
   claim every i in 0..saved.contents.size {
     if db.materials.row(saved.contents[i]) is some(material)
-        and saved.card.get(i)?.chute != material.chute {
-      any fix in result.corrections { fix.number == i + 1 and fix.correct?.chute == material.chute }
+        and saved.card.get(i)?.chute != material.chute_at(now) {
+      any fix in result.corrections {
+        fix.number == i + 1 and fix.correct?.chute == material.chute_at(now)
+      }
     }
   }
 
-  correct = db.correct_card(saved)
+  correct = db.correct_card(saved, now)
   Card { corrections: cards.corrections(saved.card, correct), printed: saved.card, correct }
 }
 
@@ -91,7 +93,7 @@ fn Loan.new(db: State, user: User, saved: state.Loan) -> Loan {
 }
 
 fn Tub.new(db: State, user: User, number: Int, saved: state.Tub) -> Tub {
-  card = Card(db, saved)
+  card = Card(db, saved, as_saved)
   is_ready = saved.loan is none and card.corrections.is_empty()
   Tub {
     number,
@@ -144,7 +146,7 @@ export mutation add(user: User, edit db: State, edit tx: Tx, details: Details) -
     db.tubs.row(result) is some(added)
       and Details(added) == details
       and added.card.is_empty()
-      and not db.can_lend(result)
+      and not db.can_lend(result, tx.now)
   }
 
   claim if succeeds {
@@ -221,11 +223,11 @@ export mutation confirm_card(
     == (roles.is_lead(user.role)
       and (old db).tubs.row(number) is some(asked)
       and asked.loan is none
-      and seen.value == Card(old db, asked))
+      and seen.value == Card(old db, asked, tx.now))
   claim if succeeds {
     db.tubs.row(number) is some(fixed)
       and fixed.card == seen.value.correct
-      and db.card_is_right(fixed)
+      and db.card_is_right(fixed, tx.now)
   }
 
   // No other card is replaced. The card is all that's fixed, and not the contents or a rule.
@@ -242,7 +244,7 @@ export mutation confirm_card(
   claim if succeeds { db.has_one_more_event(old db) }
 
   var tub = access.tub_to_change(db, user, number, "confirm a card")
-  card = Card(db, tub)
+  card = Card(db, tub, tx.now)
   seen.check_unchanged(
     card,
     message: "This card has changed since you saw it. Check it again before you confirm.",
