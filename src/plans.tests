@@ -40,7 +40,7 @@ pub fn make_the_plan(client: TestClient) {
   client.send(planning(client, "black_tray", :residue, march(8), "New buyer"))
 }
 
-fn cancellation(client: TestClient) -> ExportCall<()> {
+pub fn cancellation(client: TestClient) -> ExportCall<()> {
   Server.plans.cancel(Seen.of(listed(client, "black_tray")))
 }
 

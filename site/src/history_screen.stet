@@ -1,7 +1,8 @@
 // What has happened lately, in a table that can be searched and filtered.
 import locale
 import extra/data_table
-import ../../src/history
+import ../../src/history { Entry }
+import ./plan_parts { describe }
 import ./shell { Shell }
 
 view HistoryScreen() at "/history" in Shell {
@@ -13,7 +14,8 @@ view HistoryScreen() at "/history" in Shell {
     data_table.column("person", "Who", filter: true),
     data_table.column("at", "When"),
   ]
-  live table = data_table.table(@entries, entry => entry.id, @columns)
+  live rows = @entries.map(entry => Entry { ..entry, detail: full_detail(entry) })
+  live table = data_table.table(@rows, entry => entry.id, @columns)
 
   <title>"History"</title>
   <header>
@@ -27,4 +29,17 @@ view HistoryScreen() at "/history" in Shell {
       }
     }
   </data_table.DataTable>
+}
+
+// Adds the chute and the time of any plan, in the reader's zone.
+fn full_detail(entry: Entry) -> Text {
+  plans = match (entry.old_plan, entry.new_plan) {
+    (none, none) => return entry.detail
+    (none, some(made)) => describe(made.chute, made.at)
+    (some(was), some(made)) =>
+      "{describe(made.chute, made.at)}, instead of {describe(was.chute, was.at)}"
+    (some(was), none) => "The plan was {describe(was.chute, was.at)}"
+  }
+
+  "{plans}. {entry.detail}"
 }

@@ -1,13 +1,17 @@
 // Today's rules, as one panel for each chute.
+import calls
 import icons { Icon }
 import locale
+import widgets/dialog
 import ../../share/chutes { Chute }
 import ../../src/account
-import ../../src/materials { Material }
+import ../../src/materials { Material, Plan }
+import ../../src/plans
 import ../../src/tubs
 import ./drawings { Piece }
 import ./shell { Shell }
 import ./material_forms { EditMaterialDialog, NewMaterialDialog }
+import ./plan_parts { describe, PlanSummary }
 import ./rule_dialog { RuleDialog }
 
 // The screen keeps the open dialog, so that it stays if its material moves to another panel.
@@ -65,6 +69,10 @@ view MaterialRow(material: Material, is_lead: Bool, on.open: OpenDialog) {
           "Moved from {change.old_chute.label} on {locale.date_time(change.at)}. {change.reason}"
         </p>
       }
+      if material.plan is some(plan) {
+        <PlanSummary plan={plan}/>
+        if is_lead { <CancelPlanButton material={material} plan={plan}/> }
+      }
     </div>
     if is_lead {
       <button
@@ -83,4 +91,22 @@ view MaterialRow(material: Material, is_lead: Bool, on.open: OpenDialog) {
       </button>
     }
   </li>
+}
+
+view CancelPlanButton(material: Material, plan: Plan) {
+  live name = material.details.name
+  live decision = calls.deciding_on(material)
+
+  <button
+    class="link small"
+    aria-label="Cancel the plan for {@name}"
+    on.click={
+      (question, detail) = ("Cancel the plan for {@name}?", "It's {describe(plan.chute, plan.at)}.")
+      if await dialog.confirm(question, detail, accept: "Cancel the plan", decline: "Keep it") {
+        await Server.plans.cancel(@decision.seen)
+      }
+    }
+  >
+    "Cancel plan"
+  </button>
 }
