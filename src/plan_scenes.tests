@@ -1,12 +1,15 @@
 // What the page shows of a plan. The samples have a black tray on line 2 of tub 1, line 3 of tub 2
 // and line 1 of tub 8.
+import calls { Edit }
 import test_tabs { BrowserTab, css, open_blank_tab }
-import server/scenarios { wait }
+import server/scenarios { TestClient, wait }
 import ./account { sign_in_by_form }
+import ./loans
 import ./main { play }
-import ./materials { listed, send_to }
+import ./materials { listed, rename, send_to }
 import ./plans { cancellation, held_back, make_the_plan, march, planning, wait_until }
 import ./samples { Plant, sample_plant }
+import ./tubs { tub }
 
 with scenarios, test_tabs
 
@@ -111,5 +114,97 @@ test "the history gives each plan's chute and time" {
       "Rule changed | The plan was Residue from Mar 8, 2027, 6:00 AM. Film → Residue. New buyer",
     ]
     expect cells[3..5] == ["Quality lead", "Mar 8, 2027, 6:00 AM"]
+  })
+}
+
+// Gives each tub's notices, from its own screen.
+fn notices(client: TestClient) -> List<(Int, Text)> {
+  tab = client.open_tab("/")
+  var found = List<(Int, Text)>()
+  for number in 1..=8 {
+    tab.visit("/")
+    has_badge = tab.has_text(css(".tile:nth-child({number})"), "Change coming")
+    tab.visit("/tubs/{number}")
+    texts = read(tab, ".notices li")
+    expect has_badge == not texts.is_empty()
+    for text in texts { found.push((number, text)) }
+  }
+
+  tab.close()
+  found
+}
+
+fn tray_notice(line: Int, name: Str = "Black tray") -> Text {
+  "From Mar 8, 2027, 6:00 AM, line {line}: {name} will go to Residue. New buyer"
+}
+
+test "a holder's notice turns into a correction at the plan's time, with no lead there" {
+  play(() => {
+    Plant { lead, amara, bruno } = sample_plant()
+    make_the_plan(lead)
+    expect notices(amara) == [(1, tray_notice(2)), (2, tray_notice(3)), (8, tray_notice(1))]
+    expect held_back(amara).is_empty()
+    expect lead.post("/_calls/sign_out", "").status() == 204
+
+    wait_until(march(8, "05:59"))
+    amara.send(Server.loans.borrow(1))
+    tab = amara.open_tab("/loans")
+    expect read(tab, ".notices li") == [tray_notice(2)] and read(tab, ".correction").is_empty()
+
+    wait_until(march(8) + 10s)
+    expect tab.count(css(".notices")) == 0
+    expect read(tab, ".correction")
+      == ["Line 2: Black tray now goes to Residue instead of Rigid plastics."]
+    expect tab.is_visible("New buyer")
+    expect bruno.send(Server.loans.borrow(2)) fails e and e.message.contains("held back")
+    tab.click("Return Lunch rush")
+    expect tub(amara, 1).loan is none and held_back(amara) == [1, 2, 8]
+  })
+}
+
+test "a tub can have both a correction and a notice" {
+  play(() => {
+    lead = sample_plant().lead
+    make_the_plan(lead)
+    send_to(lead, "black_tray", :film)
+    for (number, line) in [(1, 2), (2, 3), (8, 1)] {
+      tab = lead.open_tab("/tubs/{number}")
+      expect read(tab, ".notices li") == [tray_notice(line)]
+      expect read(tab, ".correction")
+        == ["Line {line}: Black tray now goes to Film instead of Rigid plastics."]
+    }
+  })
+}
+
+test "notices go soonest first, and then by line" {
+  play(() => {
+    lead = sample_plant().lead
+    lead.send(planning(lead, "coated_cup", :paper, march(9)))
+    lead.send(planning(lead, "drink_can", :glass, march(8)))
+    make_the_plan(lead)
+    expect read(lead.open_tab("/tubs/1"), ".notices li") == [
+      tray_notice(2),
+      "From Mar 8, 2027, 6:00 AM, line 4: Drink can will go to Glass.",
+      "From Mar 9, 2027, 6:00 AM, line 1: Coated cup will go to Paper.",
+    ]
+  })
+}
+
+// Renames Black tray to Dark tray, and makes it the first of two pieces in tub 5.
+pub fn rename_and_repack(lead: TestClient) {
+  rename(lead, "black_tray", "Dark tray")
+  was = tub(lead, 5).details
+  repacked = tubs.Details { ..was, contents: ["black_tray", "jam_jar"] }
+  _ = lead.send(Server.tubs.update(5, Edit.of(was, repacked)))
+}
+
+test "a notice follows renaming and repacking" {
+  play(() => {
+    lead = sample_plant().lead
+    make_the_plan(lead)
+    rename_and_repack(lead)
+    expect notices(lead) == [(1, 2), (2, 3), (5, 1), (8, 1)].map(
+      ((number, line)) => (number, tray_notice(line, "Dark tray"))
+    )
   })
 }

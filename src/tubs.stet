@@ -37,7 +37,12 @@ pub spec fn Tub.is_true_of(self, db: State, user: User) -> Bool {
     and @details.contents == saved.contents
     and @pieces.size == saved.contents.size
     and every i, piece in @pieces {
-      piece.id == saved.contents[i] and piece.details.name == db.materials.row(piece.id)?.name
+      piece.id == saved.contents[i]
+        and db.materials.row(piece.id) is some(material)
+        and piece.details.name == material.name
+        and piece.chute == material.chute
+        and piece.plan?.chute == material.plan?.chute
+        and piece.plan?.at == material.plan?.at
     }
     and @card.is_true_of(db, saved, as_saved)
     and @loan?.id == saved.loan?.id

@@ -1,6 +1,7 @@
-// The tubs that the user is holding, with any corrections to their cards.
+// The tubs that the user is holding, with any corrections to their cards and any changes to come.
 import ../../src/tubs { Loan, Tub }
 import ./answer_card { Corrections }
+import ./plan_parts { Notices }
 import ./shell { Shell }
 import ./tub_parts { is_flagged, is_mine, LoanDate, ReturnButton, TubPanel }
 
@@ -33,6 +34,7 @@ view LoanPanel(tub: Tub, loan: Loan) {
     } else {
       <p class="success">"Its card is current."</p>
     }
+    <Notices tub={tub}/>
     <div class="row">
       <ReturnButton tub={tub} loan={loan}/>
       <a class="button ghost" href="/tubs/{tub.number}">"See the card"</a>

@@ -6,6 +6,7 @@ import widgets/toasts
 import ../../src/loans
 import ../../src/tubs { Loan, Tub }
 import ./drawings { TubPicture }
+import ./plan_parts { ComingBadge }
 
 pub fn is_flagged(tub: Tub) -> Bool { not tub.card.corrections.is_empty() }
 pub fn is_mine(tub: Tub) -> Bool { tub.loan?.is_mine == true }
@@ -29,6 +30,7 @@ pub view Badges(tub: Tub) {
     if is_flagged(tub) {
       <span class="badge warning"><Icon name={icons.flag}/>{flag_label(tub)}</span>
     }
+    <ComingBadge tub={tub}/>
   </div>
 }
 

@@ -5,6 +5,7 @@ import ../../src/tubs { Tub }
 import ./answer_card { AnswerCard, Corrections }
 import ./confirm_card { FixCardButton }
 import ./drawings { Piece }
+import ./plan_parts { Notices }
 import ./shell { Shell }
 import ./tub_forms { EditTubButtons, EditTubDialog }
 import ./tub_parts { Badges, BorrowButton, CheckInButton, is_flagged, ReturnButton, TubPanel }
@@ -53,6 +54,7 @@ view CardSection(tub: Tub) {
     <h2>"The card in the tub"</h2>
     <AnswerCard tub={tub} lines={tub.card.printed}/>
     if is_flagged(tub) { <Corrections tub={tub}/> }
+    <Notices tub={tub}/>
     if tub.confirmed is some(confirmed) {
       <p class="muted">"Last confirmed by {confirmed.name} on {locale.date_time(confirmed.at)}."</p>
     }
