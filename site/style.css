@@ -30,7 +30,14 @@ dialog h2:focus { outline: none }
 .color-white { --paint: #f3efe6 }
 .color-clear { --paint: #cdeef7 }
 
-@media print { .screen-only { display: none } }
+@media print {
+  .screen-only { display: none }
+
+  /* The look only covers the page behind a dialog, so a long one would add blank sheets. */
+  .shell > header:has(~ main :modal),
+  main > :has(~ :modal, ~ * :modal),
+  .tub-panel:has(:modal) ~ * { display: none }
+}
 
 .welcome { text-align: center }
 .welcome .tub-picture { border-radius: 1.1rem }

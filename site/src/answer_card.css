@@ -21,6 +21,7 @@
 
 .answer-card h3 { margin: 0; padding: 0.8rem 1rem; border-bottom: 2px solid #f0908a; font-size: 1.05rem }
 .answer-card > p { margin: 0; padding: 1.5rem 1rem }
+.use-from { padding: 0.6rem 1rem; border-bottom: 2px solid #f0908a; font-weight: 700 }
 ol, ul { margin: 0; padding: 0; list-style: none }
 ol li { display: flex; align-items: center; gap: 0.5rem; margin: 0; padding: 0.6rem 1rem }
 ol li + li { border-top: 1px solid #d5e4f2 }

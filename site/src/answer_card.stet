@@ -1,4 +1,5 @@
 // An answer card, and the corrections that it needs.
+import locale
 import ../../share/chutes { Chute }
 import ../../src/cards { Correction, Line }
 import ../../src/tubs { Tub }
@@ -7,14 +8,18 @@ pub view ChuteTag(chute: Chute) {
   <span class="chute-tag chute-{chute.name}">{chute.label}</span>
 }
 
-// Draws `lines` as the tub's card, and strikes out any that isn't right.
-pub view AnswerCard(tub: Tub, lines: [Line]) {
+// Draws `lines` as the tub's card, and strikes out any that isn't right. A card with `use_from` is
+// for that time, so today's rules don't judge it.
+pub view AnswerCard(tub: Tub, lines: [Line], use_from: Moment? = none) {
   <div class="answer-card light">
     <h3>"Tub {tub.number} · {tub.details.name}"</h3>
+    if use_from is some(at) {
+      <div class="use-from">"Use from {locale.date_time(at)}"</div>
+    }
     if lines.is_empty() { <p>"There's no card in this tub yet."</p> }
     <ol>
       for i, line in lines key i {
-        is_wrong = tub.card.correct.get(i) != line
+        is_wrong = use_from is none and tub.card.correct.get(i) != line
         <li class.wrong={is_wrong}>
           <span class="line-number">"{i + 1}. "</span>
           <span class="material">"{line.material} "</span>
