@@ -5,7 +5,7 @@
 :root { --radius: 0.8rem; --font-size: 16px; --spacing: 4.5px; --ink: #2b2f36 }
 main, dialog { overflow-wrap: anywhere }
 dialog h2:focus { outline: none }
-.columns > section { border-top-color: var(--border) }
+.columns > section, .planned { border-top-color: var(--border) }
 
 /* Each chute has one color throughout, which is dark enough for white text. */
 .chute-paper { --chute: #1d63c4 }

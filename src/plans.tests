@@ -23,7 +23,7 @@ fn time_until(at: Moment) -> Duration { at - Moment.from_ms(checkpoint().at) }
 pub fn wait_until(at: Moment) { wait(time_until(at)) }
 
 // The next request arrives at `at`, before the server has noticed that a plan is due.
-fn jump_to(at: Moment) { move_clock(time_until(at)) }
+pub fn jump_to(at: Moment) { move_clock(time_until(at)) }
 
 // Makes the call that would set a material's plan, as the client sees it now.
 pub fn planning(

@@ -229,6 +229,7 @@ export mutation confirm_card(
       and (old db).tubs.row(number) is some(asked)
       and asked.loan is none
       and seen.value == Card(old db, asked, tx.now))
+  claim if fails { identical(db, old db) }
   claim if succeeds {
     db.tubs.row(number) is some(fixed)
       and fixed.card == seen.value.correct
@@ -259,6 +260,25 @@ export mutation confirm_card(
   tub.card = card.correct
   tub.confirmed = Stamp { user_id: user.id, at: tx.now }
   db.tubs.put(number, tub)
+}
+
+// Confirms each tub's card just as `confirm_card` would, and returns why any were refused. Both
+// maps are by tub number.
+export mutation confirm_cards(
+  user: User,
+  edit db: State,
+  edit tx: Tx,
+  ticked: Map<Int, Card>,
+) -> Map<Int, Text> {
+  access.check_lead(user, "confirm a card")
+  var refusals = Map<Int, Text>()
+  for number, card in ticked {
+    confirm_card(user, edit db, edit tx, number, Seen.of(card)) catch calls.CallError(e) {
+      refusals[number] = e.message
+    }
+  }
+
+  refusals
 }
 
 fn check_materials_exist(db: State, contents: [Text]) {

@@ -6,6 +6,7 @@ import ../../src/materials { Material }
 import ../../src/tubs { Tub }
 import ./answer_card { Corrections }
 import ./confirm_card { FixCardButton }
+import ./confirm_together { ConfirmTicked, TickBox, Ticks }
 import ./print_cards { PrintDialog, Printout }
 import ./shell { Shell }
 import ./tub_parts { CheckInButton, is_flagged, LoanDate, TubPanel }
@@ -15,6 +16,7 @@ view CardsScreen() at "/cards" in Shell {
   live all_materials = await Server.materials.list()
   live is_lead = await Server.account.is_lead()
   var printing: Printout? = none
+  var ticks: Ticks = Map()
 
   // Those that can be fixed now come first.
   live flagged = @all_tubs.filter(is_flagged).sorted_by(tub => tub.loan is not none)
@@ -32,7 +34,12 @@ view CardsScreen() at "/cards" in Shell {
     }
   </header>
   if @flagged.is_empty() { <p class="empty">"Every card is current."</p> }
-  for tub in @flagged { <FlaggedTub tub={tub} is_lead={@is_lead}/> }
+  for tub in @flagged {
+    <FlaggedTub tub={tub} is_lead={@is_lead} ticks={edit @ticks}/>
+  }
+  if @is_lead {
+    <ConfirmTicked ticks={edit @ticks} can_tick={@flagged.any(tub => tub.loan is none)}/>
+  }
   <PlannedTimes
     all_materials={@all_materials}
     all_tubs={@all_tubs}
@@ -44,7 +51,7 @@ view CardsScreen() at "/cards" in Shell {
   }
 }
 
-view FlaggedTub(tub: Tub, is_lead: Bool) {
+view FlaggedTub(tub: Tub, is_lead: Bool, edit ticks: Ticks) {
   <TubPanel tub={tub}>
     <hgroup>
       <h2>{tub.details.name}</h2>
@@ -57,7 +64,8 @@ view FlaggedTub(tub: Tub, is_lead: Bool) {
           <CheckInButton tub={tub} loan={loan}/>
           <p class="muted">"Its holder can see this. Fix the card when it's back."</p>
         } else {
-          <FixCardButton tub={tub}/>
+          <FixCardButton tub={tub} on.confirm={_ = @ticks.swap_remove(tub.number)}/>
+          <TickBox tub={tub} ticks={edit @ticks}/>
         }
       </div>
     }

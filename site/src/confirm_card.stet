@@ -6,7 +6,7 @@ import widgets/toasts
 import ../../src/tubs { Tub }
 import ./answer_card { AnswerCard, Corrections }
 
-pub view FixCardButton(tub: Tub) {
+pub view FixCardButton(tub: Tub, on.confirm) {
   var is_open = false
 
   <button
@@ -16,11 +16,13 @@ pub view FixCardButton(tub: Tub) {
   >
     "Fix the card"
   </button>
-  if @is_open { <FixCardDialog tub={tub} on.close={@is_open = false}/> }
+  if @is_open {
+    <FixCardDialog tub={tub} on.confirm={await on.confirm()} on.close={@is_open = false}/>
+  }
 }
 
 // Printing a page that has an open dialog prints just the dialog.
-view FixCardDialog(tub: Tub, on.close) {
+view FixCardDialog(tub: Tub, on.confirm, on.close) {
   live decision = calls.deciding_on(tub.card)
 
   <dialog.Dialog aria-label="Corrected card" on.close={on.close()}>
@@ -28,6 +30,7 @@ view FixCardDialog(tub: Tub, on.close) {
       on.submit={
         await Server.tubs.confirm_card(tub.number, @decision.seen)
         toasts.show("{tub.details.name} is ready to borrow.", kind: :success)
+        await on.confirm()
         on.close()
       }
     >
