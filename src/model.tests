@@ -11,6 +11,10 @@ pub type Belt = Chute where it is :paper | :film | :metals
 // A place on the shelf, which wraps around so that it names a tub while there are any.
 pub type Place = Int where 0 <= it <= 2
 
+// Time goes by in periods. A plan is for the start of one, counted from the present one, whose start
+// has passed.
+pub type Periods = Int where 0 <= it <= 2
+
 pub table Packing | pieces: List<Piece> {
   tray_and_cup    | [:tray, :cup]
   cup_and_tray    | [:cup, :tray]
@@ -29,16 +33,25 @@ pub type Deed =
   | repack(Place, Packing)
   | retire(Place)
   | set_lead(Person, Bool)
+  | plan(Piece, Belt, Periods)
+  | cancel_plan(Piece)
+  | start_next_period
+  | fix_all
 
 pub data Printed { word: Word, chute: Chute }
 
 // `loans` counts the times that it's been borrowed, which tells one loan from the next.
 pub data Kit { packing: Packing, card: List<Printed> = [], holder: Person? = none, loans: Int = 0 }
 
+// `serial` tells one plan from the next.
+pub data Planned { chute: Chute, period: Int, planner: Person, serial: Int }
+
 pub data Model {
   leads: List<Person> = [:lead],
   rules: Map<Piece, Printed> = Map(),
   moves: Map<Piece, Int> = Map(),
+  plans: Map<Piece, Planned> = Map(),
+  period: Int = 0,
   kits: Map<Int, Kit> = Map(),
   last_number: Int = 0,
   events: List<Text> = [],
@@ -55,6 +68,13 @@ pub fn Model.right_card(self, kit: Kit) -> List<Printed> {
 
 pub fn Model.is_ready(self, kit: Kit) -> Bool {
   kit.holder is none and kit.card == @right_card(kit)
+}
+
+// Returns the library as it will be in that period, if nobody does anything meanwhile.
+pub fn Model.in_period(self, period: Int) -> Model {
+  var later = copy self
+  while later.period < period { _ = later.apply(:lead, :start_next_period, self) }
+  later
 }
 
 // Returns whether the deed is allowed. `seen` is the library as the person's screen shows it.
@@ -77,14 +97,36 @@ pub fn Model.apply(edit self, person: Person, deed: Deed, seen: Model) -> Bool {
       @record_tub(person, "Returned", number)
     }
     :move(piece, chute) => {
-      if not is_lead or @rules[piece].chute == chute { return false }
-      if seen.rules[piece] != @rules[piece] or seen.moves.get(piece) != @moves.get(piece) {
-        return false
+      if not is_lead or @rules[piece].chute == chute or @is_behind(seen, piece) { return false }
+      @move(person, piece, chute)
+      if @plans.get(piece)?.chute == chute {
+        _ = @plans.swap_remove(piece)
+        @record_piece(person, "Plan ended early", piece)
       }
-
-      @rules[piece].chute = chute
-      @moves.get_or_insert(piece, 0) += 1
-      @events.push("{person.name}: Rule changed {@rules[piece].word.name}")
+    }
+    :plan(piece, chute, ahead) => {
+      if not is_lead or @rules[piece].chute == chute or @is_behind(seen, piece) { return false }
+      period = seen.period + ahead
+      if period <= @period { return false }
+      @record_piece(person, if @plans.has(piece) { "Plan replaced" } else { "Plan made" }, piece)
+      @plans[piece] = Planned { chute, period, planner: person, serial: @events.size }
+    }
+    :cancel_plan(piece) => {
+      if not is_lead or not @plans.has(piece) or @is_behind(seen, piece) { return false }
+      _ = @plans.swap_remove(piece)
+      @record_piece(person, "Plan cancelled", piece)
+    }
+    :start_next_period => {
+      @period += 1
+      for piece in Piece.all {
+        if @plans.get(piece)?.period != @period { continue }
+        plan = @plans.swap_remove(piece) else continue
+        @move(plan.planner, piece, plan.chute)
+      }
+    }
+    :fix_all => {
+      if not is_lead { return false }
+      for place in 0..min(seen.kits.size, 3) { _ = @apply(person, :fix(place), seen) }
     }
     :rename(piece, word) => {
       if not is_lead or seen.rules[piece].word != @rules[piece].word { return false }
@@ -125,6 +167,22 @@ pub fn Model.apply(edit self, person: Person, deed: Deed, seen: Model) -> Bool {
   }
 
   true
+}
+
+fn Model.is_behind(self, seen: Model, piece: Piece) -> Bool {
+  seen.rules[piece] != @rules[piece]
+    or seen.moves.get(piece) != @moves.get(piece)
+    or seen.plans.get(piece) != @plans.get(piece)
+}
+
+fn Model.move(edit self, person: Person, piece: Piece, chute: Chute) {
+  @rules[piece].chute = chute
+  @moves.get_or_insert(piece, 0) += 1
+  @record_piece(person, "Rule changed", piece)
+}
+
+fn Model.record_piece(edit self, person: Person, action: Str, piece: Piece) {
+  @events.push("{person.name}: {action} {@rules[piece].word.name}")
 }
 
 // Returns none unless the person is a lead and the tub is on the shelf.

@@ -3,6 +3,7 @@ import calls { Edit, Seen }
 import tasks
 import test_tabs { css }
 import server/scenarios { TestClient, kill, start, wait }
+import ../share/chutes { Chute }
 import ./account { signed_in }
 import ./cards { Correction, Line }
 import ./history
@@ -11,6 +12,7 @@ import ./main { play }
 import ./materials { Material }
 import ./model { Deed, Kit, Model, Packing, Person, Piece, Place, Printed }
 import ./people { id_of, invited }
+import ./plans { jump_to, march }
 import ./tubs { Tub }
 
 with scenarios, test_tabs
@@ -21,6 +23,9 @@ type Lag = Int where 0 <= it <= 3
 data Step { person: Person, deed: Deed, lag: Lag = 0 }
 
 fn by(person: Person, deed: Deed) -> Step { Step { person, deed } }
+
+// A period is an hour, from 09:00 on 1 March.
+fn start_of(period: Int) -> Moment { march(1, "09:00") + 1h * period }
 
 // What the page has fetched, from which it makes its calls, and the model as it was then.
 data Screen { tubs: List<Tub>, materials: List<Material>, model: Model }
@@ -123,6 +128,19 @@ fn Shift.send(self, client: TestClient, screen: Screen, deed: Deed) -> Bool {
     :set_lead(other, is_lead) => client.send(
       Server.people.set_role(@user_ids[Int(other)], if is_lead { :lead } else { :trainer })
     )
+    :plan(piece, chute, ahead) => {
+      at = start_of(screen.model.period + ahead)
+      client.send(Server.plans.set(Seen.of(screen.material(@ids[piece])), chute, at, ""))
+    }
+    :cancel_plan(piece) => client.send(Server.plans.cancel(Seen.of(screen.material(@ids[piece]))))
+    :start_next_period => {
+      jump_to(start_of(@model.period + 1))
+      wait(3s)
+    }
+    :fix_all => {
+      ticked = Map.of(screen.tubs[..min(screen.tubs.size, 3)], tub => (tub.number, tub.card))
+      _ = client.send(Server.tubs.confirm_cards(ticked))
+    }
   }
 
   true
@@ -160,6 +178,10 @@ fn Shift.compare_shelf(self, person: Person) {
     expect tub.loan.map(loan => (loan.holder, loan.is_mine))
       == kit.holder.map(holder => (Text(holder.name), holder == person))
     expect tub.is_ready == @model.is_ready(kit)
+    expect tub.pieces.map(piece => piece.plan.map(plan => (plan.chute, plan.at)))
+      == kit.packing.pieces.map(
+        piece => @model.plans.get(piece).map(plan => (plan.chute, start_of(plan.period)))
+      )
   }
 }
 
@@ -186,6 +208,28 @@ fn Shift.compare_page(self, person: Person) {
   expect tab.count(css(".tub-panel")) == held.size
   expect tab.texts(css(".correction"))
     == held.flat_map(kit => instructions(kit.card, @model.right_card(kit)))
+  tab.close()
+}
+
+// What's printed for a planned time has to be what the cards will need to say by then.
+fn Shift.compare_printouts(self) {
+  tab = @clients[Int(@model.leads[0])].open_tab("/cards")
+  periods = Set.of(@model.plans.values().map(plan => plan.period)).keys().sorted()
+  expect tab.count(css(".planned li")) == periods.size
+  for i, period in periods {
+    later = @model.in_period(period)
+    kits = @model.kits.keys()
+      .sorted()
+      .map(number => @model.kits[number])
+      .filter(kit => kit.packing.pieces.any(piece => @model.plans.get(piece)?.period == period))
+    if kits.is_empty() { continue }
+    tab.click(css(".planned li:nth-child({i + 1}) button"))
+    printed = kits.flat_map(kit => later.right_card(kit))
+    expect tab.texts(css(".card-sheet .material")) == printed.map(line => Text(line.word.name))
+    expect tab.texts(css(".card-sheet .chute-tag")) == printed.map(line => Text(line.chute.label))
+    tab.click("Close")
+  }
+
   tab.close()
 }
 
@@ -217,6 +261,8 @@ fn Shift.finish(self) {
     @compare_shelf(person)
     @compare_page(person)
   }
+
+  @compare_printouts()
 }
 
 // Evenly drawn steps are mostly refused, or leave every tub flagged, so that few are ever lent. So
@@ -339,6 +385,26 @@ test "the lead's powers go with the role, and a former lead can still return the
     may(:lead, :give_back(0)),
     may_not(:lead, :fix(0)),
     may(:amara, :fix(0)),
+  ])
+}
+
+test "plans are made, replaced, ended and carried out, as leads change and screens fall behind" {
+  play_script([
+    may(:lead, :set_lead(:amara, true)),
+    may(:amara, :plan(:tray, :paper, 2)),
+    may_not(:lead, :plan(:tray, :metals, 1), lag: 1),
+    may(:lead, :plan(:cup, :film, 1)),
+    may(:amara, :plan(:cup, :metals, 1)),
+    may(:lead, :plan(:can, :film, 1)),
+    may(:lead, :set_lead(:amara, false)),
+    may_not(:amara, :cancel_plan(:cup)),
+    may(:bruno, :borrow(1)),
+    may(:bruno, :start_next_period),
+    may_not(:lead, :cancel_plan(:cup), lag: 1),
+    may(:lead, :fix_all),
+    may(:amara, :borrow(0)),
+    may(:lead, :move(:tray, each(Chute.paper, Chute.metals))),
+    may(:lead, :plan(:cup, :paper, 2)),
   ])
 }
 
