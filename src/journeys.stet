@@ -5,6 +5,7 @@ import server/backend { Tx, User }
 import ../share/chutes { Chute }
 import ./loans
 import ./materials { Material }
+import ./plans
 import ./roles
 import ./state { as_saved, Note, State }
 import ./tubs
@@ -80,4 +81,57 @@ pub fn holder_is_told_and_tub_is_held_back(
 
   loans.borrow(next, edit db, edit tx, number) catch _ { return true }
   false
+}
+
+// A plan's story. It holds no tub back when it's made. From its time on, a tub whose card it makes
+// wrong isn't lent and the plan can't be cancelled, even before it's saved as the rule. Saving it
+// changes the rule, and adds one event however often that's tried.
+pub fn plan_takes_effect_once(
+  edit db: State,
+  edit early: Tx,
+  edit late: Tx,
+  lead: User,
+  trainer: User,
+  number: Int,
+  index: Int,
+  chute: Chute,
+  at: Moment,
+) -> Bool fails nothing {
+  proved require db.is_valid() and db.is_caught_up(early.now) and roles.is_lead(lead.role)
+  proved require early.now < at <= late.now
+  claim result
+
+  tub = db.tubs.get(number) else return true
+  id = tub.contents.get(index) else return true
+  material = db.materials.get(id) else return false
+  if material.chute == chute or not db.has_current_card(tub, early.now) { return true }
+
+  plans.set(lead, edit db, edit early, Seen.of(Material(id, material)), chute, at, "") catch _ {
+    return false
+  }
+
+  plans.take_effect(edit db, edit early, id)
+  if not db.has_current_card(tub, early.now) { return false }
+
+  shown = Seen.of(Material(id, db.materials.get(id) else return false))
+  is_lent = {
+    loans.borrow(trainer, edit db, edit late, number)
+    true
+  } catch _ {
+    false
+  }
+
+  is_cancelled = {
+    plans.cancel(lead, edit db, edit late, shown)
+    true
+  } catch _ {
+    false
+  }
+
+  if is_lent or is_cancelled { return false }
+
+  event_count = db.history.size()
+  plans.take_effect(edit db, edit late, id)
+  plans.take_effect(edit db, edit late, id)
+  db.materials.get(id)?.chute == chute and db.history.size() - event_count == 1
 }

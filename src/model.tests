@@ -11,8 +11,8 @@ pub type Belt = Chute where it is :paper | :film | :metals
 // A place on the shelf, which wraps around so that it names a tub while there are any.
 pub type Place = Int where 0 <= it <= 2
 
-// Time goes by in periods. A plan is for the start of one, counted from the present one, whose start
-// has passed.
+// Time goes by in periods. A plan is for the start of one, counted from the present one, whose
+// start has passed.
 pub type Periods = Int where 0 <= it <= 2
 
 pub table Packing | pieces: List<Piece> {

@@ -31,10 +31,15 @@ export mutation set(
   claim db.changes_only_material(old db, seen.value.id)
   claim if succeeds {
     (old db).materials.row(seen.value.id) is some(was)
-      and any Tx.new_id() returned id {
-        db.materials.row(seen.value.id)
-          == state.Material { ..was, plan: Plan { id, chute, at, reason, planner_id: user.id } }
-      }
+      and db.materials.row(seen.value.id) is some(now)
+      and state.Material { ..now, plan: none } == state.Material { ..was, plan: none }
+  }
+
+  claim if succeeds {
+    any Tx.new_id() returned id {
+      db.materials.row(seen.value.id)?.plan
+        == Plan { id, chute, at, reason, planner_id: tx.user_id }
+    }
   }
 
   claim if succeeds { db.has_one_more_event(old db) }

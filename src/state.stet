@@ -240,6 +240,17 @@ pub spec fn State.has_one_more_event(self, was: State) -> Bool {
   @history.size() == was.history.size() + 1
 }
 
+// Whether the history has only been added to, by events with the user and the time of `tx`.
+pub spec fn State.only_adds_events(self, was: State, tx: saved_state.Tx) -> Bool {
+  @history.has_same_origin(was.history) and every id: Text {
+    @history.row(id) == was.history.row(id)
+      or (was.history.row(id) is none
+        and @history.row(id) is some(event)
+        and event.user_id == tx.user_id
+        and event.at == tx.now)
+  }
+}
+
 // Whether all that differs from `was` is the history and this tub. That takes in any table that's
 // added later.
 pub spec fn State.changes_only_tub(self, was: State, number: Int) -> Bool {

@@ -249,6 +249,11 @@ export mutation confirm_card(
 
   claim if succeeds { db.has_one_more_event(old db) }
 
+  claim db.only_adds_events(old db, tx)
+  claim if succeeds and db.tubs.row(number) is some(fixed) {
+    has_confirmation(old db, db, "{fixed.name} (tub {number})")
+  }
+
   var tub = access.tub_to_change(db, user, number, "confirm a card")
   card = Card(db, tub, tx.now)
   seen.check_unchanged(
@@ -270,15 +275,104 @@ export mutation confirm_cards(
   edit tx: Tx,
   ticked: Map<Int, Card>,
 ) -> Map<Int, Text> {
+  claim succeeds == roles.is_lead(user.role)
+  claim identical(db, State { ..old db, tubs: db.tubs, history: db.history })
+
+  // Each tub's outcome depends only on its own tick, and on the library as it was.
+  claim if succeeds {
+    every number: Int {
+      is_outcome(old db, db, number, ticked.get(number), result.has(number), Stamp {
+        user_id: user.id,
+        at: tx.now,
+      })
+    }
+  }
+
+  // Each tub that's confirmed has its own event, and there are no others.
+  claim has_confirmations(old db, db) and db.only_adds_events(old db, tx)
+  claim if succeeds {
+    db.history.size() - (old db).history.size() == ticked.size - result.size
+  }
+
   access.check_lead(user, "confirm a card")
   var refusals = Map<Int, Text>()
   for number, card in ticked {
+    invariant identical(db, State { ..old db, tubs: db.tubs, history: db.history })
+    invariant db.only_adds_events(old db, tx)
+    invariant has_confirmations(old db, db)
+    invariant db.history.size() - (old db).history.size() + refusals.size + _rest.size()
+      == ticked.size
+    invariant every other: Int {
+      is_outcome(
+        old db,
+        db,
+        other,
+        if _rest.has(other) { none } else { ticked.get(other) },
+        refusals.has(other),
+        Stamp { user_id: user.id, at: tx.now },
+      )
+    }
+
+    spec earlier = db
     confirm_card(user, edit db, edit tx, number, Seen.of(card)) catch calls.CallError(e) {
       refusals[number] = e.message
+      continue
+    }
+
+    prove every other: Int {
+      if db.tubs.row(other) is some(tub) and (old db).tubs.row(other) != tub {
+        has_confirmation(old db, db, "{tub.name} (tub {other})")
+      }
+    } by {
+      if db.tubs.row(other) is some(tub) {
+        events_stay_new(old db, earlier, db, tx, "{tub.name} (tub {other})")
+      }
     }
   }
 
   refusals
+}
+
+// A ticked tub gets its new card if it's on the shelf and its card is as it was shown. Any other
+// stays as it was, and is named as refused if it was ticked.
+spec fn is_outcome(
+  was: State,
+  now: State,
+  number: Int,
+  ticked: Card?,
+  is_refused: Bool,
+  confirmed: Stamp,
+) -> Bool {
+  if ticked is some(card)
+      and was.tubs.row(number) is some(tub)
+      and tub.loan is none
+      and card == Card(was, tub, confirmed.at) {
+    not is_refused and now.tubs.row(number) == state.Tub { ..tub, card: card.correct, confirmed }
+  } else {
+    is_refused == (ticked is not none) and now.tubs.row(number) == was.tubs.row(number)
+  }
+}
+
+spec fn has_confirmations(was: State, now: State) -> Bool {
+  every number: Int {
+    if now.tubs.row(number) is some(tub) and was.tubs.row(number) != tub {
+      has_confirmation(was, now, "{tub.name} (tub {number})")
+    }
+  }
+}
+
+spec fn has_confirmation(was: State, now: State, subject: Str) -> Bool {
+  any id, event in now.history.contents() {
+    was.history.row(id) is none and event.action == :card_confirmed and event.subject == subject
+  }
+}
+
+// An event that's new in either of two steps is new after both.
+proof fn events_stay_new(first: State, second: State, third: State, tx: Tx, subject: Str) {
+  require second.only_adds_events(first, tx) and third.only_adds_events(second, tx)
+  claim if has_confirmation(first, second, subject) or has_confirmation(second, third, subject) {
+    has_confirmation(first, third, subject)
+  }
 }
 
 fn check_materials_exist(db: State, contents: [Text]) {
