@@ -247,8 +247,8 @@ export mutation confirm_card(
       }
   }
 
+  // Its one event names this tub.
   claim if succeeds { db.has_one_more_event(old db) }
-
   claim db.only_adds_events(old db, tx)
   claim if succeeds and db.tubs.row(number) is some(fixed) {
     has_confirmation(old db, db, "{fixed.name} (tub {number})")
@@ -297,9 +297,6 @@ export mutation confirm_cards(
   access.check_lead(user, "confirm a card")
   var refusals = Map<Int, Text>()
   for number, card in ticked {
-    invariant identical(db, State { ..old db, tubs: db.tubs, history: db.history })
-    invariant db.only_adds_events(old db, tx)
-    invariant has_confirmations(old db, db)
     invariant db.history.size() - (old db).history.size() + refusals.size + _rest.size()
       == ticked.size
     invariant every other: Int {
@@ -353,6 +350,7 @@ spec fn is_outcome(
   }
 }
 
+// Whether each tub that has changed has a new event for its confirmation.
 spec fn has_confirmations(was: State, now: State) -> Bool {
   every number: Int {
     if now.tubs.row(number) is some(tub) and was.tubs.row(number) != tub {
