@@ -1,7 +1,9 @@
 #!/usr/bin/env python3
-# Fills the built server's memory, and checks that a tub can still be returned.
+# Fills the built server's memory, and checks that a tub can still be returned, and that a plan
+# still takes effect.
 import http.client, json, os, subprocess, time, uuid
 from concurrent.futures import ThreadPoolExecutor
+from datetime import datetime, timedelta, timezone
 
 PORT = int(os.environ["PORT"])
 PASSWORD = "a-password"
@@ -42,11 +44,23 @@ def give_back(returner, number):
     assert send(returner, "tubs/one", number=number)["is_ready"]
 
 
+def yogurt_pot(client):
+    return next(it for it in send(client, "materials/list") if it["id"] == "yogurt_pot")
+
+
+# Keeps putting a plan off, so that the last one comes due after the store has filled up.
+def put_plan_off(lead):
+    at = (datetime.now(timezone.utc) + timedelta(seconds=20)).isoformat(timespec="milliseconds")
+    reply = call(lead, "plans/set", seen=yogurt_pot(lead), chute="film", at=at, reason="")
+    assert reply.status in (200, NO_ROOM), f"plans/set got {reply.status}: {reply.read()}"
+
+
 # A long history would do too, but the largest tubs fill it sooner.
 def fill_until_borrowing_is_refused(lead, trainer):
     details = {"name": "🧴" * 40, "about": "🧴" * 200, "color": "red", "contents": ["jam_jar"]}
     with ThreadPoolExecutor(8) as pool:
         for _ in range(1_000):
+            put_plan_off(lead)
             list(pool.map(lambda _: call(lead, "tubs/add", details=details).read(), range(100)))
             if call(trainer, "loans/borrow", number=3).status == NO_ROOM:
                 return
@@ -64,6 +78,11 @@ def check():
     fill_until_borrowing_is_refused(lead, amara)
     give_back(amara, 1)
     give_back(lead, 2)
+
+    deadline = time.monotonic() + 30
+    while yogurt_pot(amara)["chute"] != "film":
+        assert time.monotonic() < deadline, "the plan didn't take effect"
+        time.sleep(0.5)
 
 
 os.nice(19)  # Scripts run side by side, and play.sh's Chromium can fail on a busy machine.
