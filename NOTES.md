@@ -60,7 +60,7 @@ The history:
 - A tub's notices are in order of time and then of line, and go by what's in the tub, even if its card doesn't yet.
 - The cards for a planned time are those of every tub that holds a material which changes then, with all plans up to that time. Each is marked "Use from". It still has to be confirmed once that time has come.
 - Cards print one to a sheet, by tub number, with nothing else of the page. The print of flagged tubs includes those that are out.
-- Only a flagged tub that's on the shelf can be ticked, and none starts ticked. A tick stays if its tub changes or leaves the list, so that the lead is told why it's refused. Pressing Confirm clears the ticks, and so does leaving the screen.
+- Only a flagged tub that's on the shelf can be ticked, and none starts ticked. A tick stays if its tub changes or leaves the list, so that the lead is told why it's refused, unless they fix that card by itself there. Pressing Confirm clears the ticks, and so does leaving the screen.
 - Tubs are numbered in the order that they're added, and a retired tub's number isn't used again.
 - The samples can only be loaded into a library that has no materials or tubs.
 - The history doesn't record adding a material or loading the samples, since neither can make a card wrong.
