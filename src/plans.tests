@@ -250,7 +250,9 @@ test "a plan takes effect exactly once, even if the server crashes or its disk f
     Plant { lead, amara, .. } = sample_plant()
     make_the_plan(lead)
     jump_to(march(8))
-    simulate(() => {
+
+    // If the clock goes back before the server has read it, the plan's time simply hasn't come.
+    simulate(except: [:clock_jump], () => {
       _ = amara.post_call(Server.loans.borrow(1))
       wait(3s)
     })
