@@ -50,8 +50,10 @@ def yogurt_pot(client):
 
 # Keeps putting a plan off, so that the last one comes due after the store has filled up.
 def put_plan_off(lead):
-    at = (datetime.now(timezone.utc) + timedelta(seconds=20)).isoformat(timespec="milliseconds")
-    reply = call(lead, "plans/set", seen=yogurt_pot(lead), chute="film", at=at, reason="")
+    at = (datetime.now(timezone.utc) + timedelta(seconds=8)).isoformat(timespec="milliseconds")
+    seen = yogurt_pot(lead)
+    chute = "glass" if seen["chute"] == "film" else "film"
+    reply = call(lead, "plans/set", seen=seen, chute=chute, at=at, reason="")
     assert reply.status in (200, NO_ROOM), f"plans/set got {reply.status}: {reply.read()}"
 
 
@@ -80,9 +82,10 @@ def check():
     give_back(lead, 2)
 
     deadline = time.monotonic() + 30
-    while yogurt_pot(amara)["chute"] != "film":
+    while yogurt_pot(amara).get("plan"):
         assert time.monotonic() < deadline, "the plan didn't take effect"
         time.sleep(0.5)
+    assert yogurt_pot(amara)["chute"] != "plastics"
 
 
 os.nice(19)  # Scripts run side by side, and play.sh's Chromium can fail on a busy machine.
