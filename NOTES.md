@@ -1,23 +1,29 @@
 # Notes
 
 ## Open questions
-There are none.
+- Should a flagged tub be passed on? The ticket for passing on doesn't say, and the brief holds back a tub whose card is out of date. So for now it can be offered, but not taken over. Otherwise it could go from shift to shift and never come back to be fixed.
 
 ## Rules that must always hold
 Who may see and do what:
 - A visitor sees only the sign-in form. Nobody joins without the quality lead.
-- A trainer sees every tub, card, rule and loan, and the history. They borrow tubs and return their own.
+- A trainer sees every tub, card, rule and loan, and the history. They borrow tubs, and return or pass on their own.
 - The quality lead can do all that, and alone sees email addresses and manages accounts.
 - Only the quality lead adds a material, changes a rule, or makes, replaces or cancels a plan.
 - Only the quality lead confirms a card, or adds, edits or retires a tub.
 
 Lending:
-- A tub can be borrowed exactly when it's on the shelf and its card is current.
+- A tub can be borrowed exactly when it's on the shelf and its card is current. The only other way to get one is to take it over.
 - Two people who ask at once can't both get it.
 - Nobody borrows in someone else's name, or is given a name that someone else has.
 - Returning a tub always works, and leaves any flag in place.
 - Only a tub's holder or a quality lead can return it.
 - A return that's late or repeated never ends a later loan.
+
+Passing a tub on:
+- Only its holder offers a tub, or replaces or withdraws the offer. It's to someone else who can sign in.
+- A loan has one offer at most, which goes when the loan ends. Until then the tub stays with its holder.
+- Only the colleague who was picked can take a tub over, and only while the offer stands and the card is current.
+- The old loan ends and the new one begins in one step, with no offer. A tub never has two holders.
 
 Cards:
 - A card is current exactly when it has one line for each material in the tub, with today's chute.
@@ -32,13 +38,14 @@ Plans, which are rule changes for a later time:
 - A material has one plan at most, for a time in the future and a chute that isn't today's.
 - A plan changes no rule and flags nothing before its time. It changes the rule exactly once, unless it's replaced, cancelled or ended first.
 - That happens even if nobody is signed in, the server was off, or the planner has since been demoted or disabled. Open screens follow within ten seconds.
-- From a plan's time on, no tub is lent and no card is confirmed by the old rule, even by the first request after a restart.
+- From a plan's time on, no tub is lent or taken over and no card is confirmed by the old rule, even by the first request after a restart.
 - Any lead can replace or cancel a plan until its time, but not from a screen that's behind.
 - Changing the rule now keeps the plan, unless it's to the plan's own chute, which ends the plan.
 - Each tub that holds the material has a notice of the plan, which never looks like a correction.
 
 The history:
 - It records each loan, return, rule change, renamed material and confirmed card, and each tub that's added, edited or retired, with who did it and when.
+- It shows each person who has held a tub. Taking one over is one entry, in the colleague's name, which says who it was from. Offers aren't recorded.
 - It records each plan that's made, replaced, cancelled or ended early, with its chute and time.
 - A plan that takes effect is one rule change, at the planned time, in the name of the lead who last set it.
 - It's only ever added to.
@@ -48,6 +55,9 @@ The history:
 - Trainers choose their own names. The history shows each person's present name, with no record of a change. A name that only resembles another is allowed, as with a Cyrillic В in Bruno, and the lead can tell who is who under People.
 - Two people can't share a name, whatever its case or spacing, and a disabled account keeps its name. A lead who's added by ADMIN_EMAIL is called Quality lead, with a number if that's taken.
 - Loans have no due date, and a trainer may hold any number of tubs.
+- The colleagues to pick from are in alphabetical order, and leave out anyone who is disabled or hasn't accepted their invitation. Everyone can see who a tub is offered to, on its own screen.
+- An offer stays if its tub is flagged, or if either person is disabled, and has no time limit. It can be taken up again if the rule is changed back, or the colleague is enabled.
+- A screen that's behind can't offer, withdraw or take over a later loan of the same tub. If an offer is withdrawn and made again to the same person, it counts as the same one.
 - The chutes are Paper, Cartons, Rigid plastics, Film, Metals, Glass and Residue. They're built into the plant, so the app can't add one.
 - Two materials can't share a name, whatever its case or spacing. Stray spaces and invisible characters are dropped from a material's name, so they flag nothing.
 - A material can be edited, but not removed.
@@ -64,4 +74,5 @@ The history:
 - Tubs are numbered in the order that they're added, and a retired tub's number isn't used again.
 - The samples can only be loaded into a library that has no materials or tubs.
 - The history doesn't record adding a material or loading the samples, since neither can make a card wrong.
-- The History screen shows the latest 1,000 events. Older ones stay saved, in memory and with no limit. Once memory is full, tubs can be returned and plans take effect, but nothing can be borrowed.
+- A plan that took effect is shown in the history as its change, then "as planned", and then its reason.
+- The History screen shows the latest 1,000 events. Older ones stay saved, in memory and with no limit. Once memory is full, tubs can be returned and plans take effect, but nothing can be borrowed or passed on.
