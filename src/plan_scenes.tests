@@ -208,3 +208,29 @@ test "a notice follows renaming and repacking" {
     )
   })
 }
+
+fn bottom(tab: BrowserTab, target: Str) -> F64 {
+  box = tab.bounding_box(target)
+  box.y + box.height
+}
+
+test "in a window 700 pixels high, the rule dialog's buttons stay in view as its tubs scroll" {
+  (name, tub_count) = each(("Foil pouch", 4), ("Black tray", 3))
+  play(() => {
+    tab = sample_plant().lead.open_tab("/rules")
+    tab.resize(1366, 700)
+    tab.click("Change the chute for {name}")
+    tab.click("Later")
+    for button in ["Cancel", "Plan the change"] {
+      expect bottom(tab, button) < bottom(tab, css("dialog")) <= 700
+    }
+
+    tab.scroll_by(css(".scrolling"), 0, 700)
+    wait(1s)
+    shown = tab.bounding_box(css(".scrolling"))
+    rows = tab.bounding_boxes(css("dialog li"))
+    expect rows.size == tub_count
+    expect rows.all(row => shown.y <= row.y and row.y + row.height < shown.y + shown.height + 1)
+    expect bottom(tab, css(".scrolling")) <= tab.bounding_box("Plan the change").y
+  })
+}

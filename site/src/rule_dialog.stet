@@ -23,7 +23,7 @@ pub view RuleDialog(material: Material, affected: [Tub], on.close) {
   live decision = calls.deciding_on(material)
   var when = When.now
 
-  <dialog.Dialog aria-label="Change a rule" on.close={on.close()}>
+  <dialog.Dialog class="rule-dialog" aria-label="Change a rule" on.close={on.close()}>
     <h2>"Change the rule for {@name}"</h2>
     <form
       key={material.id}
@@ -38,36 +38,38 @@ pub view RuleDialog(material: Material, affected: [Tub], on.close) {
         on.close()
       }
     >
-      <p>"Today it goes to " <ChuteTag chute={material.chute}/></p>
-      if material.plan is some(plan) { <PlanSummary plan={plan}/> }
-      <ChuteField label="New chute" choices={Chute.all.filter(chute => chute != material.chute)}/>
-      <fieldset class="row">
-        <legend>"When"</legend>
-        for choice in When.all {
-          <label>
-            <input
-              type="radio"
-              name="when"
-              value={choice.name}
-              checked={@when == choice}
-              on.change={@when = choice}
-            />
-            {choice.label}
-          </label>
+      <div class="stack scrolling">
+        <p>"Today it goes to " <ChuteTag chute={material.chute}/></p>
+        if material.plan is some(plan) { <PlanSummary plan={plan}/> }
+        <ChuteField label="New chute" choices={Chute.all.filter(chute => chute != material.chute)}/>
+        <fieldset class="row">
+          <legend>"When"</legend>
+          for choice in When.all {
+            <label>
+              <input
+                type="radio"
+                name="when"
+                value={choice.name}
+                checked={@when == choice}
+                on.change={@when = choice}
+              />
+              {choice.label}
+            </label>
+          }
+        </fieldset>
+        if @when is :later {
+          <Field label="Date and time" name="at" type="datetime-local" required/>
+        } else if material.plan is some(plan) {
+          <p class="muted">"The plan stays, unless you choose {plan.chute.label}, which ends it."</p>
         }
-      </fieldset>
-      if @when is :later {
-        <Field label="Date and time" name="at" type="datetime-local" required/>
-      } else if material.plan is some(plan) {
-        <p class="muted">"The plan stays, unless you choose {plan.chute.label}, which ends it."</p>
-      }
-      <Field
-        label="Why (optional)"
-        name="reason"
-        placeholder="Trainers see this with the correction"
-        autocomplete="off"
-      />
-      <AffectedTubs affected={affected}/>
+        <Field
+          label="Why (optional)"
+          name="reason"
+          placeholder="Trainers see this with the correction"
+          autocomplete="off"
+        />
+        <AffectedTubs affected={affected}/>
+      </div>
       <footer>
         <button type="button" on.click={on.close()}>"Cancel"</button>
         <button class="primary">{button_label(@when, material.plan is not none)}</button>
