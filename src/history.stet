@@ -20,6 +20,7 @@ pub fn record_tub(
   record(edit db, edit tx, action, "{tub.name} (tub {number})", detail)
 }
 
+// The page takes the first sentence for the change.
 pub fn describe_change(from: Chute, to: Chute, reason: Str) -> Text {
   detail = "{from.label} → {to.label}. {reason}"
   detail.trim()
@@ -47,6 +48,7 @@ pub data Entry {
   detail: Text,
   old_plan: Move?,
   new_plan: Move?,
+  is_as_planned: Bool,
 }
 
 pub Entry is fields.Fields
@@ -80,6 +82,7 @@ export query recent(_user: User, db: State) -> List<Entry> {
       detail,
       old_plan,
       new_plan,
+      is_as_planned: action is :rule_changed and old_plan is not none,
     }
   })
 }

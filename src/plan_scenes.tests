@@ -9,6 +9,7 @@ import ./main { play }
 import ./materials { listed, rename, send_to }
 import ./plans { cancellation, held_back, make_the_plan, march, planning, wait_until }
 import ./samples { Plant, sample_plant }
+import ./state { Note }
 import ./tubs { tub }
 
 with scenarios, test_tabs
@@ -111,9 +112,25 @@ test "the history gives each plan's chute and time" {
       "Plan made | Glass from Mar 9, 2027, 6:00 AM.",
       "Plan cancelled | The plan was Glass from Mar 9, 2027, 6:00 AM.",
       "Plan made | Residue from Mar 8, 2027, 6:00 AM. New buyer",
-      "Rule changed | The plan was Residue from Mar 8, 2027, 6:00 AM. Film → Residue. New buyer",
+      "Rule changed | Film → Residue, as planned. New buyer",
     ]
     expect cells[3..5] == ["Quality lead", "Mar 8, 2027, 6:00 AM"]
+  })
+}
+
+test "a plan that took effect begins with its change, and says that it was as planned" {
+  reason: Note = each("New buyer", "", "Ask J. Doe.")
+  play(() => {
+    lead = sample_plant().lead
+    lead.send(planning(lead, "black_tray", :residue, march(8), reason))
+    wait_until(march(9))
+    expect read(lead.open_tab("/history"), "tbody td")[..5] == [
+      "Black tray",
+      "Rule changed",
+      "Rigid plastics → Residue, as planned. {reason}".trim(),
+      "Quality lead",
+      "Mar 8, 2027, 6:00 AM",
+    ]
   })
 }
 

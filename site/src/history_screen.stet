@@ -31,8 +31,14 @@ view HistoryScreen() at "/history" in Shell {
   </data_table.DataTable>
 }
 
-// Adds the chute and the time of any plan, in the reader's zone.
+// Adds the chute and the time of any plan, in the reader's zone. If the plan took effect, the entry
+// already has those.
 fn full_detail(entry: Entry) -> Text {
+  if entry.is_as_planned {
+    (change, reason) = entry.detail.cut('.')
+    return "{change}, as planned.{reason else ""}"
+  }
+
   plans = match (entry.old_plan, entry.new_plan) {
     (none, none) => return entry.detail
     (none, some(made)) => describe(made.chute, made.at)
