@@ -28,3 +28,17 @@ pub fn holds(user: User, loan: Loan) -> Bool { loan.holder_id == user.id }
 pub fn check_may_return(user: User, loan: Loan) {
   if not holds(user, loan) { check_lead(user, "check in someone else's tub") }
 }
+
+pub fn is_offered(user: User, loan: Loan) -> Bool { loan.offered_to == user.id }
+
+// Not even the quality lead can offer someone else's tub, or withdraw their offer.
+pub fn loan_to_pass_on(db: State, user: User, number: Int, loan_id: Str) -> (Tub, Loan) {
+  tub = db.tub(number)
+  if tub.loan is some(loan) and loan.id == loan_id {
+    if not holds(user, loan) { fail calls.forbidden("Only its holder can pass a tub on.") }
+
+    return (tub, loan)
+  }
+
+  fail calls.invalid("That loan has already ended.")
+}

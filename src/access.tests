@@ -5,10 +5,11 @@ import ./account { mailed_code, signed_in }
 import ./loans { return_call }
 import ./main { play }
 import ./materials
+import ./offers
 import ./people { id_of, invited }
 import ./reset
 import ./samples { Plant, sample_plant }
-import ./tubs { confirm }
+import ./tubs { confirm, tub }
 
 // This fails if a trainer can see or change what's another's, or use what's only for the quality
 // lead. It finds each export by itself. What's meant for everyone is listed as `:shared`.
@@ -20,6 +21,7 @@ test "each route keeps users apart" with scenarios {
     :shared("/_calls/tubs/list"),
     :shared("/_calls/tubs/one"),
     :shared("/_calls/loans/borrow"),
+    :shared("/_calls/offers/colleagues"),
     :shared("/_calls/history/recent"),
   ])
 }
@@ -36,6 +38,7 @@ test "only the lead can tell what someone's email address is" with scenarios {
       () => lead.post_call(Server.people.invite("Ann", "ann@example.com", :trainer)),
       () => lead.post_call(Server.people.invite("Ann", "amy@example.com", :trainer)),
     )
+    for outsider in [copy bo, anonymous()] { try_passing_on(outsider, 1, "", "") }
   })
 }
 
@@ -54,7 +57,15 @@ test "nothing that someone does gives their email address away" with scenarios {
     )
     expect bruno.send(Server.loans.borrow(1)) fails e and e.kind is :invalid
     expect bruno.send(return_call(bruno, 1)) fails e and e.kind is :forbidden
+    ann_id = bruno.send(Server.offers.colleagues()).first_where(it => it.name == "Ann")?.id else ""
+    try_passing_on(bruno, 3, borrow_and_offer(bruno, 3), ann_id)
   })
+}
+
+// two_worlds can't make up these calls, but compares the replies to them.
+fn try_passing_on(outsider: TestClient, number: Int, loan_id: Str, colleague_id: Str) {
+  _ = outsider.post_call(Server.offers.make(number, loan_id, colleague_id))
+  _ = outsider.post_call(Server.offers.withdraw(number, loan_id))
 }
 
 fn join_and_work(lead: TestClient, mailbox: Str) -> Reply {
@@ -66,6 +77,17 @@ fn join_and_work(lead: TestClient, mailbox: Str) -> Reply {
   ann.send(Server.loans.borrow(2))
   lead.send(return_call(lead, 2))
   ann.post_call(Server.loans.borrow(1))
+}
+
+// Returns the loan's id. The tub ends up on offer to the lead.
+fn borrow_and_offer(holder: TestClient, number: Int) -> Text {
+  lead = signed_in("lead")
+  confirm(lead, number)
+  holder.send(Server.loans.borrow(number))
+  loan_id = tub(lead, number).loan?.id else ""
+  holder.send(Server.offers.withdraw(number, loan_id))
+  holder.send(Server.offers.make(number, loan_id, id_of(lead, "lead")))
+  loan_id
 }
 
 // This lists what a trainer may use after `except`, so that a new route is refused too.
@@ -81,7 +103,9 @@ fn set_up_users(name: Str) -> Customer {
   leaver = invited("left-{name}", :lead)
   material = materials.Details { name: "Tray of {name}", tip: "" }
   contents: List<Text> = [lead.send(Server.materials.add(material, :plastics))]
-  _ = lead.send(Server.tubs.add(tubs.Details { name: "Tub of {name}", about: "", contents }))
+  details = tubs.Details { name: "Tub of {name}", about: "", contents }
+  _ = lead.send(Server.tubs.add(details))
+  _ = borrow_and_offer(user, lead.send(Server.tubs.add(details)))
   Customer {
     people: [user],
     staff: [copy lead],  // They may see every user's data.

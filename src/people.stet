@@ -38,6 +38,17 @@ fn free_lead_name(db: State, id: Str) -> UserName {
   name
 }
 
+// These two are for passing a tub on. They give out no email address.
+pub fn can_sign_in(tx: Tx, id: Str) -> Bool {
+  tx.members.get(id) is some(member) and is_active(member)
+}
+
+pub fn all_who_can_sign_in() -> List<Text> {
+  database.members().list().items.filter(is_active).map(member => member.id)
+}
+
+fn is_active(member: members.Member) -> Bool { not member.disabled and not member.invited }
+
 pub data Person {
   key id: Text,
   name: Text,

@@ -6,6 +6,7 @@ import ./account_mail
 import ./history
 import ./loans
 import ./materials
+import ./offers
 import ./people
 import ./plans
 import ./reset
@@ -26,6 +27,7 @@ pub fn add(edit router: backend.Router) {
   history.add_routes(edit router)
   loans.add_routes(edit router)
   materials.add_routes(edit router)
+  offers.add_routes(edit router)
   people.add_routes(edit router)
   plans.add_routes(edit router)
   reset.add_routes(edit router)

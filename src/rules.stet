@@ -89,7 +89,7 @@ pub State is saved_state.Stored {
       tubs.all_changes(before.tubs, (_, was, now) => {
         tub = now else return true
         loan = tub.loan else return true
-        was?.loan == loan
+        is_same_loan(was?.loan, loan)
           or (was?.loan is none
             and after.has_current_card(tub, tx.now)
             and loan.holder_id == tx.user_id)
@@ -97,11 +97,23 @@ pub State is saved_state.Stored {
     )
     proved require lends_ready_tubs
 
+    holders_make_offers = tx.keeps_rule(
+      "a loan begins with no offer, and only its holder can make, replace or withdraw one",
+      tubs.all_changes(before.tubs, (_, was, now) => {
+        loan = now?.loan else return true
+        if not is_same_loan(was?.loan, loan) { return loan.offered_to is none }
+        was?.loan == loan or loan.holder_id == tx.user_id
+      }),
+    )
+    proved require holders_make_offers
+
+    // The two rules above say how a tub can be passed on.
     loans_only_end = tx.keeps_rule(
-      "all that can happen to a tub that's out is a return, by its holder or the quality lead",
+      "a tub that's out can only be passed on, or returned by its holder or the quality lead",
       tubs.all_changes(before.tubs, (_, was, now) => {
         loan = was?.loan else return true
-        differ_only_in_loan(was, now) and (is_lead or loan.holder_id == tx.user_id)
+        differ_only_in_loan(was, now)
+          and (now?.loan is not none or is_lead or loan.holder_id == tx.user_id)
       }),
     )
     proved require loans_only_end
@@ -202,6 +214,14 @@ fn differ_only_in_loan(was: Tub?, now: Tub?) -> Bool {
   Tub { ..old_tub, loan: new_tub.loan } == new_tub
 }
 
+// Whether they differ only in their offers, or there's no loan either time.
+fn is_same_loan(was: Loan?, now: Loan?) -> Bool {
+  (some(old_loan), some(new_loan)) = (was, now) else return was == now
+  old_loan.id == new_loan.id
+    and old_loan.holder_id == new_loan.holder_id
+    and old_loan.since == new_loan.since
+}
+
 // Whether there's a new event for each thing that has been done to the tub.
 fn State.has_tub_events(self, before: State, was: Tub?, now: Tub?, subject: Str) -> Bool {
   tub = now else return @has_new_event(before, :tub_retired, subject)
@@ -213,7 +233,7 @@ fn State.has_tub_events(self, before: State, was: Tub?, now: Tub?, subject: Str)
   (was is not none or @has_new_event(before, :tub_added, subject))
     and (has_same_details or @has_new_event(before, :tub_edited, subject))
     and (has_same_card or @has_new_event(before, :card_confirmed, subject))
-    and (start.loan == tub.loan or @has_new_event(before, loan_action, subject))
+    and (is_same_loan(start.loan, tub.loan) or @has_new_event(before, loan_action, subject))
 }
 
 // Whether there's a new event for the step from `old_plan` to the material's plan, with the chute

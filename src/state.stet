@@ -62,7 +62,9 @@ pub type Contents = List<Text>
 // Who did something, and when.
 pub data Stamp { user_id: Text, at: Moment }
 
-pub data Loan { id: Text, holder_id: Text, since: Moment }
+// `offered_to` is the id of the colleague who may take the tub over.
+pub data Loan { id: Text, holder_id: Text, since: Moment, offered_to: Text? = none }
+  where offered_to != holder_id
 
 // `card` is what's printed on the card in the tub. A flag is never saved, but is worked out by
 // comparing that with the rules, so no change can forget to set one or clear one by mistake.

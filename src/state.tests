@@ -46,6 +46,7 @@ const flagged = 2
 const out_and_flagged = 3
 const out = 4
 const overtaken = 5
+const on_offer = 7
 
 fn can_tub(printed_chute: Chute) -> Tub {
   Tub {
@@ -55,8 +56,8 @@ fn can_tub(printed_chute: Chute) -> Tub {
   }
 }
 
-fn lent(tub: Tub, holder_id: Str) -> Tub {
-  Tub { ..tub, loan: Loan { id: "loan", holder_id, since: Moment.epoch() } }
+fn lent(tub: Tub, holder_id: Str, offered_to: Text? = none) -> Tub {
+  Tub { ..tub, loan: Loan { id: "loan", holder_id, since: Moment.epoch(), offered_to } }
 }
 
 fn sample_state() -> State {
@@ -71,6 +72,7 @@ fn sample_state() -> State {
   sample.tubs.insert(flagged, tray_tub(:paper))
   sample.tubs.insert(out_and_flagged, lent(tray_tub(:paper), "ann"))
   sample.tubs.insert(out, lent(tray_tub(:plastics), "ann"))
+  sample.tubs.insert(on_offer, lent(tray_tub(:plastics), "ann", offered_to: "bo"))
   sample.last_tub_number = 8  // The rest have been retired.
   sample.history.insert("first", event)
   sample
@@ -243,7 +245,18 @@ test "a tub is only lent from the shelf, with a current card, to whoever asked" 
   expect not may_save("lead", ready, lent(tray_tub(:plastics), "bo"))
 }
 
-test "all that can happen to a tub that's out is a return, by its holder or the quality lead" {
+test "a loan begins with no offer, and only its holder can make, replace or withdraw one" {
+  expect not may_save("bo", ready, lent(tray_tub(:plastics), "bo", offered_to: "cy"))
+  steps: [(Int, Text?)] = [(out, "bo"), (on_offer, "cy"), (on_offer, none)]
+  for (number, offered_to) in steps {
+    tub = lent(tray_tub(:plastics), "ann", offered_to: offered_to)
+    expect is_allowed_alone("ann", db => db.tubs.put(number, tub))
+    for other in ["bo", "cy", "lead"] { expect not may_save(other, number, tub) }
+  }
+}
+
+test "a tub that's out can only be passed on, or returned by its holder or the quality lead" {
+  expect not may_save("bo", on_offer, tray_tub(:plastics))
   expect may_save(each("ann", "lead"), out_and_flagged, tray_tub(:paper))
   expect not may_save("bo", out_and_flagged, tray_tub(:paper))
   expect not may_save("lead", out_and_flagged, tray_tub(:plastics))

@@ -18,7 +18,9 @@ pub data Card { printed: List<Line>, correct: List<Line>, corrections: List<Corr
 
 pub data Confirmation { name: Text, at: Moment }
 
-pub data Loan { id: Text, holder: Text, since: Moment, is_mine: Bool }
+pub data Offer { colleague: Text, is_for_me: Bool }
+
+pub data Loan { id: Text, holder: Text, since: Moment, is_mine: Bool, offer: Offer? }
 
 pub data Tub {
   key number: Int,
@@ -47,6 +49,8 @@ pub spec fn Tub.is_true_of(self, db: State, user: User) -> Bool {
     and @card.is_true_of(db, saved, as_saved)
     and @loan?.id == saved.loan?.id
     and (@loan?.is_mine == true) == (saved.loan?.holder_id == user.id)
+    and (@loan?.offer is none) == (saved.loan?.offered_to is none)
+    and (@loan?.offer?.is_for_me == true) == (saved.loan?.offered_to == user.id)
     and @is_ready == db.can_lend(@number, as_saved)
 }
 
@@ -94,7 +98,12 @@ fn Card.new(db: State, saved: state.Tub, now: Moment?) -> Card {
 
 fn Loan.new(db: State, user: User, saved: state.Loan) -> Loan {
   holder = account.name_of(db, saved.holder_id)
-  Loan { id: saved.id, holder, since: saved.since, is_mine: access.holds(user, saved) }
+  offer = saved.offered_to.map(id => Offer {
+    colleague: account.name_of(db, id),
+    is_for_me: access.is_offered(user, saved),
+  })
+
+  Loan { id: saved.id, holder, since: saved.since, is_mine: access.holds(user, saved), offer }
 }
 
 fn Tub.new(db: State, user: User, number: Int, saved: state.Tub) -> Tub {
