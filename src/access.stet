@@ -31,6 +31,18 @@ pub fn check_may_return(user: User, loan: Loan) {
 
 pub fn is_offered(user: User, loan: Loan) -> Bool { loan.offered_to == user.id }
 
+// Anyone but the colleague who was picked is told the same, since it may have been theirs before.
+pub fn tub_to_take_over(db: State, user: User, number: Int, loan_id: Str) -> Tub {
+  if db.tubs.get(number) is some(tub)
+      and tub.loan is some(loan)
+      and loan.id == loan_id
+      and is_offered(user, loan) {
+    return tub
+  }
+
+  fail calls.not_found("That offer has gone, so you can't take the tub over.")
+}
+
 // Not even the quality lead can offer someone else's tub, or withdraw their offer.
 pub fn loan_to_pass_on(db: State, user: User, number: Int, loan_id: Str) -> (Tub, Loan) {
   tub = db.tub(number)

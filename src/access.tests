@@ -58,7 +58,7 @@ test "nothing that someone does gives their email address away" with scenarios {
     expect bruno.send(Server.loans.borrow(1)) fails e and e.kind is :invalid
     expect bruno.send(return_call(bruno, 1)) fails e and e.kind is :forbidden
     ann_id = bruno.send(Server.offers.colleagues()).first_where(it => it.name == "Ann")?.id else ""
-    try_passing_on(bruno, 3, borrow_and_offer(bruno, 3), ann_id)
+    try_passing_on(bruno, 3, borrow_and_offer(bruno, 3, ann_id), ann_id)
   })
 }
 
@@ -66,6 +66,7 @@ test "nothing that someone does gives their email address away" with scenarios {
 fn try_passing_on(outsider: TestClient, number: Int, loan_id: Str, colleague_id: Str) {
   _ = outsider.post_call(Server.offers.make(number, loan_id, colleague_id))
   _ = outsider.post_call(Server.offers.withdraw(number, loan_id))
+  _ = outsider.post_call(Server.offers.take_over(number, loan_id))
 }
 
 fn join_and_work(lead: TestClient, mailbox: Str) -> Reply {
@@ -74,19 +75,18 @@ fn join_and_work(lead: TestClient, mailbox: Str) -> Reply {
   anonymous().send(Server.reset.set_password(mailed_code(mailbox, since), "a-password"))
   ann = signed_in(mailbox)
   confirm(ann, 1)
+  lead.send(Server.offers.take_over(2, borrow_and_offer(ann, 2, id_of(lead, "lead"))))
+  lead.send(return_call(lead, 2))
   ann.send(Server.loans.borrow(2))
   lead.send(return_call(lead, 2))
   ann.post_call(Server.loans.borrow(1))
 }
 
-// Returns the loan's id. The tub ends up on offer to the lead.
-fn borrow_and_offer(holder: TestClient, number: Int) -> Text {
-  lead = signed_in("lead")
-  confirm(lead, number)
+// Returns the loan's id.
+fn borrow_and_offer(holder: TestClient, number: Int, colleague_id: Str) -> Text {
   holder.send(Server.loans.borrow(number))
-  loan_id = tub(lead, number).loan?.id else ""
-  holder.send(Server.offers.withdraw(number, loan_id))
-  holder.send(Server.offers.make(number, loan_id, id_of(lead, "lead")))
+  loan_id = tub(holder, number).loan?.id else ""
+  holder.send(Server.offers.make(number, loan_id, colleague_id))
   loan_id
 }
 
@@ -105,7 +105,12 @@ fn set_up_users(name: Str) -> Customer {
   contents: List<Text> = [lead.send(Server.materials.add(material, :plastics))]
   details = tubs.Details { name: "Tub of {name}", about: "", contents }
   _ = lead.send(Server.tubs.add(details))
-  _ = borrow_and_offer(user, lead.send(Server.tubs.add(details)))
+  number = lead.send(Server.tubs.add(details))
+  _ = lead.send(Server.tubs.confirm_cards(Map.of([number], it => (it, tub(lead, it).card))))
+  user.send(Server.offers.withdraw(number, borrow_and_offer(user, number, id_of(lead, "lead"))))
+  user.send(return_call(user, number))
+  user.send(Server.offers.take_over(number, borrow_and_offer(lead, number, id_of(lead, name))))
+  user.send(Server.offers.make(number, tub(user, number).loan?.id else "", id_of(lead, "lead")))
   Customer {
     people: [user],
     staff: [copy lead],  // They may see every user's data.

@@ -17,8 +17,22 @@ pub fn record_tub(
   tub: Tub,
   detail: Str = "",
 ) {
-  record(edit db, edit tx, action, "{tub.name} (tub {number})", detail)
+  record(edit db, edit tx, action, subject_of(number, tub), detail)
 }
+
+// `was` is the tub with the loan that's ending.
+pub fn record_take_over(edit db: State, edit tx: Tx, number: Int, was: Tub) {
+  db.history.insert(tx.new_id(), Event {
+    user_id: tx.user_id,
+    at: tx.now,
+    action: :taken_over,
+    subject: subject_of(number, was),
+    detail: "",
+    old_holder_id: was.loan?.holder_id,
+  })
+}
+
+fn subject_of(number: Int, tub: Tub) -> Text { "{tub.name} (tub {number})" }
 
 // The page takes the first sentence for the change.
 pub fn describe_change(from: Chute, to: Chute, reason: Str) -> Text {
@@ -49,6 +63,7 @@ pub data Entry {
   old_plan: Move?,
   new_plan: Move?,
   is_as_planned: Bool,
+  old_holder: Text?,
 }
 
 pub Entry is fields.Fields
@@ -69,10 +84,11 @@ export query recent(_user: User, db: State) -> List<Entry> {
       and entry.new_plan == event.new_plan
       and entry.at == event.at
       and entry.person == (db.names.row(event.user_id) else "")
+      and entry.old_holder == event.old_holder_id.map(id => db.names.row(id) else "")
   }
 
   db.history.all().reversed().limit(max_entries).map(row => {
-    Event { user_id, at, action, subject, detail, old_plan, new_plan } = row.value()
+    Event { user_id, at, action, subject, detail, old_plan, new_plan, old_holder_id } = row.value()
     Entry {
       id: row.key(),
       at,
@@ -83,6 +99,7 @@ export query recent(_user: User, db: State) -> List<Entry> {
       old_plan,
       new_plan,
       is_as_planned: action is :rule_changed and old_plan is not none,
+      old_holder: old_holder_id.map(id => account.name_of(db, id)),
     }
   })
 }

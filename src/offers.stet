@@ -5,6 +5,7 @@ import extra/text_order
 import server/backend { Tx, User }
 import ./access
 import ./account
+import ./history
 import ./people
 import ./spelling
 import ./state { database, Loan, State, Tub }
@@ -50,6 +51,36 @@ export mutation withdraw(user: User, edit db: State, number: Int, loan_id: Text)
 
   (tub, loan) = access.loan_to_pass_on(db, user, number, loan_id)
   db.tubs.put(number, Tub { ..tub, loan: Loan { ..loan, offered_to: none } })
+}
+
+// This begins a loan, so it needs a current card just as borrowing does. Otherwise a flagged tub
+// could go from shift to shift, and never come back to be fixed.
+export mutation take_over(user: User, edit db: State, edit tx: Tx, number: Int, loan_id: Text) {
+  claim succeeds
+    == ((old db).tubs.row(number) is some(asked)
+      and asked.loan?.id == loan_id
+      and asked.loan?.offered_to == user.id
+      and (old db).card_is_right(asked, tx.now))
+  claim if fails { identical(db, old db) }
+
+  // The loan is all that's new. It has a new id, so a late return of the old one can't end it.
+  claim db.changes_only_tub(old db, number)
+  claim if succeeds and (old db).tubs.row(number) is some(was) {
+    any Tx.new_id() returned id {
+      db.tubs.row(number) == Tub { ..was, loan: Loan { id, holder_id: user.id, since: tx.now } }
+    }
+  }
+
+  claim if succeeds { db.has_one_more_event(old db) }
+
+  tub = access.tub_to_take_over(db, user, number, loan_id)
+  if not db.has_current_card(tub, tx.now) {
+    fail calls.invalid("{tub.name} is held back until the quality lead has fixed its card.")
+  }
+
+  history.record_take_over(edit db, edit tx, number, tub)
+  loan = Loan { id: tx.new_id(), holder_id: user.id, since: tx.now }
+  db.tubs.put(number, Tub { ..tub, loan })
 }
 
 spec fn is_holder(user: User, db: State, number: Int, loan_id: Str) -> Bool {

@@ -85,12 +85,12 @@ pub State is saved_state.Stored {
     proved require cards_are_signed
 
     lends_ready_tubs = tx.keeps_rule(
-      "a tub is only lent from the shelf, with a current card, to whoever asked",
+      "a tub is only lent to whoever asked, with a current card, from the shelf or by an offer to them",
       tubs.all_changes(before.tubs, (_, was, now) => {
         tub = now else return true
         loan = tub.loan else return true
         is_same_loan(was?.loan, loan)
-          or (was?.loan is none
+          or ((was?.loan is none or was?.loan?.offered_to == tx.user_id)
             and after.has_current_card(tub, tx.now)
             and loan.holder_id == tx.user_id)
       }),
@@ -229,11 +229,23 @@ fn State.has_tub_events(self, before: State, was: Tub?, now: Tub?, subject: Str)
   has_same_card = start.card == tub.card and start.confirmed == tub.confirmed
   has_same_details =
     Tub { ..start, card: tub.card, confirmed: tub.confirmed, loan: tub.loan } == tub
-  loan_action: Action = if tub.loan is none { :returned } else { :borrowed }
   (was is not none or @has_new_event(before, :tub_added, subject))
     and (has_same_details or @has_new_event(before, :tub_edited, subject))
     and (has_same_card or @has_new_event(before, :card_confirmed, subject))
-    and (is_same_loan(start.loan, tub.loan) or @has_new_event(before, loan_action, subject))
+    and (is_same_loan(start.loan, tub.loan)
+      or @has_loan_event(before, start.loan, tub.loan, subject))
+}
+
+// Whether there's a new event for the step from one loan to another, with who any take-over is
+// from.
+fn State.has_loan_event(self, before: State, was: Loan?, now: Loan?, subject: Str) -> Bool {
+  old_loan = was else return @has_new_event(before, :borrowed, subject)
+  if now is none { return @has_new_event(before, :returned, subject) }
+  not @history.all_changes(before.history, (_, _, event) => {
+    event?.action != :taken_over
+      or event?.subject != subject
+      or event?.old_holder_id != old_loan.holder_id
+  })
 }
 
 // Whether there's a new event for the step from `old_plan` to the material's plan, with the chute

@@ -91,11 +91,13 @@ pub table Action   | label: Str {
   plan_replaced    | "Plan replaced"
   plan_cancelled   | "Plan cancelled"
   plan_ended       | "Plan ended early"
+  taken_over       | "Taken over"
 }
 
 // `subject` names the tub or the material as it was then, so an event outlasts a rename.
 // `old_plan` is a plan that it put an end to, and `new_plan` one that it made. Their times aren't
-// in `detail`, since the page shows them in the reader's zone.
+// in `detail`, since the page shows them in the reader's zone. `old_holder_id` is who a tub was
+// taken over from, so that they too are shown by their present name.
 pub data Event {
   user_id: Text,
   at: Moment,
@@ -104,6 +106,7 @@ pub data Event {
   detail: Text,
   old_plan: Move? = none,
   new_plan: Move? = none,
+  old_holder_id: Text? = none,
 }
 
 // Everyone who has signed in may see all of these rows.

@@ -47,6 +47,8 @@ const out_and_flagged = 3
 const out = 4
 const overtaken = 5
 const on_offer = 7
+const flagged_on_offer = 8
+const offered_to_lead = 9
 
 fn can_tub(printed_chute: Chute) -> Tub {
   Tub {
@@ -73,7 +75,9 @@ fn sample_state() -> State {
   sample.tubs.insert(out_and_flagged, lent(tray_tub(:paper), "ann"))
   sample.tubs.insert(out, lent(tray_tub(:plastics), "ann"))
   sample.tubs.insert(on_offer, lent(tray_tub(:plastics), "ann", offered_to: "bo"))
-  sample.last_tub_number = 8  // The rest have been retired.
+  sample.tubs.insert(flagged_on_offer, lent(tray_tub(:paper), "ann", offered_to: "bo"))
+  sample.tubs.insert(offered_to_lead, lent(tray_tub(:plastics), "ann", offered_to: "lead"))
+  sample.last_tub_number = 10  // That one has been retired.
   sample.history.insert("first", event)
   sample
 }
@@ -94,7 +98,7 @@ fn is_allowed(user_id: Str, make_edit: fn(edit State)) -> Bool {
     make_edit(edit db)
     for action in Action.all {
       for name in ["Tray", "Cup", "Can"] { add_event(edit db, user_id, action, name) }
-      for number in 1..=9 {
+      for number in 1..=11 {
         for name in ["Trays", "Renamed"] {
           add_event(edit db, user_id, action, "{name} (tub {number})")
         }
@@ -104,7 +108,8 @@ fn is_allowed(user_id: Str, make_edit: fn(edit State)) -> Bool {
 }
 
 fn add_event(edit db: State, user_id: Str, action: Action, subject: Str) {
-  added = Event { ..event, user_id, action, subject }
+  old_holder_id: Text? = if action is :taken_over { "ann" } else { none }
+  added = Event { ..event, user_id, action, subject, old_holder_id }
   db.history.insert("{action.name} {subject}", added)
 
   // An event about a material's plan has to say what that was and is.
@@ -212,7 +217,7 @@ test "once a plan's time has come, no tub is lent and no card is confirmed by th
 }
 
 test "only the quality lead can confirm a card, or add, edit or retire a tub" {
-  (number, tub) = (each(ready, flagged, 9), Tub { ..tray_tub(:plastics), name: "Renamed" })
+  (number, tub) = (each(ready, flagged, 11), Tub { ..tray_tub(:plastics), name: "Renamed" })
   expect may_save("lead", number, tub) and not may_save("ann", number, tub)
   expect not may_save("ann", flagged, tray_tub(:plastics))
   expect is_allowed("lead", db => db.tubs.remove(ready))
@@ -220,9 +225,9 @@ test "only the quality lead can confirm a card, or add, edit or retire a tub" {
 }
 
 test "a tub's number is never used again" {
-  expect not may_save("lead", 8, tray_tub(:plastics))
-  expect not is_allowed("lead", db => db.tubs.put(9, tray_tub(:plastics)))
-  expect not is_allowed("lead", db => { db.last_tub_number = 7 })
+  expect not may_save("lead", 10, tray_tub(:plastics))
+  expect not is_allowed("lead", db => db.tubs.put(11, tray_tub(:plastics)))
+  expect not is_allowed("lead", db => { db.last_tub_number = 9 })
 }
 
 test "a card is only ever replaced by a current one" {
@@ -231,22 +236,34 @@ test "a card is only ever replaced by a current one" {
 
 test "a new card or confirmation has the user and the time of its change" {
   late = Stamp { user_id: "lead", at: Moment.epoch() + 1h }
-  (number, confirmed) = (each(ready, flagged, 9), each(some(stamp_of("ann")), some(late), none))
+  (number, confirmed) = (each(ready, flagged, 11), each(some(stamp_of("ann")), some(late), none))
   expect not is_allowed("lead", db => {
     db.tubs.put(number, Tub { ..tray_tub(:plastics), confirmed })
-    db.last_tub_number = 9
+    db.last_tub_number = 11
   })
 }
 
-test "a tub is only lent from the shelf, with a current card, to whoever asked" {
+test "a tub is only lent to whoever asked, with a current card, from the shelf or by an offer to them" {
   expect may_save("bo", ready, lent(tray_tub(:plastics), "bo"))
   expect not may_save("lead", out, lent(tray_tub(:plastics), "lead"))
   expect not may_save("bo", flagged, lent(tray_tub(:paper), "bo"))
   expect not may_save("lead", ready, lent(tray_tub(:plastics), "bo"))
+
+  expect may_save("bo", on_offer, lent(tray_tub(:plastics), "bo"))
+  expect not may_save("bo", flagged_on_offer, lent(tray_tub(:paper), "bo"))
+  expect not may_save("bo", on_offer, lent(tray_tub(:plastics), "cy"))
+  for other in ["ann", "cy", "lead"] {
+    expect not may_save(other, on_offer, lent(tray_tub(:plastics), "bo"))
+  }
+
+  for other in ["cy", "lead"] {
+    expect not may_save(other, on_offer, lent(tray_tub(:plastics), other))
+  }
 }
 
 test "a loan begins with no offer, and only its holder can make, replace or withdraw one" {
   expect not may_save("bo", ready, lent(tray_tub(:plastics), "bo", offered_to: "cy"))
+  expect not may_save("bo", on_offer, lent(tray_tub(:plastics), "bo", offered_to: "cy"))
   steps: [(Int, Text?)] = [(out, "bo"), (on_offer, "cy"), (on_offer, none)]
   for (number, offered_to) in steps {
     tub = lent(tray_tub(:plastics), "ann", offered_to: offered_to)
@@ -281,6 +298,7 @@ fn carry_out(edit db: State, action: Action) {
   match action {
     :borrowed => db.tubs.put(ready, lent(current, "lead"))
     :returned => db.tubs.put(out, current)
+    :taken_over => db.tubs.put(offered_to_lead, lent(current, "lead"))
     :rule_changed => db.materials.put("tray", Material { ..tray, chute: :film })
     :card_confirmed => db.tubs.put(flagged, current)
     :tub_added => _ = db.add_tub(Tub { ..current, card: [], confirmed: none })
@@ -306,10 +324,11 @@ fn carry_out(edit db: State, action: Action) {
 table subject_of(action: Action) -> Str {
   :borrowed or :tub_retired                        => "Trays (tub 1)"
   :returned                                        => "Trays (tub 4)"
+  :taken_over                                      => "Trays (tub 9)"
   :rule_changed or :plan_made                      => "Tray"
   :plan_replaced or :plan_cancelled or :plan_ended => "Cup"
   :card_confirmed                                  => "Trays (tub 2)"
-  :tub_added                                       => "Trays (tub 9)"
+  :tub_added                                       => "Trays (tub 11)"
   :tub_edited                                      => "Renamed (tub 1)"
   :material_renamed                                => "Dish"
 }
@@ -328,6 +347,25 @@ test "the history records what's done to each tub, and to each material's line o
     for recorded in Action.all {
       expect may_record(done, recorded, subject_of(done)) == (recorded == done)
     }
+  }
+}
+
+test "a take-over's event says who it was from" {
+  froms: [Text?] = ["ann", "bo", "lead", none]
+  for old_holder_id in froms {
+    is_saved = is_allowed_alone("lead", db => {
+      carry_out(edit db, :taken_over)
+      (action, subject) = (Action.taken_over, subject_of(:taken_over))
+      db.history.insert("second", Event {
+        ..event,
+        user_id: "lead",
+        action,
+        subject,
+        old_holder_id,
+      })
+    })
+
+    expect is_saved == (old_holder_id == "ann")
   }
 }
 
@@ -371,7 +409,7 @@ test "a change that does several things to a tub has to record each" {
 test "a tub that's added with a card has to record a confirmation too" {
   expect not is_allowed_alone("lead", db => {
     _ = db.add_tub(tray_tub(:plastics))
-    add_event(edit db, "lead", :tub_added, "Trays (tub 9)")
+    add_event(edit db, "lead", :tub_added, "Trays (tub 11)")
   })
 }
 
