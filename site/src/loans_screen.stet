@@ -1,6 +1,8 @@
-// The tubs that the user is holding, with any corrections to their cards and any changes to come.
+// The tubs that the user is holding, with any corrections to their cards and any changes to come,
+// and those that they've been offered.
 import ../../src/tubs { Loan, Tub }
 import ./answer_card { Corrections }
+import ./offer_parts { is_offered_to_me, OfferSummary, PassOnButtons, TakeOverButton }
 import ./plan_parts { Notices }
 import ./shell { Shell }
 import ./tub_parts { is_flagged, is_mine, LoanDate, ReturnButton, TubPanel }
@@ -15,6 +17,9 @@ view LoansScreen() at "/loans" in Shell {
       <h1>"My loans"</h1><p>"If a rule changes while you have a tub, the correction shows here."</p>
     </hgroup>
   </header>
+  for tub in @all_tubs if is_offered_to_me(tub) {
+    if tub.loan is some(loan) { <OfferPanel tub={tub} loan={loan}/> }
+  }
   if @held.is_empty() {
     <div class="empty"><p>"You aren't holding any tubs."</p><a href="/">"Browse the shelf"</a></div>
   }
@@ -35,8 +40,21 @@ view LoanPanel(tub: Tub, loan: Loan) {
       <p class="success">"Its card is current."</p>
     }
     <Notices tub={tub}/>
+    <OfferSummary tub={tub} loan={loan}/>
     <div class="row">
       <ReturnButton tub={tub} loan={loan}/>
+      <PassOnButtons tub={tub} loan={loan}/>
+      <a class="button ghost" href="/tubs/{tub.number}">"See the card"</a>
+    </div>
+  </TubPanel>
+}
+
+view OfferPanel(tub: Tub, loan: Loan) {
+  <TubPanel tub={tub}>
+    <h2>{tub.details.name}</h2>
+    <OfferSummary tub={tub} loan={loan}/>
+    <div class="row">
+      if not is_flagged(tub) { <TakeOverButton tub={tub} loan={loan}/> }
       <a class="button ghost" href="/tubs/{tub.number}">"See the card"</a>
     </div>
   </TubPanel>

@@ -5,6 +5,7 @@ import ../../src/tubs { Tub }
 import ./answer_card { AnswerCard, Corrections }
 import ./confirm_card { FixCardButton }
 import ./drawings { Piece }
+import ./offer_parts { OfferSummary, PassOnButtons }
 import ./plan_parts { Notices }
 import ./shell { Shell }
 import ./tub_forms { EditTubButtons, EditTubDialog }
@@ -26,6 +27,7 @@ view TubScreen(number: Int) at "/tubs/{number}" in Shell {
         <p class="muted">"Borrowed {locale.date_time(loan.since)}"</p>
       }
     </div>
+    if @tub.loan is some(loan) { <OfferSummary tub={@tub} loan={loan}/> }
     <div class="row"><Actions tub={@tub} is_lead={@is_lead} on.edit={@is_editing = true}/></div>
   </TubPanel>
   <div class="columns">
@@ -39,7 +41,10 @@ view TubScreen(number: Int) at "/tubs/{number}" in Shell {
 
 view Actions(tub: Tub, is_lead: Bool, on.edit) {
   match tub.loan {
-    some(loan) if loan.is_mine => <ReturnButton tub={tub} loan={loan}/>
+    some(loan) if loan.is_mine => {
+      <ReturnButton tub={tub} loan={loan}/>
+      <PassOnButtons tub={tub} loan={loan}/>
+    }
     some(loan) => if is_lead { <CheckInButton tub={tub} loan={loan}/> }
     none => {
       if tub.is_ready { <BorrowButton tub={tub}/> }
