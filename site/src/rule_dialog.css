@@ -11,4 +11,6 @@
       linear-gradient(var(--card), var(--card)) bottom / 100% 1.25rem no-repeat local,
       linear-gradient(transparent, #8886) bottom / 100% 1.25rem no-repeat scroll;
   }
+
+  .scrolling :global(.badge) { max-width: 100% }
 }
