@@ -5,7 +5,7 @@ import ./account { signed_in }
 import ./loans
 import ./main { play }
 import ./materials { send_to }
-import ./offers { gone, lent_plant, offered_to, offering }
+import ./offers { gone, lent_plant, offered_to, offering, taking_over }
 import ./people { id_of }
 import ./plan_scenes { read }
 import ./plans { march, wait_until }
@@ -97,6 +97,22 @@ test "someone who is disabled leaves an open list, and an offer to them that's l
     // The choice doesn't move to someone whom she didn't pick.
     tab.click("Offer it")
     expect offered_to(plant) is none
+  })
+}
+
+test "a holder whose return comes just after the take-over is told who has the tub" {
+  is_taken = each(true, false)
+  play(() => {
+    plant = lent_plant()
+    plant.amara.send(offering(plant, "bruno"))
+    tab = plant.amara.open_tab("/loans")
+    press_late(tab, "Return Lunch rush")
+    if is_taken { plant.bruno.send(taking_over(plant)) }
+    expect becomes_true(10s, () => tab.count(css(".toast")) == 1)
+    expect tab.is_visible("That loan has ended. Lunch rush is now with Bruno Silva.") == is_taken
+    expect tab.is_visible("Lunch rush is returned.") == not is_taken
+    wait(5s)
+    expect (tub(plant.bruno, 1).loan is not none) == is_taken
   })
 }
 
