@@ -37,11 +37,20 @@ pub type Deed =
   | cancel_plan(Piece)
   | start_next_period
   | fix_all
+  | offer(Place, Person)
+  | withdraw(Place)
+  | take_over(Place)
 
 pub data Printed { word: Word, chute: Chute }
 
-// `loans` counts the times that it's been borrowed, which tells one loan from the next.
-pub data Kit { packing: Packing, card: List<Printed> = [], holder: Person? = none, loans: Int = 0 }
+// `loans` counts the times that it's been borrowed or taken over, which tells one loan from the next.
+pub data Kit {
+  packing: Packing,
+  card: List<Printed> = [],
+  holder: Person? = none,
+  loans: Int = 0,
+  offered_to: Person? = none,
+}
 
 // `serial` tells one plan from the next.
 pub data Planned { chute: Chute, period: Int, planner: Person, serial: Int }
@@ -57,7 +66,7 @@ pub data Model {
   events: List<Text> = [],
 }
 
-fn Model.number_at(self, place: Place) -> Int? {
+pub fn Model.number_at(self, place: Place) -> Int? {
   numbers = @kits.keys().sorted()
   if numbers.is_empty() { none } else { numbers[place % numbers.size] }
 }
@@ -91,10 +100,29 @@ pub fn Model.apply(edit self, person: Person, deed: Deed, seen: Model) -> Bool {
     :give_back(place) => {
       number = seen.number_at(place) else return false
       holder = seen.kits[number].holder else return true
-      if @kits.get(number) != seen.kits[number] { return true }  // That loan is already over.
+      if @number_still_out(place, seen) is none { return true }  // That loan is already over.
       if holder != person and not is_lead { return false }
       @kits[number].holder = none
+      @kits[number].offered_to = none
       @record_tub(person, "Returned", number)
+    }
+    :offer(place, colleague) => {
+      number = @number_still_out(place, seen) else return false
+      if @kits[number].holder != person or colleague == person { return false }
+      @kits[number].offered_to = colleague
+    }
+    :withdraw(place) => {
+      number = @number_still_out(place, seen) else return false
+      if @kits[number].holder != person { return false }
+      @kits[number].offered_to = none
+    }
+    :take_over(place) => {
+      number = @number_still_out(place, seen) else return false
+      kit = copy @kits[number]
+      from = kit.holder else return false
+      if kit.offered_to != person or kit.card != @right_card(kit) { return false }
+      @kits[number] = Kit { ..kit, holder: person, loans: kit.loans + 1, offered_to: none }
+      @events.push("{person.name}: Taken over Kit (tub {number}) from {from.name}")
     }
     :move(piece, chute) => {
       if not is_lead or @rules[piece].chute == chute or @is_behind(seen, piece) { return false }
@@ -167,6 +195,13 @@ pub fn Model.apply(edit self, person: Person, deed: Deed, seen: Model) -> Bool {
   }
 
   true
+}
+
+// Returns none unless the tub is out on the loan that the screen shows.
+fn Model.number_still_out(self, place: Place, seen: Model) -> Int? {
+  number = try seen.number_at(place)
+  kit = try @kits.get(number)
+  if kit.holder is not none and kit.loans == seen.kits[number].loans { number } else { none }
 }
 
 fn Model.is_behind(self, seen: Model, piece: Piece) -> Bool {

@@ -11,6 +11,7 @@ import ./loans
 import ./main { play }
 import ./materials { Material }
 import ./model { Deed, Kit, Model, Packing, Person, Piece, Place, Printed }
+import ./offers
 import ./people { id_of, invited }
 import ./plans { jump_to, march }
 import ./tubs { Tub }
@@ -103,6 +104,18 @@ fn Shift.send(self, client: TestClient, screen: Screen, deed: Deed) -> Bool {
       tub = screen.tub_at(place) else return false
       client.send(Server.loans.give_back(tub.number, tub.loan?.id else ""))
     }
+    :offer(place, colleague) => {
+      tub = screen.tub_at(place) else return false
+      client.send(Server.offers.make(tub.number, tub.loan?.id else "", @user_ids[Int(colleague)]))
+    }
+    :withdraw(place) => {
+      tub = screen.tub_at(place) else return false
+      client.send(Server.offers.withdraw(tub.number, tub.loan?.id else ""))
+    }
+    :take_over(place) => {
+      tub = screen.tub_at(place) else return false
+      client.send(Server.offers.take_over(tub.number, tub.loan?.id else ""))
+    }
     :move(piece, chute) =>
       client.send(Server.materials.change_rule(Seen.of(screen.material(@ids[piece])), chute, ""))
     :rename(piece, word) => {
@@ -177,6 +190,8 @@ fn Shift.compare_shelf(self, person: Person) {
         .filter(fix => fix.printed != fix.correct)
     expect tub.loan.map(loan => (loan.holder, loan.is_mine))
       == kit.holder.map(holder => (Text(holder.name), holder == person))
+    expect (tub.loan?.offer).map(offer => (offer.colleague, offer.is_for_me))
+      == kit.offered_to.map(colleague => (Text(colleague.name), colleague == person))
     expect tub.is_ready == @model.is_ready(kit)
     expect tub.pieces.map(piece => piece.plan.map(plan => (plan.chute, plan.at)))
       == kit.packing.pieces.map(
@@ -191,7 +206,10 @@ fn lines(card: [Printed]) -> List<Line> {
 
 fn Shift.events(self) -> List<Text> {
   entries = @clients[0].send(Server.history.recent()).reversed()
-  entries.map(it => "{it.person}: {it.action} {it.subject}")
+  entries.map(it => {
+    from = it.old_holder.map(name => " from {name}") else ""
+    "{it.person}: {it.action} {it.subject}{from}"
+  })
 }
 
 // Reads what the page makes of the shelf, which no claim covers.
@@ -205,7 +223,10 @@ fn Shift.compare_page(self, person: Person) {
   held = kits.filter(kit => kit.holder == person)
   expect (tab.count(css(".alert")) == 1) == held.any(kit => kit.card != @model.right_card(kit))
   tab.visit("/loans")
-  expect tab.count(css(".tub-panel")) == held.size
+  offered = kits.filter(kit => kit.offered_to == person)
+  expect tab.count(css(".tub-panel")) == held.size + offered.size
+  expect tab.count(css("button", text: "Take over"))
+    == offered.count(kit => kit.card == @model.right_card(kit))
   expect tab.texts(css(".correction"))
     == held.flat_map(kit => instructions(kit.card, @model.right_card(kit)))
   tab.close()
@@ -268,8 +289,16 @@ fn Shift.finish(self) {
 // Evenly drawn steps are mostly refused, or leave every tub flagged, so that few are ever lent. So
 // half of them are a lead's, and each follows a routine one from a screen that's up to date.
 type Routine = borrow | give_back | fix
-data Draw { routine: Routine, place: Place, step: Step, is_by_a_lead: Bool }
+data Draw { routine: Routine, place: Place, step: Step, is_by_a_lead: Bool, passes_on: Bool }
 type Draws = List<Draw> where 10 <= it.size <= 30
+
+// Returns the next step in passing the tub on, if it's out.
+fn passing_on(model: Model, draw: Draw) -> Step? {
+  kit = model.kits[try model.number_at(draw.place)]
+  if kit.offered_to is some(colleague) { return by(colleague, :take_over(draw.place)) }
+  holder = try kit.holder
+  by(holder, :offer(draw.place, Person.all[(Int(holder) + 1) % 3]))
+}
 
 test "the server allows, lends, flags and records just what the model does" (draws: Draws) {
   set_time_limit(5m)
@@ -282,6 +311,10 @@ test "the server allows, lends, flags and records just what the model does" (dra
         :give_back => by(lead, :give_back(draw.place))
         :fix => by(lead, :fix(draw.place))
       })
+
+      if draw.passes_on and passing_on(shift.model, draw) is some(step) {
+        _ = shift.take_step(step)
+      }
 
       _ = shift.take_step(
         if draw.is_by_a_lead { Step { ..draw.step, person: lead } } else { draw.step }
@@ -408,6 +441,26 @@ test "plans are made, replaced, ended and carried out, as leads change and scree
   ])
 }
 
+test "a tub is passed round, as screens fall behind and its card goes out of date" {
+  play_script([
+    may(:amara, :borrow(0)),
+    may(:amara, :offer(0, :bruno)),
+    may(:amara, :offer(0, :lead)),
+    may_not(:bruno, :take_over(0), lag: 1),
+    may(:lead, :take_over(0)),
+    may_not(:amara, :withdraw(0), lag: 1),
+    may(:lead, :offer(0, :amara)),
+    may(:amara, :take_over(0)),
+    may_not(:amara, :offer(0, :bruno), lag: 3),
+    may(:amara, :give_back(0), lag: 3),
+    may(:amara, :offer(0, :bruno)),
+    may(:lead, :borrow(1)),
+    may(:lead, :offer(1, :bruno)),
+    may(:lead, :rename(:can, :pouch)),
+    may_not(:bruno, :take_over(1)),
+  ])
+}
+
 // Sends two steps at once. The answers, the history and the shelf have to be as if one came first.
 fn Shift.race(self, steps: [Step]) {
   screen = copy @screens[@screens.size - 1]
@@ -461,4 +514,22 @@ test "a holder returns a tub just as the lead checks it in" {
 test "of two leads who demote each other at once, one is left" {
   set_time_limit(5m)
   play_race(by(:lead, :set_lead(:amara, false)), by(:amara, :set_lead(:lead, false)))
+}
+
+test "a colleague takes a tub over just as it's returned, offered elsewhere, flagged or asked for" {
+  set_time_limit(5m)
+  other = each(
+    by(:bruno, :give_back(1)),
+    by(:lead, :give_back(1)),
+    by(:bruno, :withdraw(1)),
+    by(:bruno, :offer(1, :lead)),
+    by(:lead, :move(:tray, :paper)),
+    by(:lead, :borrow(1)),
+  )
+  play(() => {
+    var shift = Shift()
+    expect shift.take_step(by(:bruno, :borrow(1)))
+    expect shift.take_step(by(:bruno, :offer(1, :amara)))
+    shift.race([by(:amara, :take_over(1)), other])
+  })
 }
