@@ -56,8 +56,8 @@ The history:
 - Two people can't share a name, whatever its case or spacing, and a disabled account keeps its name. A lead who's added by ADMIN_EMAIL is called Quality lead, with a number if that's taken.
 - Loans have no due date, and a trainer may hold any number of tubs.
 - The colleagues to pick from are in alphabetical order, and leave out anyone who is disabled or hasn't accepted their invitation. Everyone can see who a tub is offered to, on its own screen.
-- An offer stays if its tub is flagged, or if either person is disabled, and has no time limit. It can be taken up again if the rule is changed back, or the colleague is enabled.
-- A screen that's behind can't offer, withdraw or take over a later loan of the same tub. If an offer is withdrawn and made again to the same person, it counts as the same one.
+- An offer stays if its tub is flagged, or if either person is disabled, and has no time limit. So the colleague can still take the tub over if its holder is disabled, if its rule is changed back, or once they're enabled again.
+- A screen that's behind can't offer, withdraw or take over a later loan of the same tub. If an offer is withdrawn and made again to the same person, it counts as the same one. Someone whose return comes just after the take-over is told who has the tub now.
 - The chutes are Paper, Cartons, Rigid plastics, Film, Metals, Glass and Residue. They're built into the plant, so the app can't add one.
 - Two materials can't share a name, whatever its case or spacing. Stray spaces and invisible characters are dropped from a material's name, so they flag nothing.
 - A material can be edited, but not removed.
@@ -75,4 +75,4 @@ The history:
 - The samples can only be loaded into a library that has no materials or tubs.
 - The history doesn't record adding a material or loading the samples, since neither can make a card wrong.
 - A plan that took effect is shown in the history as its change, then "as planned", and then its reason.
-- The History screen shows the latest 1,000 events. Older ones stay saved, in memory and with no limit. Once memory is full, tubs can be returned and plans take effect, but nothing can be borrowed or passed on.
+- The History screen shows the latest 1,000 events. Older ones stay saved, in memory and with no limit. Once memory is full, tubs can be returned and plans take effect, but nothing can be borrowed, offered or taken over, and an offer only goes when its loan ends.
