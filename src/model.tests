@@ -43,7 +43,8 @@ pub type Deed =
 
 pub data Printed { word: Word, chute: Chute }
 
-// `loans` counts the times that it's been borrowed or taken over, which tells one loan from the next.
+// `loans` counts the times that it's been borrowed or taken over, which tells one loan from the
+// next.
 pub data Kit {
   packing: Packing,
   card: List<Printed> = [],

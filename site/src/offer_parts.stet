@@ -10,8 +10,13 @@ pub fn is_offered_to_me(tub: Tub) -> Bool { tub.loan?.offer?.is_for_me == true }
 
 pub view OfferSummary(tub: Tub, loan: Loan) {
   offer = loan.offer else return
+
   <p class="offer">
-    if offer.is_for_me { "Offered to you by {loan.holder}." } else { "Offered to {offer.colleague}." }
+    if offer.is_for_me {
+      "Offered to you by {loan.holder}."
+    } else {
+      "Offered to {offer.colleague}."
+    }
     if is_flagged(tub) { " It can't be taken over while its card is out of date." }
   </p>
 }
@@ -30,7 +35,9 @@ pub view PassOnButtons(tub: Tub, loan: Loan) {
       "Withdraw offer"
     </button>
   }
-  if @is_open { <PassOnDialog tub={tub} loan={loan} on.close={@is_open = false}/> }
+  if @is_open {
+    <PassOnDialog tub={tub} loan={loan} on.close={@is_open = false}/>
+  }
 }
 
 view PassOnDialog(tub: Tub, loan: Loan, on.close) {

@@ -60,7 +60,9 @@ pub view RuleDialog(material: Material, affected: [Tub], on.close) {
         if @when is :later {
           <Field label="Date and time" name="at" type="datetime-local" required/>
         } else if material.plan is some(plan) {
-          <p class="muted">"The plan stays, unless you choose {plan.chute.label}, which ends it."</p>
+          <p class="muted">
+            "The plan stays, unless you choose {plan.chute.label}, which ends it."
+          </p>
         }
         <Field
           label="Why (optional)"
