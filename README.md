@@ -13,52 +13,65 @@ Real trainers are invited from **People**, in the account menu, and `stet run` p
 
 ## What's proved and what's tested
 ### Proved
-`stet prove` shows these, for calls that don't panic. It trusts Stet's store, and that signing in gives the right person and role.
+`stet prove` shows these, for calls that don't panic. It trusts Stet's store, and that signing in gives the right person and role. The end of this section says what they all leave out.
 
-For every mutation, including any that's added later (src/rules.stet):
-- Only a quality lead can add a material, change a rule, make, replace or cancel a plan, confirm a card, or add, edit or retire a tub. All that can happen to a material without one is that a plan whose time has come becomes its rule.
+For every change to the saved data, even by code that's added later (src/rules.stet):
+- Only a quality lead can add or edit a material, change a rule, make, replace or cancel a plan, confirm a card, or add, edit or retire a tub. A plan needs no lead to take effect.
 - A new plan is for a later time and another chute, and names whoever set it. Once its time has come, it can't be replaced or cancelled, and nothing else can change that rule first.
 - A loan only begins with a current card, for whoever asked, and if the tub is on the shelf or offered to them. A tub has one loan at most, so two people can't both get it.
 - A loan begins with no offer, and only its holder can make, replace or withdraw one.
-- All that can happen to a tub that's out is such an offer or take-over, or a return by its holder or a quality lead.
+- A tub that's out can only be offered, taken over, or returned by its holder or a quality lead.
 - A card is only ever replaced by a current one, which is signed with who confirmed it and when.
-- In those rules, a card is current by each plan whose time has come, even if that hasn't yet been saved as the rule.
+- From a plan's time on, no tub is lent or taken over, and no card is confirmed, by the old rule.
 - A tub's materials exist, and its number is never used again.
-- Each change of a material's chute or name, and each loan, take-over, return or other change to a tub, adds an event that says what was done, to what, by whom and when. A take-over's also says who it was from. The exceptions are offers, and tubs that are added to a library that had no materials, as the samples are.
-- Each plan that's made, replaced, cancelled or ended early adds an event with its chute and time. One that takes effect adds a rule change, in its planner's name and at its time.
+- The history gets an event for each change of a material's chute or name, and each loan, take-over, return or other change to a tub. It has the kind of change, the material or tub, who did it and when, and who a take-over was from. Offers and the samples aren't recorded.
+- It also gets one for each plan that's made, replaced, cancelled or ended early, with its chute and time. A plan that takes effect is recorded as a rule change, in its planner's name and at its time.
 - The history is only ever added to.
 
-For today's mutations:
+For each thing that people can do today:
 - Borrowing succeeds exactly when the tub is on the shelf and its card is current.
-- The library refuses a return only if a trainer tries to end someone else's loan. It leaves the tub's card and the rules as they were, so any flag stays. It ends only the loan that it names, and each loan gets a new id from the store. It can't panic unless the store makes an id twice.
-- An offer is made or replaced exactly when the holder of the loan that it names picks someone else who can sign in, and withdrawn exactly when that holder asks. Nothing else changes, and nothing is recorded. Working out who can sign in is only tested.
-- Taking over succeeds exactly when the loan that it names is offered to whoever asks, and the card is current. In that one change they get a loan from that time, with a new id from the store and no offer. It adds one event, and changes nothing else.
-- A rule change is accepted exactly when a lead sends a different chute, from a screen that shows the material and its plan as they are. Afterward, no card that sends that material elsewhere counts as current. The plan stays, unless it was for that chute.
-- A plan is made or replaced exactly when a lead sends a different chute and a later time from such a screen, and cancelled exactly when a lead asks from one. A screen that shows a plan is behind from its time on. None of these changes a rule or a card.
+- A return is refused only if a trainer tries to end someone else's loan. It leaves the card and the rules as they were, so any flag stays. It can't panic unless the store makes an id twice.
+- A return of a loan that has already ended is accepted and does nothing, so it can't end a later loan.
+- An offer is made or replaced exactly when the holder picks someone else who can sign in, and withdrawn exactly when the holder asks. Nothing else changes. Working out who can sign in is only tested.
+- Taking over succeeds exactly when the tub is offered to whoever asks, and its card is current. In one step, the old loan ends and theirs begins, from that time and with no offer.
+- An offer, a withdrawal or a take-over that's meant for an earlier loan of the tub is refused.
+- A rule change is accepted exactly when a lead picks a different chute, from a screen that's up to date. Afterward, no card that sends that material elsewhere counts as current. The plan stays, unless it was for that chute.
+- A plan is made or replaced on the same terms, if its time is in the future. It's cancelled exactly when a lead asks from a screen that's up to date. None of these changes a rule or a card.
+- A screen is up to date if it shows the material and its plan as they are, and that plan's time hasn't come.
 - The step that makes a plan the rule does nothing before its time. From then on it changes the rule and removes the plan, so it can't do so twice. That the server runs the step is only tested.
 - A confirmation is accepted exactly when it's a lead's, the tub is on the shelf, and the card that they were shown is unchanged. That's the card that's saved, and it's current.
-- Of the cards that a lead sends together, each is confirmed on just those terms, with its own event. Each of the others is listed as refused, and its tub stays as it was.
+- When a lead confirms several cards together, each is confirmed on just those terms, with its own event. The others are listed as refused, and their tubs stay as they were.
 - A new tub is held back. Editing a tub or a material changes no card, chute or plan.
-- Each mutation in src/loans.stet, src/tubs.stet, src/materials.stet and src/plans.stet changes only the tubs or the material that it names. A loan, a return, a rule change, a confirmation or a change to a plan adds just one event. A rule change that ends a plan adds two, and a repeated return adds none.
+- None of these changes any other tub or material.
+- A loan, a return, a take-over, a rule change, a confirmation or a change to a plan adds just one event. A rule change that ends a plan adds two.
 
-For what the page is sent, which goes by the saved rules, and so lags for the moment between a plan's time and its being saved:
-- The shelf can always be listed, and has every tub once, with the materials that it holds and the chute and time of their plans.
+For what the server sends to the page:
+- The shelf has every tub once, with the materials that it holds and the chute and time of their plans.
 - A tub is marked as ready exactly when borrowing it would succeed, as yours exactly when you hold it, and as offered, or offered to you, exactly when it is.
 - A tub has one correction for each line of its card that's wrong, with the words that it needs, and no others.
 - Every material is listed with today's chute, and the chute and time of any plan.
-- The history's entries are real events, the last saved first, and there are 1,000 unless fewer have happened.
+- The history lists 1,000 of the saved events, or all of them if there are fewer, and none twice. That they're the latest, and newest first, is only tested.
 
-For several calls in a row, with nobody else's in between, and starting outside that moment (src/journeys.stet):
+For several steps in a row, with nobody else's in between (src/journeys.stet):
 - No tub is ever stuck. The lead can check it in and confirm the card that they're shown, and then anyone can borrow it.
 - If a rule change makes a line wrong while its tub is out, the holder is sent that line's correction. Their return works, and the next person is refused.
-- Making a plan leaves a current card current. From the plan's time on, that tub isn't lent and the plan can't be cancelled, and the rule changes with one event however often the step is run.
+- If a tub's card is current, planning a change to one of its materials leaves it so. From the plan's time on, that tub isn't lent and the plan can't be cancelled, and the rule changes once, with one event.
 
-The page's own code can't panic on an index, an overflow or a value that's outside its type's limits. That doesn't cover Stet's own parts. It works out a notice for each of a tub's materials that has a plan, with the right line, and for no other.
+For the page's own code, but not Stet's parts:
+- It can't panic on an index, an overflow or a value that's outside its type's limits.
+- It works out a notice for each of a tub's materials that has a plan, with the right line, and for no other.
 
-Otherwise the proofs stop at the server's reply, and say nothing of what the page draws or sends. They know people by their accounts and not their names, and compare a card's words byte by byte. They also leave out Stet's own refusals: any call can fail if the disk does, or once an account has made 100,000 changes in a day, most changes are refused while the store is full, and a request can't be over 2 MB, which is about 200 ticks of the largest cards or thousands of ordinary ones. The rules for every mutation are about changes, and not about rows that another release saved.
+What the proofs leave out:
+- Everything else that the page shows, says or sends, such as the message that a tub is returned.
+- The names that go with a loan or an offer, the time that a borrowed tub shows, and the reasons that trainers read.
+- An event's details. So a rule change is proved to be recorded, but not which chutes its entry names, and a check-in's entry isn't proved to name the right holder.
+- How names look. The proofs know people by their accounts, and compare a card's words byte by byte.
+- The moment between a plan's time and its being saved as the rule. The page is still sent the old rule then, so it may call a tub ready that can't be borrowed. The proofs of several steps don't start in that moment.
+- Stet's own refusals. Any call can fail if the disk does, or once an account has made 100,000 changes in a day. When memory is nearly full, most changes are refused, and listing a very large shelf can be too. A request can't be over 2 MB, which is about 200 ticks of the largest cards or thousands of ordinary ones.
+- Data that another release saved.
 
 ### Checked in other ways
-- On every change, at run time: the rules for every mutation again, that only a lead sets someone else's name, and that nobody is given a name that someone else has.
+- On every change, at run time: the rules in src/rules.stet again, that only a lead sets someone else's name, and that nobody is given a name that someone else has.
 - When a new release starts: that the saved tubs' materials exist.
 - By the compiler: that only the files for accounts can look up an email address, and that no change skips its proof (package.stet).
 
@@ -70,7 +83,7 @@ Otherwise the proofs stop at the server's reply, and say nothing of what the pag
 - Signing in, invitations and changes of role, and that no reply gives a trainer or a visitor someone's email address.
 - That a valid new material or a valid edit is accepted, that an edit from a screen that's behind isn't, that two materials can't share a name, and that retyping a name so that it looks the same flags nothing.
 - That a return works, and a plan takes effect, when the server's memory is full (test/full_store.py, which needs Python 3.9).
-- An event's detail, such as which lines were fixed, and that the 1,000 listed are the latest.
+- An event's details, such as a rule's old and new chutes or which lines were fixed, and the history's order.
 - What happens in a race, a lost reply or a crash. Each race is tried in only some of its orders.
 
 src/shifts.tests compares the server with a plain model of the brief (src/model.tests), in which rules, plans, names, contents and leads change, tubs are passed on, time passes, and people act from screens that are behind. Three tests need Chromium, for where a dialog opens, that a dialog's buttons stay in view, and what's left on paper. That each card gets one sheet was only checked by hand, in Chromium's PDFs. Nothing can check that the paper card in a tub is the one that the lead confirmed.
