@@ -41,3 +41,42 @@ These are gaps that NOTES.md or README.md already names. I tried each.
 - **Who held a tub can drop out of sight.** After 500 loans of tub 3, the history had nothing about tub 1's or tub 2's holders. Those events are saved, but no screen or search reaches them. If eight tubs are each passed on three times a day, that takes about six weeks.
 - **A trainer can pass for someone else.** Amara was allowed "BrunoSilva" and "Ｂruno Silva", and also Bruno's name typed backward after U+202E, which turns text round. Pass on lists only names, so a holder could offer a tub to the wrong person. No change of name is recorded.
 - **A flagged tub can't be taken over,** which is the open question in NOTES.md. So a plan for the start of a shift stops that shift's hand-over of each tub that it flags.
+
+## 8 January 2027, at 8970324
+The code is the same as in the review above, so its five bugs are still open. I looked where it didn't, with the built server and Chromium:
+- Upgrading the data of three earlier releases, with a page left open, and going back. Data files that are cut short, damaged or missing, and two servers on one folder.
+- Invitations and reset links that are repeated or overtaken, missing mail settings, a relay that's down, and two leads who demote each other at once.
+- A session that ends under a dialog, a 70-second outage, nine tabs in one browser, and plain HTTP on a local name.
+- Two leads editing one tub or material, lists that change under an open dialog, 200 ticks at once, and the order of colleagues with accents in their names.
+- The searches, odd addresses, and printing the longest card, or after a refusal.
+- In scenes, a plan that comes due as the clock jumps or the disk fails.
+
+No tub had two holders, and nobody did what they mayn't. Saved data was only lost when I cut its file in half, which the log reported. These four bugs are also in what people are shown, and none is serious. Each starts from the samples.
+
+### Bugs
+**6. Searching the history for a tub by its number can list every tub's holders.**
+- Input: on 8 January 2027, Amara borrows tub 1, Bruno tub 2 and Chen tub 3. Anyone searches History for `tub 2`, and then for `tub 7`.
+- Right answer: Bruno's loan, and then nothing, since nobody has had tub 7. The app calls tubs by those words, and `tub 1` and `tub 3` each found just their own loan.
+- What it did: both searches listed all three loans, and so did `tub 8`. `(tub 2)` with its brackets works, but nothing says so.
+
+**7. Searching People for a role or a standing misses those who have it.**
+- Input: the lead makes Bruno a quality lead, and disables Chen. Under People, they search for `Quality lead`, and then for `Disabled`.
+- Right answer: both leads, and then Chen. Those are the words in their rows, and `Trainer` finds the trainers.
+- What it did: it listed only the first lead, so Bruno seemed not to be one. Once that lead had changed their name, it listed nobody. `Disabled` found nobody, and `Invited` missed someone who was invited.
+
+**8. A refusal is printed on the card's sheet.**
+- Input: the lead sends Black tray to Residue, and presses Fix the card for Tricky trays. While that's open, Pulp tray is sent to Residue too. They press Confirm it's in the tub, and are rightly stopped. They press Print, since they now need the newer card.
+- Right answer: just the card. NOTES.md says that cards print "with nothing else of the page".
+- What it did: under the correct card, Chromium's PDF said in red "That wasn't saved, because this has changed since you opened it. Please check it and try again."
+
+**9. A trainer can make everyone's screen say that a tub is with them.**
+- Input: Amara borrows tub 1, and sets her name to `you` under Your account. Bruno borrows tub 2, and looks at the shelf. Then Black tray's rule changes, and Bruno, as a lead, opens To fix.
+- Right answer: only tub 2 is said to be with Bruno, or the name is refused. He doesn't hold tub 1.
+- What it did: both tiles said "With you", and To fix said "With you since" for both. Only the badge's color differs.
+
+### For the owner to decide
+I tried each of these. README.md names the first three as gaps, and neither it nor NOTES.md covers the last.
+- **While the disk is full or failing, holders aren't told that a plan has come due.** In a scene, 30 minutes after Black tray's plan, Amara's loan still said "Its card is current" and "Don't teach this yet", with no warning. Tubs 2 and 8 were shown as Ready. The correction came once the disk worked. README.md calls this gap a "moment", and NOTES.md promises ten seconds.
+- **An upgrade keeps two people under one name.** The release at 0bbef4a let Chen call himself Bruno Silva. After the upgrade, Pass on listed "Bruno Silva" twice, with nothing to tell them apart.
+- **A return is refused after 100,000 changes by one account.** A script took under a minute to get there as Amara, and her return then got a 429. Others could still make changes.
+- **A disabled lead's invitations still work.** As a lead, Bruno invited another address to be a lead, and was then disabled. Its link still gave a lead's account. So whoever disables a lead has to withdraw such invitations too, and People doesn't say who sent each.
