@@ -2,12 +2,12 @@
 // and line 1 of tub 8.
 import calls { Edit }
 import test_tabs { BrowserTab, css, open_blank_tab }
-import server/scenarios { TestClient, wait }
+import server/scenarios { DiskFault, TestClient, move_clock, set_disk_fault, wait }
 import ./account { sign_in_by_form }
 import ./loans
 import ./main { play }
 import ./materials { listed, rename, send_to }
-import ./plans { cancellation, held_back, make_the_plan, march, planning, wait_until }
+import ./plans { cancellation, held_back, make_the_plan, march, planning, rule_changes, wait_until }
 import ./samples { Plant, sample_plant }
 import ./state { Note }
 import ./tubs { tub }
@@ -176,6 +176,43 @@ test "a holder's notice turns into a correction at the plan's time, with no lead
     expect bruno.send(Server.loans.borrow(2)) fails e and e.message.contains("held back")
     tab.click("Return Lunch rush")
     expect tub(amara, 1).loan is none and held_back(amara) == [1, 2, 8]
+  })
+}
+
+test "everyone is shown a plan's rule from its time on, though the disk can't save that" {
+  fault: DiskFault = each(:full, :error)
+  play(() => {
+    Plant { lead, amara, bruno } = sample_plant()
+    amara.send(Server.loans.borrow(1))
+    holder = amara.open_tab("/loans")
+    lead.send(planning(lead, "black_tray", :residue, march(1, "10:00"), "New buyer"))
+    move_clock(-1h)  // This is the server's, so her device's is now an hour fast.
+    wait_until(march(1, "09:50"))
+    set_disk_fault(fault)
+    wait_until(march(1, "09:59"))
+    expect holder.is_visible("Its card is current.") and held_back(bruno) == [1]
+
+    wait_until(march(1, "10:00") + 10s)
+    expect read(holder, ".correction")
+      == ["Line 2: Black tray now goes to Residue instead of Rigid plastics."]
+    expect holder.is_visible("New buyer") and holder.count(css(".notices")) == 0
+
+    wait_until(march(1, "10:30"))
+    floor = bruno.open_tab("/")
+    (flag, ready) = ("1 line to fix", "Ready")
+    expect read(floor, ".tile .badge")
+      == ["With Amara Okafor", flag, flag, ready, ready, ready, ready, ready, flag]
+    floor.visit("/rules")
+    expect read(floor, ".chute-residue h3") == ["Black tray", "Foil pouch", "Toothpaste tube"]
+    expect read(floor, ".plan, .last-change")
+      == ["Moved from Rigid plastics on Mar 1, 2027, 10:00 AM. New buyer"]
+    expect rule_changes(bruno).is_empty()
+
+    wait_until(march(1, "11:00"))
+    set_disk_fault(:ok)
+    wait(1m)
+    expect rule_changes(bruno)
+      == [("Quality lead", march(1, "10:00"), "Rigid plastics → Residue. New buyer")]
   })
 }
 

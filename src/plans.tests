@@ -114,7 +114,7 @@ test "changing the rule now keeps the plan, unless it's to the plan's own chute"
   })
 }
 
-fn rule_changes(client: TestClient) -> List<(Text, Moment, Text)> {
+pub fn rule_changes(client: TestClient) -> List<(Text, Moment, Text)> {
   client.send(Server.history.recent())
     .filter(entry => entry.action == "Rule changed")
     .map(entry => (entry.person, entry.at, entry.detail))
