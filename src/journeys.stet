@@ -24,10 +24,10 @@ pub fn can_be_made_ready(
   claim result
 
   {
-    shown = tubs.one(lead, db, number)
+    shown = tubs.one(lead, db, tx.now, number)
     if shown.loan is some(loan) { loans.give_back(lead, edit db, edit tx, number, loan.id) }
     tubs.confirm_card(lead, edit db, edit tx, number, Seen.of(shown.card))
-    is_ready = tubs.one(trainer, db, number).is_ready
+    is_ready = tubs.one(trainer, db, tx.now, number).is_ready
     loans.borrow(trainer, edit db, edit tx, number)
     is_ready
   } catch _ {
@@ -60,8 +60,8 @@ pub fn holder_is_told_and_tub_is_held_back(
   {
     materials.change_rule(lead, edit db, edit tx, Seen.of(Material(id, material)), chute, reason)
     prove db.tubs.row(number) == saved and not db.card_is_right(saved, as_saved)
-    shown = tubs.list(holder, db).first_where(tub => tub.number == number) else return false
-    prove shown.number == number and shown.is_true_of(db, holder)
+    shown = tubs.list(holder, db, tx.now).first_where(tub => tub.number == number) else return false
+    prove shown.number == number and shown.is_true_of(db, holder, tx.now)
     prove db.right_line(saved, index, as_saved)?.chute == chute
     prove any fix in shown.card.corrections { fix.number == index + 1 }
     loan = shown.loan else return false
@@ -73,7 +73,7 @@ pub fn holder_is_told_and_tub_is_held_back(
       and back.loan is none
       and not db.card_is_right(back, as_saved)
     prove db.is_valid()
-    returned = tubs.one(next, db, number)
+    returned = tubs.one(next, db, tx.now, number)
     if not is_told or returned.loan is not none or returned.is_ready { return false }
   } catch _ {
     return false

@@ -1,7 +1,7 @@
 // The materials that the plant sorts. Each has one rule, which is the chute that it goes down.
 import calls { Edit, Seen }
 import unicode
-import server/backend { Tx, User }
+import server/backend { Now, Tx, User }
 import ../share/chutes { Chute }
 import ../share/looks { Color, Shape }
 import ./access
@@ -56,7 +56,7 @@ pub fn check_chute_is_new(saved: state.Material, chute: Chute) {
   }
 }
 
-export query list(_user: User, db: State) -> List<Material> {
+export query list(_user: User, db: State, now: Now) -> List<Material> {
   // Every material is listed with today's chute, just as `change_rule` expects to get it back.
   claim succeeds and every id: Text {
     if db.materials.row(id) is not none {
@@ -66,11 +66,11 @@ export query list(_user: User, db: State) -> List<Material> {
 
   claim succeeds and every material in result {
     db.materials.row(material.id) is some(saved)
-      and material == Material(material.id, saved)
+      and (saved.plan != saved.plan_after(now) or material == Material(material.id, saved))
       and material.details.name == saved.name
-      and material.chute == saved.chute
-      and material.plan?.chute == saved.plan?.chute
-      and material.plan?.at == saved.plan?.at
+      and material.chute == saved.chute_at(now)
+      and material.plan?.chute == saved.plan_after(now)?.chute
+      and material.plan?.at == saved.plan_after(now)?.at
   }
 
   all = db.materials.all().map(row => Material(row.key(), row.value()))

@@ -197,6 +197,11 @@ pub spec fn Material.chute_at(self, now: Moment?) -> Chute {
   if @plan is some(plan) and now is some(time) and time >= plan.at { plan.chute } else { @chute }
 }
 
+// The plan that's still to come at `now`.
+pub spec fn Material.plan_after(self, now: Moment) -> Plan? {
+  if @plan is some(plan) and now < plan.at { plan } else { none }
+}
+
 // Whether each plan whose time has come has been saved as the rule.
 pub spec fn State.is_caught_up(self, now: Moment) -> Bool {
   every id: Text {

@@ -1,6 +1,6 @@
 // The tubs on the shelf, and what the quality lead does to them.
 import calls { Edit, Seen }
-import server/backend { Tx, User }
+import server/backend { Now, Tx, User }
 import ../share/looks { Color }
 import ./access
 import ./account
@@ -32,8 +32,8 @@ pub data Tub {
   is_ready: Bool,
 }
 
-// Whether this is the truth about its tub, as told to `user`.
-pub spec fn Tub.is_true_of(self, db: State, user: User) -> Bool {
+// Whether this is the truth about its tub, as told to `user` at `now`.
+pub spec fn Tub.is_true_of(self, db: State, user: User, now: Moment) -> Bool {
   db.tubs.row(@number) is some(saved)
     and @details.name == saved.name
     and @details.contents == saved.contents
@@ -42,16 +42,16 @@ pub spec fn Tub.is_true_of(self, db: State, user: User) -> Bool {
       piece.id == saved.contents[i]
         and db.materials.row(piece.id) is some(material)
         and piece.details.name == material.name
-        and piece.chute == material.chute
-        and piece.plan?.chute == material.plan?.chute
-        and piece.plan?.at == material.plan?.at
+        and piece.chute == material.chute_at(now)
+        and piece.plan?.chute == material.plan_after(now)?.chute
+        and piece.plan?.at == material.plan_after(now)?.at
     }
-    and @card.is_true_of(db, saved, as_saved)
+    and @card.is_true_of(db, saved, now)
     and @loan?.id == saved.loan?.id
     and (@loan?.is_mine == true) == (saved.loan?.holder_id == user.id)
     and (@loan?.offer is none) == (saved.loan?.offered_to is none)
     and (@loan?.offer?.is_for_me == true) == (saved.loan?.offered_to == user.id)
-    and @is_ready == db.can_lend(@number, as_saved)
+    and @is_ready == db.can_lend(@number, now)
 }
 
 // There's one correction for each line that's wrong, and for no other, with the words that it
@@ -123,7 +123,7 @@ fn Tub.new(db: State, user: User, number: Int, saved: state.Tub) -> Tub {
   }
 }
 
-export query list(user: User, db: State) -> List<Tub> {
+export query list(user: User, db: State, now: Now) -> List<Tub> {
   claim if db.is_valid() { succeeds }
 
   // Every tub is listed once, so no holder's is missing.
@@ -140,15 +140,15 @@ export query list(user: User, db: State) -> List<Tub> {
   }
 
   claim if succeeds {
-    every tub in result { tub.is_true_of(db, user) }
+    every tub in result { tub.is_true_of(db, user, now) }
   }
 
   db.tubs.all().keys().map(number => Tub(db, user, number, db.tub(number)))
 }
 
-export query one(user: User, db: State, number: Int) -> Tub {
+export query one(user: User, db: State, now: Now, number: Int) -> Tub {
   claim if db.is_valid() { succeeds == (db.tubs.row(number) is not none) }
-  claim if succeeds { result.number == number and result.is_true_of(db, user) }
+  claim if succeeds { result.number == number and result.is_true_of(db, user, now) }
 
   Tub(db, user, number, db.tub(number))
 }
