@@ -37,7 +37,8 @@ Cards:
 Plans, which are rule changes for a later time:
 - A material has one plan at most, for a time in the future and a chute that isn't today's.
 - A plan changes no rule and flags nothing before its time. It changes the rule exactly once, unless it's replaced, cancelled or ended first.
-- That happens even if nobody is signed in, the server was off, or the planner has since been demoted or disabled. Open screens follow within ten seconds.
+- That happens even if nobody is signed in, the server was off, or the planner has since been demoted or disabled.
+- From a plan's time on, everyone is shown the new rule within ten seconds, even if the server can't save. Only the history's entry may wait for the disk.
 - From a plan's time on, no tub is lent or taken over and no card is confirmed by the old rule, even by the first request after a restart.
 - Any lead can replace or cancel a plan until its time, but not from a screen that's behind.
 - Changing the rule now keeps the plan, unless it's to the plan's own chute, which ends the plan.
@@ -66,6 +67,7 @@ The history:
 - Changing what's in a tub, or renaming a material, flags the lines that no longer match.
 - If a rule is changed back, a card that was never corrected loses its flag, and one that was corrected is flagged again. Holders are asked not to write on a card, so that it still says what the library has on record.
 - A plan's time is typed and shown in each device's time zone, and the server's clock says when it has come. A time that the clocks skip moves forward, and one that they repeat is the first.
+- While a plan that has come due waits to be saved, its material's rule can't be changed and no new plan can be made for it. That can last up to a minute after the disk works again.
 - A screen that hasn't yet shown a material's plan can't change its rule now, since that might end the plan.
 - A tub's notices are in order of time and then of line, and go by what's in the tub, even if its card doesn't yet.
 - The cards for a planned time are those of every tub that holds a material which changes then, with all plans up to that time. Each is marked "Use from". It still has to be confirmed once that time has come.

@@ -37,7 +37,7 @@ For each thing that people can do today:
 - An offer, a withdrawal or a take-over that's meant for an earlier loan of the tub is refused.
 - A rule change is accepted exactly when a lead picks a different chute, from a screen that's up to date. Afterward, no card that sends that material elsewhere counts as current. The plan stays, unless it was for that chute.
 - A plan is made or replaced on the same terms, if its time is in the future. It's cancelled exactly when a lead asks from a screen that's up to date. None of these changes a rule or a card.
-- A screen is up to date if it shows the material and its plan as they are, and that plan's time hasn't come.
+- A screen is up to date if it shows the material and its plan as they are, and no plan of that material is due and still waiting to be saved.
 - The step that makes a plan the rule does nothing before its time. From then on it changes the rule and removes the plan, so it can't do so twice. That the server runs the step is only tested.
 - A confirmation is accepted exactly when it's a lead's, the tub is on the shelf, and the card that they were shown is unchanged. That's the card that's saved, and it's current.
 - When a lead confirms several cards together, each is confirmed on just those terms, with its own event. The others are listed as refused, and their tubs stay as they were.
@@ -45,11 +45,11 @@ For each thing that people can do today:
 - None of these changes any other tub or material.
 - A loan, a return, a take-over, a rule change, a confirmation or a change to a plan adds just one event. A rule change that ends a plan adds two.
 
-For what the server sends to the page:
-- The shelf has every tub once, with the materials that it holds and the chute and time of their plans.
+For what the server sends to the page. Its tubs and materials go by the server's time, so a plan counts as the rule from its time on, whether or not that has been saved:
+- The shelf has every tub once, with the materials that it holds and the chute and time of their plans that are still to come.
 - A tub is marked as ready exactly when borrowing it would succeed, as yours exactly when you hold it, and as offered, or offered to you, exactly when it is.
 - A tub has one correction for each line of its card that's wrong, with the words that it needs, and no others.
-- Every material is listed with today's chute, and the chute and time of any plan.
+- Every material is listed with today's chute, and the chute and time of any plan that's still to come.
 - The history lists 1,000 of the saved events, or all of them if there are fewer, and none twice. That they're the latest, and newest first, is only tested.
 
 For several steps in a row, with nobody else's in between (src/journeys.stet):
@@ -66,7 +66,7 @@ What the proofs leave out:
 - The names that go with a loan or an offer, the time that a borrowed tub shows, and the reasons that trainers read.
 - An event's details. So a rule change is proved to be recorded, but not which chutes its entry names, and a check-in's entry isn't proved to name the right holder.
 - How names look. The proofs know people by their accounts, and compare a card's words byte by byte.
-- The moment between a plan's time and its being saved as the rule. The page is still sent the old rule then, so it may call a tub ready that can't be borrowed. The proofs of several steps don't start in that moment.
+- The wait between a plan's time and its being saved as the rule, in the proofs of several steps that change a rule or make a plan.
 - Stet's own refusals. Any call can fail if the disk does, or once an account has made 100,000 changes in a day. When memory is nearly full, most changes are refused, and listing a very large shelf can be too. A request can't be over 2 MB, which is about 200 ticks of the largest cards or thousands of ordinary ones.
 - Data that another release saved.
 
@@ -78,6 +78,7 @@ What the proofs leave out:
 ### Only tested
 `stet test --thorough --scripts` covers the rest:
 - Everything that the page shows, such as the Borrow button, the correction on a holder's loan, an offer, and the names of the holder and the colleague. That includes the order of notices, which cards are printed and what they say, and that a tick sends the card as it was shown.
+- That an open screen shows a plan's rule within ten seconds of its time, even if the disk is full or failing.
 - That a plan is saved as the rule within ten seconds of its time, or before the first request after an outage, whatever has become of its planner.
 - Who is in the list of colleagues, and in what order.
 - Signing in, invitations and changes of role, and that no reply gives a trainer or a visitor someone's email address.

@@ -1,5 +1,6 @@
 // Proves what several calls do in a row, made as the page makes them. Nothing runs this code.
-// `is_caught_up` leaves out the moment between a plan's time and its being saved as the rule.
+// `is_caught_up` leaves out the wait between a plan's time and its being saved as the rule, in
+// which that rule can't be changed.
 import calls { Seen }
 import server/backend { Tx, User }
 import ../share/chutes { Chute }
@@ -7,7 +8,7 @@ import ./loans
 import ./materials { Material }
 import ./plans
 import ./roles
-import ./state { as_saved, Note, State }
+import ./state { Note, State }
 import ./tubs
 
 // No tub is ever stuck. Whatever state it's in, the lead can check it in and confirm the card that
@@ -20,7 +21,6 @@ pub fn can_be_made_ready(
   number: Int,
 ) -> Bool fails nothing {
   proved require db.is_valid() and db.tubs.row(number) is not none and roles.is_lead(lead.role)
-  proved require db.is_caught_up(tx.now)
   claim result
 
   {
@@ -58,11 +58,12 @@ pub fn holder_is_told_and_tub_is_held_back(
   if material.chute == chute or saved.card.get(index)?.chute == chute { return true }
 
   {
-    materials.change_rule(lead, edit db, edit tx, Seen.of(Material(id, material)), chute, reason)
-    prove db.tubs.row(number) == saved and not db.card_is_right(saved, as_saved)
+    seen = Seen.of(Material(id, material, tx.now))
+    materials.change_rule(lead, edit db, edit tx, seen, chute, reason)
+    prove db.tubs.row(number) == saved and not db.card_is_right(saved, tx.now)
     shown = tubs.list(holder, db, tx.now).first_where(tub => tub.number == number) else return false
     prove shown.number == number and shown.is_true_of(db, holder, tx.now)
-    prove db.right_line(saved, index, as_saved)?.chute == chute
+    prove db.right_line(saved, index, tx.now)?.chute == chute
     prove any fix in shown.card.corrections { fix.number == index + 1 }
     loan = shown.loan else return false
     is_told = loan.is_mine
@@ -71,7 +72,7 @@ pub fn holder_is_told_and_tub_is_held_back(
     loans.give_back(holder, edit db, edit tx, number, loan.id)
     prove db.tubs.row(number) is some(back)
       and back.loan is none
-      and not db.card_is_right(back, as_saved)
+      and not db.card_is_right(back, tx.now)
     prove db.is_valid()
     returned = tubs.one(next, db, tx.now, number)
     if not is_told or returned.loan is not none or returned.is_ready { return false }
@@ -106,14 +107,13 @@ pub fn plan_takes_effect_once(
   material = db.materials.get(id) else return false
   if material.chute == chute or not db.has_current_card(tub, early.now) { return true }
 
-  plans.set(lead, edit db, edit early, Seen.of(Material(id, material)), chute, at, "") catch _ {
-    return false
-  }
+  seen = Seen.of(Material(id, material, early.now))
+  plans.set(lead, edit db, edit early, seen, chute, at, "") catch _ { return false }
 
   plans.take_effect(edit db, edit early, id)
   if not db.has_current_card(tub, early.now) { return false }
 
-  shown = Seen.of(Material(id, db.materials.get(id) else return false))
+  shown = Seen.of(Material(id, db.materials.get(id) else return false, early.now))
   is_lent = {
     loans.borrow(trainer, edit db, edit late, number)
     true

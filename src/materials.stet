@@ -8,7 +8,7 @@ import ./access
 import ./history
 import ./roles
 import ./spelling
-import ./state { as_saved, Name, Note, RuleChange, State }
+import ./state { Name, Note, RuleChange, State }
 
 // What the lead can edit without changing a rule.
 pub data Details { name: Name, tip: Note, shape: Shape = :tray, color: Color = :green }
@@ -27,26 +27,31 @@ fn Details.new(saved: state.Material) -> Details {
   Details { name: saved.name, tip: saved.tip, shape: saved.shape, color: saved.color }
 }
 
-pub fn Material.new(id: Str, saved: state.Material) -> Material {
-  plan = saved.plan.map(it => Plan { id: it.id, chute: it.chute, at: it.at, reason: it.reason })
-  Material { id, details: Details(saved), chute: saved.chute, last_change: saved.last_change, plan }
+pub fn Material.new(id: Str, saved: state.Material, now: Moment) -> Material {
+  today = saved.as_of(now)
+  plan = today.plan.map(it => Plan { id: it.id, chute: it.chute, at: it.at, reason: it.reason })
+  Material { id, details: Details(today), chute: today.chute, last_change: today.last_change, plan }
 }
 
-// Whether a screen that shows this isn't behind. One that shows a plan is behind from its time on.
+// Whether a screen that shows this isn't behind, and no plan is waiting to be saved as the rule.
 pub spec fn is_up_to_date(shown: Material, db: State, now: Moment) -> Bool {
   db.materials.row(shown.id) is some(saved)
-    and shown == Material(shown.id, saved)
+    and shown == Material(shown.id, saved, now)
     and if saved.plan is some(plan) { now < plan.at }
 }
 
 // Returns the material whose rule or plan is to change, and fails if the lead's screen is behind.
 pub fn as_seen(db: State, seen: Seen<Material>, now: Moment) -> state.Material {
   saved = db.material(seen.value.id)
-  seen.check_unchanged(Material(seen.value.id, saved))
   if saved.due_plan(now) is some(plan) {
+    if seen.value.plan is none {
+      fail calls.invalid("The new rule for {saved.name} hasn't been saved yet. Try again later.")
+    }
+
     fail calls.invalid("Its plan's time has come, so {saved.name} now goes to {plan.chute.label}.")
   }
 
+  seen.check_unchanged(Material(seen.value.id, saved, now))
   saved
 }
 
@@ -66,14 +71,14 @@ export query list(_user: User, db: State, now: Now) -> List<Material> {
 
   claim succeeds and every material in result {
     db.materials.row(material.id) is some(saved)
-      and (saved.plan != saved.plan_after(now) or material == Material(material.id, saved))
+      and material == Material(material.id, saved, now)
       and material.details.name == saved.name
       and material.chute == saved.chute_at(now)
       and material.plan?.chute == saved.plan_after(now)?.chute
       and material.plan?.at == saved.plan_after(now)?.at
   }
 
-  all = db.materials.all().map(row => Material(row.key(), row.value()))
+  all = db.materials.all().map(row => Material(row.key(), row.value(), now))
   all.sorted_by(material => unicode.lower(material.details.name))
 }
 
@@ -151,7 +156,7 @@ export mutation change_rule(
       if (old db).tubs.row(number) is some(tub) {
         db.tubs.row(number) == tub and every i in 0..tub.contents.size {
           if tub.contents[i] == seen.value.id and tub.card.get(i)?.chute != chute {
-            not db.card_is_right(tub, as_saved)
+            not db.card_is_right(tub, tx.now)
           }
         }
       }

@@ -2,7 +2,6 @@
 import test_tabs { BrowserTab, css }
 import server/scenarios { becomes_true, wait }
 import ./account { signed_in }
-import ./loans
 import ./main { play }
 import ./materials { send_to }
 import ./offers { gone, lent_plant, offered_to, offering, taking_over }

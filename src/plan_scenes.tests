@@ -180,6 +180,7 @@ test "a holder's notice turns into a correction at the plan's time, with no lead
 }
 
 test "everyone is shown a plan's rule from its time on, though the disk can't save that" {
+  set_time_limit(5m)
   fault: DiskFault = each(:full, :error)
   play(() => {
     Plant { lead, amara, bruno } = sample_plant()

@@ -101,8 +101,7 @@ pub fn take_effect(edit db: State, edit tx: Tx, id: Str) {
 
   // A full store refuses new plans, so this can only happen once more for each material.
   tx.allow_when_full()
-  last_change = RuleChange { old_chute: saved.chute, reason, at }
-  db.materials.put(id, state.Material { ..saved, chute, last_change, plan: none })
+  db.materials.put(id, saved.as_of(tx.now))
   db.history.insert(tx.new_id(), Event {
     user_id: plan.planner_id,
     at,
@@ -119,7 +118,7 @@ pub fn keep_time() {
 }
 
 // Does the same for those that came due while the server was off. It runs before the first request,
-// so that no screen shows an old rule, and the history has them in order.
+// so that the history has them in order.
 pub fn catch_up() {
   due = database.state().materials.all_by(it => it.planned.index).through(Clock.now()).keys()
   for id in due {

@@ -3,7 +3,7 @@
 import calls { ExportCall }
 import tasks
 import time
-import server/scenarios { TestClient, checkpoint, kill, move_clock, start, wait }
+import server/scenarios { TestClient, checkpoint, kill, move_clock, set_disk_fault, start, wait }
 import ./account { signed_in }
 import ./loans
 import ./main { play }
@@ -181,12 +181,40 @@ test "at its very time, a plan can't be undone, and the old rule lends and confi
 
     is_saved_first = each(false, true)
     if is_saved_first { wait_until(march(8, "06:01")) } else { jump_to(march(8)) }
-    expect (tray_plan(lead) is none) == is_saved_first
+    expect rule_changes(lead).size == if is_saved_first { 2 } else { 1 }
 
     // Any mutation has the server look for plans that are due, so each gets a run of its own.
     expect lead.send(late[each(0..6)]) fails e and e.kind is :invalid
     wait(10s)
     expect listed(lead, "black_tray").chute == :residue and held_back(lead) == [1, 2, 8]
+    expect actions(lead) == ["Plan made", "Rule changed", "Rule changed"]
+  })
+}
+
+test "a server that starts on a full disk shows a plan's rule, and saves it once there's room" {
+  play(() => {
+    Plant { lead, amara, .. } = sample_plant()
+    make_the_plan(lead)
+    kill()
+    wait_until(march(9))
+    set_disk_fault(:full)
+    start([])
+    expect held_back(amara) == [1, 2, 8] and listed(amara, "black_tray").chute == :residue
+    set_disk_fault(:ok)
+    wait(1m)
+    expect rule_changes(amara).map(change => change.1) == [march(8)]
+  })
+}
+
+test "a plan's rule can't be changed until it has been saved, and the lead is told why" {
+  play(() => {
+    lead = sample_plant().lead
+    make_the_plan(lead)
+    jump_to(march(8))
+    expect send_to(lead, "black_tray", :film) fails e
+      and e.message == "The new rule for Black tray hasn't been saved yet. Try again later."
+    wait(10s)
+    send_to(lead, "black_tray", :film)
     expect actions(lead) == ["Plan made", "Rule changed", "Rule changed"]
   })
 }

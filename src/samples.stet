@@ -3,7 +3,7 @@ import calls
 import server/backend { After, Password, Staff, Tx }
 import server/members
 import ./sample_data { SampleMaterial, SampleTrainer, SampleTub }
-import ./state { as_saved, database, Material, Stamp, State, Tub }
+import ./state { database, Material, Stamp, State, Tub }
 
 // The lead chooses the trainers' password, so that no server has one that a stranger could look up.
 export mutation load(_: Staff, password: Password) -> After<Samples, ()> {
@@ -59,6 +59,6 @@ fn add_tub(edit db: State, sample: SampleTub, confirmed: Stamp) {
     confirmed,
   }
 
-  tub.card = db.correct_card(tub, as_saved)
+  tub.card = db.correct_card(tub, confirmed.at)
   _ = db.add_tub(tub)
 }

@@ -42,9 +42,17 @@ pub data Material {
 } where plan?.chute != chute
 
 // Returns the plan, if its time has come by `now`.
-pub fn Material.due_plan(self, now: Moment?) -> Plan? {
+pub fn Material.due_plan(self, now: Moment) -> Plan? {
   plan = try @plan
-  if plan.at <= try now { plan } else { none }
+  if plan.at <= now { plan } else { none }
+}
+
+// A plan is the rule from its time on, though it can't be saved as one while the disk is failing.
+// So whatever shows a rule or judges a card goes by this.
+pub fn Material.as_of(self, now: Moment) -> Material {
+  plan = @due_plan(now) else return self
+  last_change = RuleChange { old_chute: @chute, reason: plan.reason, at: plan.at }
+  Material { ..self, chute: plan.chute, last_change, plan: none }
 }
 
 // `jobs.when_due` makes each plan take effect by this.
@@ -173,16 +181,11 @@ pub fn State.add_tub(edit self, take tub: Tub) -> Int {
   @last_tub_number
 }
 
-// A plan is the rule from its time on, though it takes a moment to be saved as one. So whatever
-// lends a tub or confirms a card passes the time as `now`. A query passes this instead, since one
-// that took the time would be run every two seconds for each open screen.
-pub const as_saved: Moment? = none
-
 // Returns what the tub's card should say under today's rules.
-pub fn State.correct_card(self, tub: Tub, now: Moment?) -> List<Line> {
+pub fn State.correct_card(self, tub: Tub, now: Moment) -> List<Line> {
   tub.contents.map(id => {
-    material = @materials.get(id) else panic("a tub's materials exist")
-    Line { material: material.name, chute: material.due_plan(now)?.chute else material.chute }
+    material = (@materials.get(id) else panic("a tub's materials exist")).as_of(now)
+    Line { material: material.name, chute: material.chute }
   })
 }
 
@@ -192,9 +195,9 @@ pub fn State.has_current_card(self, tub: Tub, now: Moment) -> Bool {
   tub.card == @correct_card(tub, now)
 }
 
-// Where a material goes at `now`, or by its saved rule for `as_saved`.
-pub spec fn Material.chute_at(self, now: Moment?) -> Chute {
-  if @plan is some(plan) and now is some(time) and time >= plan.at { plan.chute } else { @chute }
+// Where a material goes at `now`.
+pub spec fn Material.chute_at(self, now: Moment) -> Chute {
+  if @plan is some(plan) and now >= plan.at { plan.chute } else { @chute }
 }
 
 // The plan that's still to come at `now`.
@@ -210,7 +213,7 @@ pub spec fn State.is_caught_up(self, now: Moment) -> Bool {
 }
 
 // What "current" means, for the claims. It shares no code with the functions that it checks.
-pub spec fn State.card_is_right(self, tub: Tub, now: Moment?) -> Bool {
+pub spec fn State.card_is_right(self, tub: Tub, now: Moment) -> Bool {
   tub.card.size == tub.contents.size and every i in 0..tub.contents.size {
     @materials.row(tub.contents[i]) is some(material)
       and tub.card[i].material == material.name
@@ -219,13 +222,8 @@ pub spec fn State.card_is_right(self, tub: Tub, now: Moment?) -> Bool {
 }
 
 // When a tub can be borrowed. Both `borrow` and the page's "Ready" are proved to follow this.
-pub spec fn State.can_lend(self, number: Int, now: Moment?) -> Bool {
+pub spec fn State.can_lend(self, number: Int, now: Moment) -> Bool {
   @tubs.row(number) is some(tub) and tub.loan is none and @card_is_right(tub, now)
-}
-
-// So the page and `borrow` only differ between a plan's time and its being saved as the rule.
-pub proof fn ready_tubs_can_be_lent(db: State, number: Int, now: Moment) {
-  claim if db.is_caught_up(now) { db.can_lend(number, as_saved) == db.can_lend(number, now) }
 }
 
 // Every tub's materials exist. `State.invariants` proves that this always holds.
@@ -240,7 +238,7 @@ pub spec fn State.is_valid(self) -> Bool {
 pub proof fn new_state_is_valid() { claim State {}.is_valid() }
 
 // What a card's line should say, counting from 0. It's none past the tub's last material.
-pub spec fn State.right_line(self, tub: Tub, index: Int, now: Moment?) -> Line? {
+pub spec fn State.right_line(self, tub: Tub, index: Int, now: Moment) -> Line? {
   material = try @materials.row(try tub.contents.get(index))
   Line { material: material.name, chute: material.chute_at(now) }
 }

@@ -8,7 +8,7 @@ import ./cards { Correction, Line }
 import ./history
 import ./materials { Material }
 import ./roles
-import ./state { as_saved, Contents, Name, Note, Stamp, State }
+import ./state { Contents, Name, Note, Stamp, State }
 
 // What the lead can edit.
 pub data Details { name: Name, about: Note, color: Color = :green, contents: Contents }
@@ -56,7 +56,7 @@ pub spec fn Tub.is_true_of(self, db: State, user: User, now: Moment) -> Bool {
 
 // There's one correction for each line that's wrong, and for no other, with the words that it
 // needs.
-spec fn Card.is_true_of(self, db: State, saved: state.Tub, now: Moment?) -> Bool {
+spec fn Card.is_true_of(self, db: State, saved: state.Tub, now: Moment) -> Bool {
   @printed == saved.card
     and @corrections.is_empty() == db.card_is_right(saved, now)
     and every i in 0..max(@correct.size, saved.contents.size) {
@@ -78,7 +78,7 @@ fn Details.new(saved: state.Tub) -> Details {
   Details { name: saved.name, about: saved.about, color: saved.color, contents: saved.contents }
 }
 
-fn Card.new(db: State, saved: state.Tub, now: Moment?) -> Card {
+fn Card.new(db: State, saved: state.Tub, now: Moment) -> Card {
   claim result.corrections.is_empty() == db.card_is_right(saved, now)
   claim result.is_true_of(db, saved, now)
 
@@ -106,13 +106,13 @@ fn Loan.new(db: State, user: User, saved: state.Loan) -> Loan {
   Loan { id: saved.id, holder, since: saved.since, is_mine: access.holds(user, saved), offer }
 }
 
-fn Tub.new(db: State, user: User, number: Int, saved: state.Tub) -> Tub {
-  card = Card(db, saved, as_saved)
+fn Tub.new(db: State, user: User, number: Int, saved: state.Tub, now: Moment) -> Tub {
+  card = Card(db, saved, now)
   is_ready = saved.loan is none and card.corrections.is_empty()
   Tub {
     number,
     details: Details(saved),
-    pieces: saved.contents.map(id => Material(id, db.material(id))),
+    pieces: saved.contents.map(id => Material(id, db.material(id), now)),
     card,
     confirmed: saved.confirmed.map(stamp => Confirmation {
       name: account.name_of(db, stamp.user_id),
@@ -143,14 +143,14 @@ export query list(user: User, db: State, now: Now) -> List<Tub> {
     every tub in result { tub.is_true_of(db, user, now) }
   }
 
-  db.tubs.all().keys().map(number => Tub(db, user, number, db.tub(number)))
+  db.tubs.all().keys().map(number => Tub(db, user, number, db.tub(number), now))
 }
 
 export query one(user: User, db: State, now: Now, number: Int) -> Tub {
   claim if db.is_valid() { succeeds == (db.tubs.row(number) is not none) }
   claim if succeeds { result.number == number and result.is_true_of(db, user, now) }
 
-  Tub(db, user, number, db.tub(number))
+  Tub(db, user, number, db.tub(number), now)
 }
 
 // A new tub has a blank card, so it's held back until the lead has confirmed one.
