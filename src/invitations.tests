@@ -82,3 +82,99 @@ test "a lead who is made a trainer loses the invitations that they last sent, bu
     expect rule_changes(lead) == [("Bruno Silva", march(1, "10:00"), "Rigid plastics → Residue.")]
   })
 }
+
+// Any of these can be invited, become a lead, and invite the others.
+type Person = ann | bo | cy | di
+
+type Deed =
+  | invite(Person, Role)
+  | join(Person)
+  | withdraw(Person)
+  | set_role(Person, Role)
+  | set_disabled(Person, Bool)
+  | restart
+
+// The first lead does it unless `by` is a lead who can sign in.
+data Step { by: Person, deed: Deed }
+type Steps = List<Step> where 8 <= it.size <= 20
+
+// `link` is the one that should work, and `sender` is none for the first lead.
+data Account {
+  role: Role,
+  is_invited: Bool = true,
+  is_disabled: Bool = false,
+  link: Text? = none,
+  sender: Person? = none,
+}
+
+fn Account.can_lead(self) -> Bool { @role is :lead and not @is_invited and not @is_disabled }
+
+// A plain model of who has an account, beside the real server. `links` has every one ever mailed.
+type Office { lead: TestClient, accounts: Map<Person, Account> = Map(), links: List<Text> = [] }
+
+fn Office.take_step(edit self, step: Step) {
+  actor: Person? = if @accounts.get(step.by)?.can_lead() == true { step.by } else { none }
+  client = if actor is some(person) { signed_in(person.name) } else { copy @lead }
+  match step.deed {
+    :invite(person, role) => {
+      if @accounts.get(person) is some(it) and (it.is_disabled or not it.is_invited) { return }
+      link = invite(client, person.name, role)
+      @links.push(link)
+      @accounts[person] = Account { role, link, sender: actor }
+    }
+    :join(person) => {
+      expect accepts(@accounts.get(person)?.link else return)
+      @accounts[person] = Account { role: @accounts[person].role, is_invited: false }
+    }
+    :withdraw(person) => {
+      if @accounts.get(person)?.is_invited != true { return }
+      client.send(Server.people.withdraw(id_of(client, person.name)))
+      _ = @accounts.swap_remove(person)
+    }
+    :set_role(person, role) => {
+      if actor == person or not @accounts.has(person) { return }
+      client.send(Server.people.set_role(id_of(client, person.name), role))
+      @accounts[person].role = role
+    }
+    :set_disabled(person, is_disabled) => {
+      if actor == person or not @accounts.has(person) { return }
+      client.send(Server.people.set_disabled(id_of(client, person.name), is_disabled))
+      @accounts[person].is_disabled = is_disabled
+      if is_disabled { @accounts[person].link = none }
+    }
+    :restart => {
+      kill()
+      start([])
+    }
+  }
+
+  leads = @accounts.keys().filter(person => @accounts[person].can_lead())
+  @accounts.retain((_, it) => if it.sender is some(sender) { leads.has(sender) } else { true })
+  expect invitees(@lead)
+    == Person.all.filter(it => @accounts.get(it)?.is_invited == true).map(it => Text(it.name))
+}
+
+test "an invitation lasts just as long as whoever last sent it is a lead who can sign in" (
+  steps: Steps,
+) {
+  set_time_limit(5m)
+  last_deed = each(Deed.set_disabled(:ann, true), :set_role(:ann, :trainer))
+  play(() => {
+    var office = Office { lead: signed_in("lead") }
+
+    // Chance would seldom get as far as two more leads, each with an invitation out.
+    for (lead, guest) in [(Person.ann, Person.cy), (Person.bo, Person.di)] {
+      for deed in [Deed.invite(lead, :lead), :join(lead), :invite(guest, :lead)] {
+        office.take_step(Step { by: lead, deed })
+      }
+    }
+
+    for step in steps { office.take_step(step) }
+    office.take_step(Step { by: :bo, deed: last_deed })
+    for link in office.links {
+      if not office.accounts.any((_, it) => it.link == link) { expect not accepts(link) }
+    }
+
+    for person in Person.all { office.take_step(Step { by: person, deed: :join(person) }) }
+  })
+}
