@@ -8,6 +8,8 @@ Who may see and do what:
 - A visitor sees only the sign-in form. Nobody joins without the quality lead.
 - A trainer sees every tub, card, rule and loan, and the history. They borrow tubs, and return or pass on their own.
 - The quality lead can do all that, and alone sees email addresses and manages accounts.
+- An invitation belongs to whoever last sent it, and only works while they're a quality lead who can sign in. One with no known sender is the exception, as README.md says.
+- Disabling a lead, or making them a trainer, withdraws each invitation of theirs that hasn't been accepted, and whoever did it is told the names. Accounts that were accepted stay, and so do that lead's plans.
 - Only the quality lead adds a material, changes a rule, or makes, replaces or cancels a plan.
 - Only the quality lead confirms a card, or adds, edits or retires a tub.
 
@@ -53,6 +55,7 @@ The history:
 
 ## Other rules that a user would notice
 - There's one quality lead at first, who can make others, as for holiday cover.
+- Changing an invited person's role doesn't change whose invitation it is. The names of withdrawn invitations are in alphabetical order, and stay on the screen until they're dismissed.
 - Trainers choose their own names. The history shows each person's present name, with no record of a change. A name that only resembles another is allowed, as with a Cyrillic В in Bruno, and the lead can tell who is who under People.
 - Two people can't share a name, whatever its case or spacing, and a disabled account keeps its name. A lead who's added by ADMIN_EMAIL is called Quality lead, with a number if that's taken.
 - Loans have no due date, and a trainer may hold any number of tubs.

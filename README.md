@@ -9,7 +9,7 @@ It's written in Stet, and needs Node 22.15 or later to test or to run like this:
 
 Open http://127.0.0.1:8081 and sign in with those details, which make you the quality lead. The server starts without them too, but then has no accounts. Press **Load the samples** for 8 tubs, 16 materials and three trainers, whose password you choose. To see the idea, borrow Lunch rush as amara@example.com in a private window, and then change Black tray's chute under **Rules**, now or a minute later. **To fix** prints and confirms the cards. **Pass on**, beside Return, offers a tub to a colleague, who takes it over under **My loans**.
 
-Real trainers are invited from **People**, in the account menu, and `stet run` prints the mail. Any quality lead can demote or disable another.
+Real trainers are invited from **People**, in the account menu, and `stet run` prints the mail. Any quality lead can demote or disable another, which withdraws the invitations of theirs that haven't been accepted.
 
 ## What's proved and what's tested
 ### Proved
@@ -71,7 +71,7 @@ What the proofs leave out:
 - Data that another release saved.
 
 ### Checked in other ways
-- On every change, at run time: the rules in src/rules.stet again, that only a lead sets someone else's name, and that nobody is given a name that someone else has.
+- On every change, at run time: the rules in src/rules.stet again, that only a lead sets someone else's name, that nobody is given a name that someone else has, and that an invitation with a known sender is only accepted while they're a quality lead who can sign in.
 - When a new release starts: that the saved tubs' materials exist.
 - By the compiler: that only the files for accounts can look up an email address, and that no change skips its proof (package.stet).
 
@@ -81,6 +81,7 @@ What the proofs leave out:
 - That an open screen shows a plan's rule within ten seconds of its time, even if the disk is full or failing.
 - That a plan is saved as the rule within ten seconds of its time, or before the first request after an outage, whatever has become of its planner.
 - Who is in the list of colleagues, and in what order.
+- That an invitation's sender is saved, and that it's withdrawn and reported when they're demoted or disabled.
 - Signing in, invitations and changes of role, and that no reply gives a trainer or a visitor someone's email address.
 - That a valid new material or a valid edit is accepted, that an edit from a screen that's behind isn't, that two materials can't share a name, and that retyping a name so that it looks the same flags nothing.
 - That a return works, and a plan takes effect, when the server's memory is full (test/full_store.py, which needs Python 3.9).
@@ -90,7 +91,7 @@ What the proofs leave out:
 src/shifts.tests compares the server with a plain model of the brief (src/model.tests), in which rules, plans, names, contents and leads change, tubs are passed on, time passes, and people act from screens that are behind. Three tests need Chromium, for where a dialog opens, that a dialog's buttons stay in view, and what's left on paper. That each card gets one sheet was only checked by hand, in Chromium's PDFs. Nothing can check that the paper card in a tub is the one that the lead confirmed.
 
 ## Reading the code
-Start with src/state.stet, src/rules.stet, src/loans.stet, src/offers.stet and src/plans.stet. Most of the other files in src/ export what the screens in site/src/ call. No table is private, since everyone who has signed in may see them all, and email addresses are kept with Stet's accounts.
+Start with src/state.stet, src/rules.stet, src/loans.stet, src/offers.stet and src/plans.stet. Most of the other files in src/ export what the screens in site/src/ call. No table is private, since none holds a secret from someone who has signed in, and email addresses are kept with Stet's accounts.
 
 The page uses Stet's look, data tables, dialogs, menus, toasts, MultiSelect, avatars and icons. It leaves out these parts:
 - extra/sortable, for dragging a material between chutes. A rule change holds tubs back, so it has a dialog that lists them first.
@@ -101,6 +102,9 @@ The page uses Stet's look, data tables, dialogs, menus, toasts, MultiSelect, ava
 
 ## Putting it online
 Stet's pages are experimental. Run `stet accept` after any change to the saved types. A release from before offers may refuse data that this one has saved, so back it up before you upgrade.
+
+Some of what earlier releases saved can't be put right:
+- **Old invitations.** One that was sent before senders were saved has no known sender, so it still works after that lead is demoted or disabled, until its week is up. Withdraw it under **People**, or send it again, which makes it yours.
 
 For a hosting service, run `stet release --verify --target x86_64-linux-gnu` and then `stet deploy docker`, which adds a Dockerfile and out/backup. Ship everything in out/, and give it these settings. `stet doc DEPLOY BACKUPS` has the rest.
 - HOST=0.0.0.0 serves other machines, and PORT is 8080 by default. HOSTS lists the names that people call it by, separated by commas, such as notes.example.com or a router's nas.lan or nas.fritz.box. The server refuses any other, apart from an address or a local name such as localhost.

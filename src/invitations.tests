@@ -1,4 +1,5 @@
 // What becomes of a lead's invitations when they stop being one.
+import tasks
 import test_tabs { css }
 import server/scenarios { TestClient, anonymous, checkpoint, kill, start }
 import ./account { mailed_code, signed_in }
@@ -34,7 +35,7 @@ fn invitees(lead: TestClient) -> List<Text> {
 
 fn plant_with_two_leads() -> Plant {
   plant = sample_plant()
-  plant.lead.send(Server.people.set_role(id_of(plant.lead, "bruno"), :lead))
+  _ = plant.lead.send(Server.people.set_role(id_of(plant.lead, "bruno"), :lead))
   plant
 }
 
@@ -55,7 +56,7 @@ test "disabling a lead withdraws the invitations of theirs that haven't been acc
     kill()
     start([])
     expect not links.any(link => accepts(link))
-    lead.send(Server.people.set_disabled(id_of(lead, "bruno"), false))
+    _ = lead.send(Server.people.set_disabled(id_of(lead, "bruno"), false))
     expect not links.any(link => accepts(link)) and invitees(lead) == ["Gus Hall"]
     expect signed_in("fay").send(Server.account.my_name()) == "Fay Cole"
     expect accepts(gus_link) and accepts(invite(lead, "Eli Ross"))
@@ -80,6 +81,33 @@ test "a lead who is made a trainer loses the invitations that they last sent, bu
     office.close()
     wait_until(march(1, "10:01"))
     expect rule_changes(lead) == [("Bruno Silva", march(1, "10:00"), "Rigid plastics → Residue.")]
+  })
+}
+
+test "no invitation is left over if it's sent or accepted just as its sender is stopped" {
+  set_time_limit(5m)
+  is_disabled = each(true, false)
+  play(() => {
+    Plant { lead, bruno, .. } = plant_with_two_leads()
+    (dee_link, id) = (invite(bruno, "Dee Park", :lead), id_of(lead, "bruno"))
+    stopping = if is_disabled {
+      Server.people.set_disabled(id, true)
+    } else {
+      Server.people.set_role(id, :trainer)
+    }
+
+    simulate(only: [], () => {
+      is_done = tasks.map_index(3, i => match i {
+        0 => accepts(dee_link)
+        1 => lead.send(stopping).has("Dee Park")
+        else => bruno.post_call(Server.people.invite("Eli Ross", "eli@example.com", :lead)).status()
+          == 200
+      })
+
+      // Dee has joined, or else the lead is told that she can't.
+      expect is_done[0] != is_done[1] and invitees(lead).is_empty()
+      expect lead.send(Server.people.list()).any(it => it.name == "Dee Park") == is_done[0]
+    })
   })
 }
 
@@ -115,6 +143,7 @@ type Office { lead: TestClient, accounts: Map<Person, Account> = Map(), links: L
 fn Office.take_step(edit self, step: Step) {
   actor: Person? = if @accounts.get(step.by)?.can_lead() == true { step.by } else { none }
   client = if actor is some(person) { signed_in(person.name) } else { copy @lead }
+  var reported = List<Text>()
   match step.deed {
     :invite(person, role) => {
       if @accounts.get(person) is some(it) and (it.is_disabled or not it.is_invited) { return }
@@ -133,12 +162,12 @@ fn Office.take_step(edit self, step: Step) {
     }
     :set_role(person, role) => {
       if actor == person or not @accounts.has(person) { return }
-      client.send(Server.people.set_role(id_of(client, person.name), role))
+      reported = client.send(Server.people.set_role(id_of(client, person.name), role))
       @accounts[person].role = role
     }
     :set_disabled(person, is_disabled) => {
       if actor == person or not @accounts.has(person) { return }
-      client.send(Server.people.set_disabled(id_of(client, person.name), is_disabled))
+      reported = client.send(Server.people.set_disabled(id_of(client, person.name), is_disabled))
       @accounts[person].is_disabled = is_disabled
       if is_disabled { @accounts[person].link = none }
     }
@@ -149,7 +178,10 @@ fn Office.take_step(edit self, step: Step) {
   }
 
   leads = @accounts.keys().filter(person => @accounts[person].can_lead())
-  @accounts.retain((_, it) => if it.sender is some(sender) { leads.has(sender) } else { true })
+  lapsed =
+    Person.all.filter(it => @accounts.get(it)?.sender is some(sender) and not leads.has(sender))
+  @accounts.retain((person, _) => not lapsed.has(person))
+  expect reported == lapsed.map(it => Text(it.name))
   expect invitees(@lead)
     == Person.all.filter(it => @accounts.get(it)?.is_invited == true).map(it => Text(it.name))
 }

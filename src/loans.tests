@@ -62,7 +62,7 @@ test "the lead can check in the tub of someone who has left, but another trainer
   play(() => {
     plant = sample_plant()
     plant.amara.send(Server.loans.borrow(1))
-    plant.lead.send(Server.people.set_disabled(id_of(plant.lead, "amara"), true))
+    _ = plant.lead.send(Server.people.set_disabled(id_of(plant.lead, "amara"), true))
     expect plant.bruno.send(return_call(plant.bruno, 1)) fails e and e.kind is :forbidden
     plant.lead.send(return_call(plant.lead, 1))
     expect holder(plant.lead, 1) is none

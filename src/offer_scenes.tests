@@ -88,7 +88,7 @@ test "someone who is disabled leaves an open list, and an offer to them that's l
     tab.click("Pass on Lunch rush")
     tab.type("Colleague", "Chen Wei")
     press_late(tab, "Offer it")
-    plant.lead.send(Server.people.set_disabled(id_of(plant.lead, "chen"), true))
+    _ = plant.lead.send(Server.people.set_disabled(id_of(plant.lead, "chen"), true))
     wait(10s)
     expect tab.texts(css("option"))[1..] == ["Bruno Silva", "Quality lead"]
     expect tab.has_text(css("dialog"), "That colleague can't sign in. Choose someone else.")

@@ -61,7 +61,7 @@ test "the list has everyone else, in alphabetical order whatever their case, acc
 test "someone who is disabled, or hasn't accepted their invitation, can't be offered a tub" {
   play(() => {
     plant = lent_plant()
-    plant.lead.send(Server.people.set_disabled(id_of(plant.lead, "chen"), true))
+    _ = plant.lead.send(Server.people.set_disabled(id_of(plant.lead, "chen"), true))
     plant.lead.send(Server.people.invite("Dana", "dana@example.com", :trainer))
     expect choices(plant.amara) == ["Bruno Silva", "Quality lead"]
     to_nobody = Server.offers.make(1, loan_id(plant), "nobody")
@@ -201,13 +201,13 @@ test "an offer stays when either person is disabled, and the history has their p
   play(() => {
     plant = lent_plant()
     plant.amara.send(offering(plant, "bruno"))
-    plant.lead.send(Server.people.set_disabled(id_of(plant.lead, "amara"), true))
+    _ = plant.lead.send(Server.people.set_disabled(id_of(plant.lead, "amara"), true))
     plant.bruno.send(taking_over(plant))
     plant.bruno.send(offering(plant, "chen"))
     (chen, chen_id) = (signed_in("chen"), id_of(plant.lead, "chen"))
-    plant.lead.send(Server.people.set_disabled(chen_id, true))
+    _ = plant.lead.send(Server.people.set_disabled(chen_id, true))
     expect chen.send(taking_over(plant)) fails e and e.kind is :signed_out
-    plant.lead.send(Server.people.set_disabled(chen_id, false))
+    _ = plant.lead.send(Server.people.set_disabled(chen_id, false))
     signed_in("chen").send(taking_over(plant))
     _ = plant.bruno.send(Server.account.rename(Edit.of("Bruno Silva", "Bruno Costa")))
     expect events(plant)[1..] == [

@@ -4,6 +4,7 @@
 // Nothing here sets a password or an address, since whoever can do that can sign in as anyone, and
 // read what's private to them. People choose their own passwords, by a link that's mailed to them.
 import fields
+import extra/text_order
 import server/backend { After, Staff, Tx }
 import server/members
 import server/password_reset
@@ -12,6 +13,7 @@ import ./account { UserName }
 import ./account_mail
 import ./roles
 import ./roles { Role }
+import ./spelling
 import ./state { database, State }
 
 // If the role went to whoever joined first, a stranger could take over a new server. If no lead
@@ -45,6 +47,10 @@ pub fn can_sign_in(tx: Tx, id: Str) -> Bool {
 
 pub fn all_who_can_sign_in() -> List<Text> {
   database.members().list().items.filter(is_active).map(member => member.id)
+}
+
+pub fn is_active_lead(tx: Tx, id: Str) -> Bool {
+  tx.members.get(id) is some(member) and is_active(member) and roles.is_lead(member.role)
 }
 
 fn is_active(member: members.Member) -> Bool { not member.disabled and not member.invited }
@@ -88,6 +94,7 @@ Invitation is backend.Change {
     member = password_reset.invite(edit tx, @email, members.as_staff(staff), database)
     members.set_role(edit tx, member.id, @role.rank, members.as_staff(staff), database)
     db.set_name(member.id, @name)
+    db.invitation_senders.put(member.id, staff.id)
   }
 }
 
@@ -95,23 +102,49 @@ Invitation is backend.Change {
 export mutation withdraw(staff: Staff, edit db: State, edit tx: Tx, id: Text) {
   members.withdraw_invitation(edit tx, id, members.as_staff(staff), database)
   db.names.remove(id)
+  db.invitation_senders.remove(id)
 }
 
-export mutation set_role(staff: Staff, edit _db: State, edit tx: Tx, id: Text, role: Role) {
+// This and `set_disabled` return the names of those whose invitations they withdrew.
+export mutation set_role(
+  staff: Staff,
+  edit db: State,
+  edit tx: Tx,
+  id: Text,
+  role: Role,
+) -> List<Text> {
   members.set_role(edit tx, id, role.rank, members.as_staff(staff), database)
+  withdraw_unless_lead(staff, edit db, edit tx, id)
 }
 
 // For someone who has left. They're signed out and can't sign in, and their rows stay.
 export mutation set_disabled(
   staff: Staff,
-  edit _db: State,
+  edit db: State,
   edit tx: Tx,
   id: Text,
   is_disabled: Bool,
-) {
+) -> List<Text> {
   if is_disabled {
     members.disable(edit tx, id, members.as_staff(staff), database)
   } else {
     members.enable(edit tx, id, members.as_staff(staff), database)
   }
+
+  withdraw_unless_lead(staff, edit db, edit tx, id)
+}
+
+// Withdraws someone's invitations, unless they're still a lead who can sign in. Otherwise they
+// could come back by one that they had sent to themselves. Returns the names in alphabetical order.
+fn withdraw_unless_lead(staff: Staff, edit db: State, edit tx: Tx, sender_id: Str) -> List<Text> {
+  if is_active_lead(tx, sender_id) { return [] }
+  var names = List<Text>()
+  for (id, sent_by) in db.invitation_senders.all().to_list() {
+    if sent_by != sender_id { continue }
+    names.push(account.name_of(db, id))
+    withdraw(staff, edit db, edit tx, id)
+  }
+
+  text_order.sort_by(edit names, name => spelling.tidy(name))
+  names
 }

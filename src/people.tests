@@ -60,7 +60,7 @@ test "a trainer can't invite, promote or disable anyone" with scenarios {
 test "a lead can disable another, even the first, but not themselves" with scenarios {
   play(() => {
     (ann, first) = (invited("ann", :lead), signed_in("lead"))
-    ann.send(Server.people.set_disabled(id_of(ann, "lead"), true))
+    _ = ann.send(Server.people.set_disabled(id_of(ann, "lead"), true))
     expect first.send(Server.people.list()) fails e and e.kind is :signed_out
     expect ann.send(Server.people.set_disabled(id_of(ann, "ann"), true)) fails e
       and e.kind is :forbidden

@@ -124,10 +124,10 @@ test "a plan takes effect once after an outage, though its planner is demoted or
   play(() => {
     Plant { lead, amara, .. } = sample_plant()
     chen = id_of(lead, "chen")
-    lead.send(Server.people.set_role(chen, :lead))
+    _ = lead.send(Server.people.set_role(chen, :lead))
     make_the_plan(signed_in("chen"))
-    lead.send(Server.people.set_role(chen, :trainer))
-    lead.send(Server.people.set_disabled(chen, each(false, true)))
+    _ = lead.send(Server.people.set_role(chen, :trainer))
+    _ = lead.send(Server.people.set_disabled(chen, each(false, true)))
     wait_until(march(7))
     kill()
     wait_until(march(9))

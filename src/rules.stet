@@ -8,7 +8,7 @@ pub State is saved_state.Stored {
   staff_role = Role.lead.rank
 
   fn rules(before: State, after: State, edit tx: saved_state.Tx) {
-    State { names, materials, tubs, history, last_tub_number } = after
+    State { names, materials, tubs, history, last_tub_number, invitation_senders: _ } = after
     is_lead = tx.role >= Role.lead.rank
 
     only_own_name = names.all_changes(before.names, (id, _, _) => id == tx.user_id)
@@ -22,6 +22,13 @@ pub State is saved_state.Stored {
     })
 
     tx.guard_rule("nobody is given a name that someone else has", names_differ)
+
+    // Accepting is the only change that's ever made in an invitee's name.
+    sender = before.invitation_senders.get(tx.user_id)
+    tx.guard_rule(
+      "an invitation is only accepted while its sender is a quality lead who can sign in",
+      sender.map(id => people.is_active_lead(tx, id)) else true,
+    )
 
     lead_sets_rules = tx.keeps_rule(
       "only the quality lead can add a material, or change a rule or a plan",

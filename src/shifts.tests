@@ -138,7 +138,7 @@ fn Shift.send(self, client: TestClient, screen: Screen, deed: Deed) -> Bool {
       tub = screen.tub_at(place) else return false
       client.send(Server.tubs.retire(tub.number, Seen.of(tub.details)))
     }
-    :set_lead(other, is_lead) => client.send(
+    :set_lead(other, is_lead) => _ = client.send(
       Server.people.set_role(@user_ids[Int(other)], if is_lead { :lead } else { :trainer })
     )
     :plan(piece, chute, ahead) => {

@@ -8,6 +8,7 @@ import server/store
 import ../share/chutes { Chute }
 import ../share/looks { Color, Shape }
 import ./cards { Line }
+import ./people
 import ./roles { Role }
 import ./spelling
 
@@ -117,7 +118,8 @@ pub data Event {
   old_holder_id: Text? = none,
 }
 
-// Everyone who has signed in may see all of these rows.
+// Everyone who has signed in may see all of these rows, though no screen shows an invitation's
+// sender.
 pub type State {
   // By user id. Show these to others, and not email addresses.
   pub names: store.Table<Text, UserName> = store.Table(),
@@ -126,6 +128,9 @@ pub type State {
   pub tubs: store.Table<Int, Tub> = store.Table(),  // by the number on its side
   pub last_tub_number: Int = 0,
   pub history: store.Table<Text, Event> = store.Table(),  // by id, which sorts by time
+  // The id of whoever last sent each invitation that hasn't been accepted, by its invitee's id.
+  // One that an earlier release sent has no row.
+  pub invitation_senders: store.Table<Text, Text> = store.Table(),
 }
 
 pub State is store.Tables

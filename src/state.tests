@@ -65,6 +65,7 @@ fn lent(tub: Tub, holder_id: Str, offered_to: Text? = none) -> Tub {
 fn sample_state() -> State {
   var sample = State {}
   sample.names.insert("cy", "Cy Young")
+  sample.invitation_senders.insert("di", "cy")
   sample.materials.insert("tray", tray)
   sample.materials.insert("cup", cup)
   sample.materials.insert("can", can)
@@ -138,6 +139,13 @@ test "nobody is given a name that someone else has" (retyping: Retyping) {
   name = retyping.apply(each("Cy Young", "cy YOUNG"))
   expect is_allowed("cy", db => db.names.put("cy", name))
   expect not is_allowed(each("ann", "lead"), db => db.names.put("ann", name))
+}
+
+// There are no accounts here, so Di's sender can't sign in. Eli's isn't known.
+test "an invitation is only accepted while its sender is a quality lead who can sign in" {
+  expect not is_allowed("di", db => db.invitation_senders.remove("di"))
+  expect is_allowed("eli", db => db.invitation_senders.remove("eli"))
+  expect is_allowed("lead", db => db.invitation_senders.remove("di"))
 }
 
 test "only the quality lead can add a material or change a rule" {

@@ -1,5 +1,6 @@
 // The quality lead's list of accounts. For anyone else the query is refused.
 import icons { Icon }
+import locale
 import extra/data_table
 import widgets/dialog
 import widgets/menus { Menu, MenuItem }
@@ -47,17 +48,32 @@ view PersonMenu(person: Person) {
   <Menu class="ghost icon" aria-label="Manage {person.name}">
     view label() { <Icon name={icons.ellipsis}/> }
     for role in Role.all if role != person.role {
-      <MenuItem on.click={await Server.people.set_role(person.id, role)}>
+      <MenuItem on.click={report_withdrawn(await Server.people.set_role(person.id, role))}>
         "Make {role.label.lower_ascii()}"
       </MenuItem>
     }
-    <MenuItem on.click={await Server.people.set_disabled(person.id, not person.is_disabled)}>
+    <MenuItem
+      on.click={report_withdrawn(
+        await Server.people.set_disabled(person.id, not person.is_disabled)
+      )}
+    >
       if person.is_disabled { "Enable" } else { "Disable" }
     </MenuItem>
     if person.is_invited {
       <MenuItem on.click={await Server.people.withdraw(person.id)}>"Withdraw invitation"</MenuItem>
     }
   </Menu>
+}
+
+// It stays until it's dismissed, since those people have left the list and may need inviting again.
+fn report_withdrawn(names: [Text]) {
+  message = match names {
+    [] => return
+    [name] => "The invitation of {name} was withdrawn."
+    else => "The invitations of {locale.list(names)} were withdrawn."
+  }
+
+  toasts.show(message, kind: :warning, duration: 0s)
 }
 
 view InviteDialog(on.close) {
