@@ -1,8 +1,10 @@
 // Borrowing and returning, through the page.
 import test_tabs { css }
 import server/scenarios { becomes_true, wait }
-import ./loans
+import ./loans { returners }
 import ./main { play }
+import ./offer_scenes { press_late }
+import ./offers { lent_plant }
 import ./samples { sample_plant }
 import ./tubs { tub }
 
@@ -71,5 +73,25 @@ test "only the lead is offered a way to check in someone else's tub" {
     office.click("Check in Lunch rush")
     office.click("Check it in")
     expect office.is_visible("Ready")
+  })
+}
+
+test "a slow check-in says who has borrowed the tub since it was returned, if anyone has" {
+  is_borrowed = each(true, false)
+  play(() => {
+    plant = lent_plant()
+    (office, floor) = (plant.lead.open_tab("/tubs/1"), plant.amara.open_tab("/loans"))
+    office.click("Check in Lunch rush")
+    press_late(office, "Check it in")
+    floor.click("Return Lunch rush")
+    expect floor.is_visible("Lunch rush is returned.")
+    wait(1s)
+    if is_borrowed { plant.bruno.send(Server.loans.borrow(1)) }
+    expect becomes_true(10s, () => office.count(css(".toast")) == 1)
+    expect office.is_visible("That loan has ended. Lunch rush is now with Bruno Silva.")
+      == is_borrowed
+    expect office.is_visible("Lunch rush is returned.") == not is_borrowed
+    expect (tub(plant.bruno, 1).loan?.is_mine == true) == is_borrowed
+    expect returners(plant.lead) == ["Amara Okafor"]
   })
 }

@@ -13,6 +13,11 @@ pub fn return_call(client: TestClient, number: Int) -> ExportCall<()> {
   Server.loans.give_back(number, tub(client, number).loan?.id else "")
 }
 
+// Gives who made each of the history's returns.
+pub fn returners(client: TestClient) -> List<Text> {
+  client.send(Server.history.recent()).filter(it => it.action == "Returned").map(it => it.person)
+}
+
 fn holder(client: TestClient, number: Int) -> Text? { tub(client, number).loan?.holder }
 
 test "of three people who ask at once, exactly one gets the tub" {

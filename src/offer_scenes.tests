@@ -2,6 +2,7 @@
 import test_tabs { BrowserTab, css }
 import server/scenarios { becomes_true, wait }
 import ./account { signed_in }
+import ./loans { returners }
 import ./main { play }
 import ./materials { send_to }
 import ./offers { gone, lent_plant, offered_to, offering, taking_over }
@@ -54,7 +55,7 @@ test "a tub is offered, taken over at the change of shift, and returned" {
 }
 
 // The press reaches the server after whatever the test does next, as from a screen that's behind.
-fn press_late(tab: BrowserTab, button: Str) {
+pub fn press_late(tab: BrowserTab, button: Str) {
   tab.set_network(:late_request(5s))
   tab.click(button)
 }
@@ -112,6 +113,33 @@ test "a holder whose return comes just after the take-over is told who has the t
     expect tab.is_visible("Lunch rush is returned.") == not is_taken
     wait(5s)
     expect (tub(plant.bruno, 1).loan is not none) == is_taken
+  })
+}
+
+test "a lead whose question was open during a take-over is told who has the tub" {
+  play(() => {
+    plant = lent_plant()
+    office = plant.lead.open_tab("/tubs/1")
+    office.click("Check in Lunch rush")
+    plant.amara.send(offering(plant, "bruno"))
+    plant.bruno.send(taking_over(plant))
+    wait(2s)
+    office.click("Check it in")
+    expect office.is_visible("That loan has ended. Lunch rush is now with Bruno Silva.")
+    expect tub(plant.bruno, 1).loan?.is_mine == true and returners(plant.lead).is_empty()
+  })
+}
+
+test "a holder whose slow return is overtaken by an offer from her other device is told who has the tub" {
+  play(() => {
+    plant = lent_plant()
+    tab = plant.amara.open_tab("/loans")
+    press_late(tab, "Return Lunch rush")
+    plant.amara.send(offering(plant, "bruno"))
+    plant.bruno.send(taking_over(plant))
+    expect becomes_true(10s, () => tab.count(css(".toast")) == 1)
+    expect tab.is_visible("That loan has ended. Lunch rush is now with Bruno Silva.")
+    expect tub(plant.bruno, 1).loan?.is_mine == true and returners(plant.lead).is_empty()
   })
 }
 
