@@ -1,10 +1,10 @@
 // Borrowing and returning, through the page.
 import test_tabs { css }
 import server/scenarios { becomes_true, wait }
-import ./loans { returners }
+import ./loans { return_call, returners }
 import ./main { play }
 import ./offer_scenes { press_late }
-import ./offers { lent_plant }
+import ./offers { lent_plant, offering, taking_over }
 import ./samples { sample_plant }
 import ./tubs { tub }
 
@@ -93,5 +93,51 @@ test "a slow check-in says who has borrowed the tub since it was returned, if an
     expect office.is_visible("Lunch rush is returned.") == not is_borrowed
     expect (tub(plant.bruno, 1).loan?.is_mine == true) == is_borrowed
     expect returners(plant.lead) == ["Amara Okafor"]
+  })
+}
+
+table Person | full_name: Str {
+  lead       | "Quality lead"
+  amara      | "Amara Okafor"
+  bruno      | "Bruno Silva"
+}
+
+// The tub goes to someone, or else to the shelf. It's passed on if it can be and `is_by_offer`.
+data Move { to: Person?, is_by_offer: Bool }
+type Moves = List<Move> where 1 <= it.size <= 4
+
+test "whatever overtakes a return, a tub is only said to be returned if nobody has it" (
+  moves: Moves,
+) {
+  set_time_limit(5m)
+  is_check_in = each(false, true)
+  play(() => {
+    plant = lent_plant()
+    clients = [copy plant.lead, copy plant.amara, copy plant.bruno]
+    tab = if is_check_in { plant.lead.open_tab("/tubs/1") } else { plant.amara.open_tab("/loans") }
+    if is_check_in { tab.click("Check in Lunch rush") }
+    press_late(tab, if is_check_in { "Check it in" } else { "Return Lunch rush" })
+
+    var holder: Person? = :amara
+    for Move { to, is_by_offer } in moves {
+      if is_by_offer and holder is some(from) and to is some(next) and next != from {
+        clients[Int(from)].send(offering(plant, next.name))
+        clients[Int(next)].send(taking_over(plant))
+      } else {
+        plant.lead.send(return_call(plant.lead, 1))
+        if to is some(next) { clients[Int(next)].send(Server.loans.borrow(1)) }
+      }
+
+      holder = to
+    }
+
+    (loan, returns) = (tub(plant.lead, 1).loan, returners(plant.lead))
+    expect becomes_true(10s, () => tab.count(css(".toast")) == 1)
+    expect tab.is_visible(match holder {
+      some(person) => "That loan has ended. Lunch rush is now with {person.full_name}."
+      none => "Lunch rush is returned."
+    })
+
+    expect tub(plant.lead, 1).loan == loan and returners(plant.lead) == returns
   })
 }
