@@ -20,6 +20,7 @@ Lending:
 - Returning a tub always works, and leaves any flag in place.
 - Only a tub's holder or a quality lead can return it.
 - A return that's late or repeated never ends a later loan.
+- Nobody is told that a tub is returned if someone already has it by a later loan. They're told who, by name, even if it's they themselves.
 
 Passing a tub on:
 - Only its holder offers a tub, or replaces or withdraws the offer. It's to someone else who can sign in.
@@ -61,7 +62,7 @@ The history:
 - Loans have no due date, and a trainer may hold any number of tubs.
 - The colleagues to pick from are in alphabetical order, and leave out anyone who is disabled or hasn't accepted their invitation. Everyone can see who a tub is offered to, on its own screen.
 - An offer stays if its tub is flagged, or if either person is disabled, and has no time limit. So the colleague can still take the tub over if its holder is disabled, if its rule is changed back, or once they're enabled again.
-- A screen that's behind can't offer, withdraw or take over a later loan of the same tub. If an offer is withdrawn and made again to the same person, it counts as the same one. Someone whose return comes just after the take-over is told who has the tub now.
+- A screen that's behind can't offer, withdraw or take over a later loan of the same tub. If an offer is withdrawn and made again to the same person, it counts as the same one.
 - The chutes are Paper, Cartons, Rigid plastics, Film, Metals, Glass and Residue. They're built into the plant, so the app can't add one.
 - Two materials can't share a name, whatever its case or spacing. Stray spaces and invisible characters are dropped from a material's name, so they flag nothing.
 - A material can be edited, but not removed.

@@ -32,6 +32,7 @@ For each thing that people can do today:
 - Borrowing succeeds exactly when the tub is on the shelf and its card is current.
 - A return is refused only if a trainer tries to end someone else's loan. It leaves the card and the rules as they were, so any flag stays. It can't panic unless the store makes an id twice.
 - A return of a loan that has already ended is accepted and does nothing, so it can't end a later loan.
+- The answer to a return names whoever then has the tub, and names nobody only if nobody has it.
 - An offer is made or replaced exactly when the holder picks someone else who can sign in, and withdrawn exactly when the holder asks. Nothing else changes. Working out who can sign in is only tested.
 - Taking over succeeds exactly when the tub is offered to whoever asks, and its card is current. In one step, the old loan ends and theirs begins, from that time and with no offer.
 - An offer, a withdrawal or a take-over that's meant for an earlier loan of the tub is refused.
@@ -62,7 +63,7 @@ For the page's own code, but not Stet's parts:
 - It works out a notice for each of a tub's materials that has a plan, with the right line, and for no other.
 
 What the proofs leave out:
-- Everything else that the page shows, says or sends, such as the message that a tub is returned.
+- Everything else that the page shows, says or sends, such as the message that it makes from the answer to a return.
 - The names that go with a loan or an offer, the time that a borrowed tub shows, and the reasons that trainers read.
 - An event's details. So a rule change is proved to be recorded, but not which chutes its entry names, and a check-in's entry isn't proved to name the right holder.
 - How names look. The proofs know people by their accounts, and compare a card's words byte by byte.

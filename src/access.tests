@@ -21,6 +21,7 @@ test "each route keeps users apart" with scenarios {
     :shared("/_calls/tubs/list"),
     :shared("/_calls/tubs/one"),
     :shared("/_calls/loans/borrow"),
+    :shared_reply("/_calls/loans/give_back"),  // It names the tub's holder, as the shelf does.
     :shared("/_calls/offers/colleagues"),
     :shared("/_calls/history/recent"),
   ])
@@ -76,9 +77,9 @@ fn join_and_work(lead: TestClient, mailbox: Str) -> Reply {
   ann = signed_in(mailbox)
   confirm(ann, 1)
   lead.send(Server.offers.take_over(2, borrow_and_offer(ann, 2, id_of(lead, "lead"))))
-  lead.send(return_call(lead, 2))
+  _ = lead.send(return_call(lead, 2))
   ann.send(Server.loans.borrow(2))
-  lead.send(return_call(lead, 2))
+  _ = lead.send(return_call(lead, 2))
   ann.post_call(Server.loans.borrow(1))
 }
 
@@ -108,7 +109,7 @@ fn set_up_users(name: Str) -> Customer {
   number = lead.send(Server.tubs.add(details))
   _ = lead.send(Server.tubs.confirm_cards(Map.of([number], it => (it, tub(lead, it).card))))
   user.send(Server.offers.withdraw(number, borrow_and_offer(user, number, id_of(lead, "lead"))))
-  user.send(return_call(user, number))
+  _ = user.send(return_call(user, number))
   user.send(Server.offers.take_over(number, borrow_and_offer(lead, number, id_of(lead, name))))
   user.send(Server.offers.make(number, tub(user, number).loan?.id else "", id_of(lead, "lead")))
   Customer {

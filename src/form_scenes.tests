@@ -26,7 +26,7 @@ fn Meanwhile.happen(self, plant: Plant) {
   match self {
     :borrow => plant.amara.send(Server.loans.borrow(1))
     :change_rule => send_to(plant.lead, "black_tray", :residue)
-    :give_back => plant.amara.send(return_call(plant.amara, 1))
+    :give_back => _ = plant.amara.send(return_call(plant.amara, 1))
     :rename_material => rename(plant.lead, "black_tray", "Dark tray")
     :edit_tub => {
       was = tub(plant.lead, 1).details

@@ -16,7 +16,7 @@ test "the history says who did what, newest first, and has a repeated return onc
     plant.amara.send(Server.loans.borrow(1))
     send_to(plant.lead, "black_tray", :residue)
     checking_in = return_call(plant.lead, 1)
-    for _ in 0..2 { plant.lead.send(checking_in) }
+    for _ in 0..2 { _ = plant.lead.send(checking_in) }
     confirm(plant.lead, 1)
 
     cells = plant.bruno.open_tab("/history").texts(css("tbody td"))

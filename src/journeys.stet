@@ -25,7 +25,7 @@ pub fn can_be_made_ready(
 
   {
     shown = tubs.one(lead, db, tx.now, number)
-    if shown.loan is some(loan) { loans.give_back(lead, edit db, edit tx, number, loan.id) }
+    if shown.loan is some(loan) { _ = loans.give_back(lead, edit db, edit tx, number, loan.id) }
     tubs.confirm_card(lead, edit db, edit tx, number, Seen.of(shown.card))
     is_ready = tubs.one(trainer, db, tx.now, number).is_ready
     loans.borrow(trainer, edit db, edit tx, number)
@@ -69,7 +69,7 @@ pub fn holder_is_told_and_tub_is_held_back(
     is_told = loan.is_mine
       and shown.card.corrections.any(fix => fix.number == index + 1 and fix.correct?.chute == chute)
     prove is_told and saved.loan?.id == loan.id
-    loans.give_back(holder, edit db, edit tx, number, loan.id)
+    _ = loans.give_back(holder, edit db, edit tx, number, loan.id)
     prove db.tubs.row(number) is some(back)
       and back.loan is none
       and not db.card_is_right(back, tx.now)

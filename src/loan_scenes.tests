@@ -91,6 +91,7 @@ test "a slow check-in says who has borrowed the tub since it was returned, if an
     expect office.is_visible("That loan has ended. Lunch rush is now with Bruno Silva.")
       == is_borrowed
     expect office.is_visible("Lunch rush is returned.") == not is_borrowed
+    wait(5s)
     expect (tub(plant.bruno, 1).loan?.is_mine == true) == is_borrowed
     expect returners(plant.lead) == ["Amara Okafor"]
   })
@@ -124,7 +125,7 @@ test "whatever overtakes a return, a tub is only said to be returned if nobody h
         clients[Int(from)].send(offering(plant, next.name))
         clients[Int(next)].send(taking_over(plant))
       } else {
-        plant.lead.send(return_call(plant.lead, 1))
+        _ = plant.lead.send(return_call(plant.lead, 1))
         if to is some(next) { clients[Int(next)].send(Server.loans.borrow(1)) }
       }
 
@@ -138,6 +139,7 @@ test "whatever overtakes a return, a tub is only said to be returned if nobody h
       none => "Lunch rush is returned."
     })
 
+    wait(5s)
     expect tub(plant.lead, 1).loan == loan and returners(plant.lead) == returns
   })
 }

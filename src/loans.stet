@@ -52,8 +52,15 @@ export mutation borrow(user: User, edit db: State, edit tx: Tx, number: Int) {
 }
 
 // If that loan is already over, there's nothing to do. So a return from a screen that's out of date
-// still works, and can't end a later loan.
-export mutation give_back(user: User, edit db: State, edit tx: Tx, number: Int, loan_id: Text) {
+// still works, and can't end a later loan. Returns the name of anyone who has the tub by such a
+// loan.
+export mutation give_back(
+  user: User,
+  edit db: State,
+  edit tx: Tx,
+  number: Int,
+  loan_id: Text,
+) -> Text? {
   // A panic would get past the other claims. The exception is for the store making an id twice.
   claim never panics except [store.panic_key_is_taken]
 
@@ -79,9 +86,14 @@ export mutation give_back(user: User, edit db: State, edit tx: Tx, number: Int, 
     fails or db.has_one_more_event(old db)
   }
 
-  var tub = db.tubs.get(number) else return
-  loan = copy (tub.loan else return)
-  if loan.id != loan_id { return }
+  // Nobody is sent to the shelf for a tub that someone has.
+  claim if succeeds {
+    result == (db.tubs.row(number)?.loan).map(later => db.names.row(later.holder_id) else "")
+  }
+
+  var tub = db.tubs.get(number) else return none
+  loan = copy (tub.loan else return none)
+  if loan.id != loan_id { return account.name_of(db, loan.holder_id) }
   access.check_may_return(user, loan)
 
   // A full store refuses new loans, so this can only happen once more for each tub.
@@ -90,4 +102,5 @@ export mutation give_back(user: User, edit db: State, edit tx: Tx, number: Int, 
   history.record_tub(edit db, edit tx, :returned, number, tub, detail)
   tub.loan = none
   db.tubs.put(number, tub)
+  none
 }

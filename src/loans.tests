@@ -9,7 +9,7 @@ import ./tubs { confirm, tub }
 with scenarios
 
 // Makes the call that would end the tub's present loan.
-pub fn return_call(client: TestClient, number: Int) -> ExportCall<()> {
+pub fn return_call(client: TestClient, number: Int) -> ExportCall<Text?> {
   Server.loans.give_back(number, tub(client, number).loan?.id else "")
 }
 
@@ -55,10 +55,10 @@ test "a second return works, and doesn't end a later loan" {
     plant = sample_plant()
     plant.amara.send(Server.loans.borrow(1))
     returning = return_call(plant.amara, 1)
-    plant.amara.send(returning)
+    expect plant.amara.send(returning) is none
     next = if each(true, false) { copy plant.bruno } else { copy plant.amara }
     next.send(Server.loans.borrow(1))
-    plant.amara.send(returning)
+    expect plant.amara.send(returning) == next.send(Server.account.my_name())
     expect tub(next, 1).loan?.is_mine == true
   })
 }
@@ -69,7 +69,7 @@ test "the lead can check in the tub of someone who has left, but another trainer
     plant.amara.send(Server.loans.borrow(1))
     _ = plant.lead.send(Server.people.set_disabled(id_of(plant.lead, "amara"), true))
     expect plant.bruno.send(return_call(plant.bruno, 1)) fails e and e.kind is :forbidden
-    plant.lead.send(return_call(plant.lead, 1))
+    _ = plant.lead.send(return_call(plant.lead, 1))
     expect holder(plant.lead, 1) is none
   })
 }

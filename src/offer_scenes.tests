@@ -139,6 +139,7 @@ test "a holder whose slow return is overtaken by an offer from her other device 
     plant.bruno.send(taking_over(plant))
     expect becomes_true(10s, () => tab.count(css(".toast")) == 1)
     expect tab.is_visible("That loan has ended. Lunch rush is now with Bruno Silva.")
+    wait(5s)
     expect tub(plant.bruno, 1).loan?.is_mine == true and returners(plant.lead).is_empty()
   })
 }

@@ -120,7 +120,7 @@ test "an offer goes with its loan, and a screen that's behind can't reach the ne
     old_take_over = taking_over(plant)
     plant.amara.send(old_offer)
     returner = if each(true, false) { copy plant.amara } else { copy plant.lead }
-    returner.send(return_call(returner, 1))
+    _ = returner.send(return_call(returner, 1))
     expect plant.bruno.send(old_take_over) fails e and e.message == gone
     plant.amara.send(Server.loans.borrow(1))
     for call in [copy old_take_over, taking_over(plant)] {
@@ -164,7 +164,10 @@ test "a late return or check-in of the old loan doesn't end the colleague's" {
     late_return = return_call(plant.amara, 1)
     plant.amara.send(offering(plant, "bruno"))
     plant.bruno.send(taking_over(plant))
-    for returner in [copy plant.amara, copy plant.lead] { returner.send(late_return) }
+    for returner in [copy plant.amara, copy plant.lead] {
+      expect returner.send(late_return) == "Bruno Silva"
+    }
+
     expect plant.amara.send(return_call(plant.amara, 1)) fails e and e.kind is :forbidden
     expect tub(plant.bruno, 1).loan?.is_mine == true
   })

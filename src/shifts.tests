@@ -102,7 +102,7 @@ fn Shift.send(self, client: TestClient, screen: Screen, deed: Deed) -> Bool {
     }
     :give_back(place) => {
       tub = screen.tub_at(place) else return false
-      client.send(Server.loans.give_back(tub.number, tub.loan?.id else ""))
+      _ = client.send(Server.loans.give_back(tub.number, tub.loan?.id else ""))
     }
     :offer(place, colleague) => {
       tub = screen.tub_at(place) else return false

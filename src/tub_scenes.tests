@@ -107,7 +107,7 @@ test "the lead's edit waits, and isn't lost, if someone borrows the tub meanwhil
     tab.click("Save")
     expect tab.has_text(css("dialog"), "Soft and squishy is out on loan. Check it in first.")
 
-    plant.amara.send(return_call(plant.amara, 7))
+    _ = plant.amara.send(return_call(plant.amara, 7))
     wait(2s)
     tab.click("Save")
     expect tub(plant.lead, 7).details.contents == ["shopping_bag", "toothpaste", "jam_jar"]

@@ -78,6 +78,7 @@ def check():
         send(amara, "loans/borrow", number=number)
 
     fill_until_borrowing_is_refused(lead, amara)
+    assert send(lead, "loans/give_back", number=1, loan_id="an earlier one") == "Amara Okafor"
     give_back(amara, 1)
     give_back(lead, 2)
 

@@ -83,19 +83,12 @@ pub view CheckInButton(tub: Tub, loan: Loan) {
 }
 
 fn give_back(tub: Tub, loan: Loan) {
-  await Server.loans.give_back(tub.number, loan.id)
-
-  // If the colleague took it over first, that loan is over, but the tub was never returned.
-  later = if loan.offer is none { none } else { await loan_now(tub) }
-  if later is some(next) {
-    toasts.show("That loan has ended. {tub.details.name} is now with {next.holder}.")
+  later_holder = await Server.loans.give_back(tub.number, loan.id)
+  if later_holder is some(name) {
+    toasts.show("That loan has ended. {tub.details.name} is now with {name}.")
   } else if is_flagged(tub) {
     toasts.show("{tub.details.name} is returned, and is held back until its card is fixed.")
   } else {
     toasts.show("{tub.details.name} is returned.", kind: :success)
   }
-}
-
-fn loan_now(tub: Tub) -> Loan? {
-  (await Server.tubs.list()).first_where(it => it.number == tub.number)?.loan
 }
