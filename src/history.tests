@@ -1,13 +1,26 @@
 import calls { Edit, Seen }
-import test_tabs { css }
-import server/scenarios
+import test_tabs { BrowserTab, css }
+import server/scenarios { kill, start, wait }
+import ./account { signed_in }
 import ./loans { return_call }
 import ./main { play }
 import ./materials { rename, send_to }
+import ./people { id_of }
 import ./samples { sample_plant }
 import ./tubs { confirm, tub }
 
 with scenarios
+
+// Gives the rows that are listed, without their times.
+fn rows(tab: BrowserTab) -> List<Text> {
+  tab.texts(css("tbody td")).chunks(5).filter(row => row.size == 5).map(row => row[..4].join(" | "))
+}
+
+fn search(tab: BrowserTab, words: Str) -> List<Text> {
+  tab.type("Search", words)
+  wait(1s)
+  rows(tab)
+}
 
 test "the history says who did what, newest first, and has a repeated return once" with test_tabs {
   play(() => {
@@ -27,6 +40,28 @@ test "the history says who did what, newest first, and has a repeated return onc
       "Lunch rush (tub 1) | Borrowed |  | Amara Okafor",
     ]
     expect cells[4].starts_with("Mar 1, 2027, 9:00")
+  })
+}
+
+test "a check-in names its holder as they're now called" with test_tabs {
+  play(() => {
+    (plant, chen) = (sample_plant(), signed_in("chen"))
+    chen.send(Server.loans.borrow(2))
+    _ = plant.lead.send(return_call(plant.lead, 2))
+    _ = chen.send(Server.account.rename(Edit.of("Chen Wei", "Chen Li")))
+    _ = plant.bruno.send(Server.account.rename(Edit.of("Bruno Silva", "Chen Wei")))
+    if each(false, true) {
+      kill()
+      start([])
+      _ = plant.lead.send(Server.people.set_disabled(id_of(plant.lead, "chen"), true))
+    }
+
+    tab = plant.amara.open_tab("/history")
+    expect rows(tab) == [
+      "Tricky trays (tub 2) | Returned | For Chen Li | Quality lead",
+      "Tricky trays (tub 2) | Borrowed |  | Chen Li",
+    ]
+    expect search(tab, "Wei").is_empty() and search(tab, "Li").size == 2
   })
 }
 
