@@ -105,7 +105,8 @@ pub fn Model.apply(edit self, person: Person, deed: Deed, seen: Model) -> Bool {
       if holder != person and not is_lead { return false }
       @kits[number].holder = none
       @kits[number].offered_to = none
-      @record_tub(person, "Returned", number)
+      whose = if holder == person { "" } else { " from {holder.name}" }
+      @events.push("{person.name}: Returned Kit (tub {number}){whose}")
     }
     :offer(place, colleague) => {
       number = @number_still_out(place, seen) else return false

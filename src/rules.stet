@@ -243,15 +243,16 @@ fn State.has_tub_events(self, before: State, was: Tub?, now: Tub?, subject: Str)
       or @has_loan_event(before, start.loan, tub.loan, subject))
 }
 
-// Whether there's a new event for the step from one loan to another, with who any take-over is
-// from.
+// Whether there's a new event for the step from one loan to another. If a loan ends, the event has
+// its holder's account, and no words, since a name in those would go out of date.
 fn State.has_loan_event(self, before: State, was: Loan?, now: Loan?, subject: Str) -> Bool {
   old_loan = was else return @has_new_event(before, :borrowed, subject)
-  if now is none { return @has_new_event(before, :returned, subject) }
+  action: Action = if now is none { :returned } else { :taken_over }
   not @history.all_changes(before.history, (_, _, event) => {
-    event?.action != :taken_over
+    event?.action != action
       or event?.subject != subject
-      or event?.old_holder_id != old_loan.holder_id
+      or (event?.old_holder_id else event?.user_id else "") != old_loan.holder_id
+      or event?.detail != ""
   })
 }
 

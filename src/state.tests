@@ -109,7 +109,7 @@ fn is_allowed(user_id: Str, make_edit: fn(edit State)) -> Bool {
 }
 
 fn add_event(edit db: State, user_id: Str, action: Action, subject: Str) {
-  old_holder_id: Text? = if action is :taken_over { "ann" } else { none }
+  old_holder_id: Text? = if action is :taken_over | :returned { "ann" } else { none }
   added = Event { ..event, user_id, action, subject, old_holder_id }
   db.history.insert("{action.name} {subject}", added)
 
@@ -358,22 +358,23 @@ test "the history records what's done to each tub, and to each material's line o
   }
 }
 
-test "a take-over's event says who it was from" {
+test "a take-over's or a check-in's event says whose loan it ended, by their account alone" {
+  (action, detail) = (each(Action.taken_over, Action.returned), each("", "For Ann"))
   froms: [Text?] = ["ann", "bo", "lead", none]
   for old_holder_id in froms {
     is_saved = is_allowed_alone("lead", db => {
-      carry_out(edit db, :taken_over)
-      (action, subject) = (Action.taken_over, subject_of(:taken_over))
+      carry_out(edit db, action)
       db.history.insert("second", Event {
         ..event,
         user_id: "lead",
         action,
-        subject,
+        subject: subject_of(action),
+        detail,
         old_holder_id,
       })
     })
 
-    expect is_saved == (old_holder_id == "ann")
+    expect is_saved == (old_holder_id == "ann" and detail == "")
   }
 }
 
