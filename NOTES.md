@@ -50,6 +50,7 @@ Plans, which are rule changes for a later time:
 The history:
 - It records each loan, return, rule change, renamed material and confirmed card, and each tub that's added, edited or retired, with who did it and when.
 - It shows each person who has held a tub. Taking one over is one entry, in the colleague's name, which says who it was from. Offers aren't recorded.
+- No new entry names the wrong holder. A check-in says who it was for, by their present name.
 - It records each plan that's made, replaced, cancelled or ended early, with its chute and time.
 - A plan that takes effect is one rule change, at the planned time, in the name of the lead who last set it.
 - It's only ever added to.

@@ -24,7 +24,7 @@ For every change to the saved data, even by code that's added later (src/rules.s
 - A card is only ever replaced by a current one, which is signed with who confirmed it and when.
 - From a plan's time on, no tub is lent or taken over, and no card is confirmed, by the old rule.
 - A tub's materials exist, and its number is never used again.
-- The history gets an event for each change of a material's chute or name, and each loan, take-over, return or other change to a tub. It has the kind of change, the material or tub, who did it and when, and who a take-over was from. Offers and the samples aren't recorded.
+- The history gets an event for each change of a material's chute or name, and each loan, take-over, return or other change to a tub. It has the kind of change, the material or tub, who did it and when, and whose loan a take-over or a check-in ended. Offers and the samples aren't recorded.
 - It also gets one for each plan that's made, replaced, cancelled or ended early, with its chute and time. A plan that takes effect is recorded as a rule change, in its planner's name and at its time.
 - The history is only ever added to.
 
@@ -51,7 +51,7 @@ For what the server sends to the page. Its tubs and materials go by the server's
 - A tub is marked as ready exactly when borrowing it would succeed, as yours exactly when you hold it, and as offered, or offered to you, exactly when it is.
 - A tub has one correction for each line of its card that's wrong, with the words that it needs, and no others.
 - Every material is listed with today's chute, and the chute and time of any plan that's still to come.
-- The history lists 1,000 of the saved events, or all of them if there are fewer, and none twice. That they're the latest, and newest first, is only tested.
+- The history lists 1,000 of the saved events, or all of them if there are fewer, and none twice. Whoever did each, and any holder whose account it has, is given their present name. That they're the latest, and newest first, is only tested.
 
 For several steps in a row, with nobody else's in between (src/journeys.stet):
 - No tub is ever stuck. The lead can check it in and confirm the card that they're shown, and then anyone can borrow it.
@@ -65,7 +65,7 @@ For the page's own code, but not Stet's parts:
 What the proofs leave out:
 - Everything else that the page shows, says or sends, such as the message that it makes from the answer to a return.
 - The names that go with a loan or an offer, the time that a borrowed tub shows, and the reasons that trainers read.
-- An event's details. So a rule change is proved to be recorded, but not which chutes its entry names, and a check-in's entry isn't proved to name the right holder.
+- An event's details. So a rule change is proved to be recorded, but not which chutes its entry names.
 - How names look. The proofs know people by their accounts, and compare a card's words byte by byte.
 - The wait between a plan's time and its being saved as the rule, in the proofs of several steps that change a rule or make a plan.
 - Stet's own refusals. Any call can fail if the disk does, or once an account has made 100,000 changes in a day. When memory is nearly full, most changes are refused, and listing a very large shelf can be too. A request can't be over 2 MB, which is about 200 ticks of the largest cards or thousands of ordinary ones.
@@ -106,6 +106,7 @@ Stet's pages are experimental. Run `stet accept` after any change to the saved t
 
 Some of what earlier releases saved can't be put right:
 - **Old invitations.** One that was sent before senders were saved has no known sender, so it still works after that lead is demoted or disabled, until its week is up. Withdraw it under **People**, or send it again, which makes it yours.
+- **Old entries.** A check-in that was saved before its holder's account was keeps the name that they had that day. If they've changed it since, the entry's "For" may be nobody's name, or someone else's. The "Borrowed" or "Taken over" before it has the right one.
 
 For a hosting service, run `stet release --verify --target x86_64-linux-gnu` and then `stet deploy docker`, which adds a Dockerfile and out/backup. Ship everything in out/, and give it these settings. `stet doc DEPLOY BACKUPS` has the rest.
 - HOST=0.0.0.0 serves other machines, and PORT is 8080 by default. HOSTS lists the names that people call it by, separated by commas, such as notes.example.com or a router's nas.lan or nas.fritz.box. The server refuses any other, apart from an address or a local name such as localhost.

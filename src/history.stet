@@ -21,14 +21,15 @@ pub fn record_tub(
 }
 
 // `was` is the tub with the loan that's ending.
-pub fn record_take_over(edit db: State, edit tx: Tx, number: Int, was: Tub) {
+pub fn record_loan_end(edit db: State, edit tx: Tx, action: Action, number: Int, was: Tub) {
+  holder_id = was.loan?.holder_id
   db.history.insert(tx.new_id(), Event {
     user_id: tx.user_id,
     at: tx.now,
-    action: :taken_over,
+    action,
     subject: subject_of(number, was),
     detail: "",
-    old_holder_id: was.loan?.holder_id,
+    old_holder_id: if holder_id == tx.user_id { none } else { holder_id },
   })
 }
 
@@ -63,6 +64,7 @@ pub data Entry {
   old_plan: Move?,
   new_plan: Move?,
   is_as_planned: Bool,
+  is_return: Bool,
   old_holder: Text?,
 }
 
@@ -99,6 +101,7 @@ export query recent(_user: User, db: State) -> List<Entry> {
       old_plan,
       new_plan,
       is_as_planned: action is :rule_changed and old_plan is not none,
+      is_return: action is :returned,
       old_holder: old_holder_id.map(id => account.name_of(db, id)),
     }
   })

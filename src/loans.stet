@@ -98,8 +98,7 @@ export mutation give_back(
 
   // A full store refuses new loans, so this can only happen once more for each tub.
   tx.allow_when_full()
-  detail = if access.holds(user, loan) { "" } else { "For {account.name_of(db, loan.holder_id)}" }
-  history.record_tub(edit db, edit tx, :returned, number, tub, detail)
+  history.record_loan_end(edit db, edit tx, :returned, number, tub)
   tub.loan = none
   db.tubs.put(number, tub)
   none

@@ -78,7 +78,7 @@ export mutation take_over(user: User, edit db: State, edit tx: Tx, number: Int, 
     fail calls.invalid("{tub.name} is held back until the quality lead has fixed its card.")
   }
 
-  history.record_take_over(edit db, edit tx, number, tub)
+  history.record_loan_end(edit db, edit tx, :taken_over, number, tub)
   loan = Loan { id: tx.new_id(), holder_id: user.id, since: tx.now }
   db.tubs.put(number, Tub { ..tub, loan })
 }

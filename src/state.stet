@@ -106,7 +106,8 @@ pub table Action   | label: Str {
 // `subject` names the tub or the material as it was then, so an event outlasts a rename.
 // `old_plan` is a plan that it put an end to, and `new_plan` one that it made. Their times aren't
 // in `detail`, since the page shows them in the reader's zone. `old_holder_id` is who a tub was
-// taken over from, so that they too are shown by their present name.
+// taken over from or checked in for, so that they too are shown by their present name. An earlier
+// release's check-in has their name in `detail` instead.
 pub data Event {
   user_id: Text,
   at: Moment,

@@ -31,10 +31,13 @@ view HistoryScreen() at "/history" in Shell {
   </data_table.DataTable>
 }
 
-// Adds who a tub was taken over from, or the chute and the time of any plan, in the reader's zone.
+// Adds whose loan someone else ended, or the chute and the time of any plan, in the reader's zone.
 // If the plan took effect, the entry already has those.
 fn full_detail(entry: Entry) -> Text {
-  if entry.old_holder is some(name) { return "From {name}" }
+  if entry.old_holder is some(name) {
+    return if entry.is_return { "For {name}" } else { "From {name}" }
+  }
+
   if entry.is_as_planned {
     (change, reason) = entry.detail.cut('.')
     return "{change}, as planned.{reason else ""}"
