@@ -8,6 +8,7 @@ import ./materials { rename, send_to }
 import ./people { id_of }
 import ./samples { sample_plant }
 import ./tubs { confirm, tub }
+import ./offers
 
 with scenarios
 
@@ -62,6 +63,35 @@ test "a check-in names its holder as they're now called" with test_tabs {
       "Tricky trays (tub 2) | Borrowed |  | Chen Li",
     ]
     expect search(tab, "Wei").is_empty() and search(tab, "Li").size == 2
+  })
+}
+
+test "searching for a tub by its number finds just its entries, which other words narrow down"
+    with test_tabs {
+  play(() => {
+    (plant, chen) = (sample_plant(), signed_in("chen"))
+    for name in ["Ninth", "Tenth"] {
+      _ = plant.lead.send(Server.tubs.add(tubs.Details { name, about: "", contents: ["jam_jar"] }))
+    }
+
+    plant.amara.send(Server.loans.borrow(1))
+    plant.bruno.send(Server.loans.borrow(2))
+    chen.send(Server.loans.borrow(3))
+    loan_id = tub(chen, 2).loan?.id else ""
+    plant.bruno.send(Server.offers.make(2, loan_id, id_of(plant.lead, "amara")))
+    plant.amara.send(Server.offers.take_over(2, loan_id))
+
+    tab = chen.open_tab("/history")
+    taken = "Tricky trays (tub 2) | Taken over | From Bruno Silva | Amara Okafor"
+    for words in ["tub 2", "(tub 2)", "Tricky"] {
+      expect search(tab, words) == [taken, "Tricky trays (tub 2) | Borrowed |  | Bruno Silva"]
+    }
+
+    expect search(tab, "tub 2 Amara") == [taken]
+    expect search(tab, "Tub 1") == ["Lunch rush (tub 1) | Borrowed |  | Amara Okafor"]
+    expect search(tab, "tub 10") == ["Tenth (tub 10) | Tub added |  | Quality lead"]
+    expect search(tab, "tub 7").is_empty() and not tab.is_visible("Nothing has happened yet.")
+    expect search(tab, "tub added").size == 2 and search(tab, "2").size == 6
   })
 }
 
