@@ -4,7 +4,7 @@ import server/scenarios { kill, start, wait }
 import ./account { signed_in }
 import ./loans { return_call }
 import ./main { play }
-import ./materials { rename, send_to }
+import ./materials { listed, rename, send_to }
 import ./people { id_of }
 import ./samples { sample_plant }
 import ./tubs { confirm, tub }
@@ -95,6 +95,51 @@ test "searching for a tub by its number finds just its entries, which other word
   })
 }
 
+// These are around the numbers of the tubs that the test packs, which begin at 9.
+type Number = Int where 0 <= it <= 13
+
+// A search for a tub, as someone might type it or copy it from a row.
+table Spelling | before: Str    | after: Str {
+  plain        | "tub "         | ""
+  shouted      | "  TUB   "     | " "
+  bracketed    | "(Tub "        | ")"
+  padded       | "tub 0"        | ""
+  word_first   | "quality tub " | "."
+  word_last    | "tub "         | ", Lead"
+}
+
+// Each of `mentioned` is in the name of a new tub, the name of a material and a rule's reason.
+type Mentioned = List<Number> where 2 <= it.size <= 4
+
+test "a search for a tub finds all of its entries and no others, whatever else has its number" (
+  mentioned: Mentioned,
+) with test_tabs {
+  set_time_limit(5m)
+  play(() => {
+    lead = sample_plant().lead
+    var own_rows = Map<Int, List<Text>>()
+    for i, other in mentioned {
+      (id, name) = (["black_tray", "punnet", "milk_jug", "jam_jar"][i], "No. {i} (tub {other})")
+      rename(lead, id, name)
+      lead.send(Server.materials.change_rule(Seen.of(listed(lead, id)), :film, "See tub {other}"))
+      number = lead.send(Server.tubs.add(tubs.Details { name, about: "", contents: [id] }))
+      confirm(lead, number)
+      own_rows[number] = [
+        "{name} (tub {number}) | Card confirmed | Line 1 | Quality lead",
+        "{name} (tub {number}) | Tub added |  | Quality lead",
+      ]
+    }
+
+    tab = lead.open_tab("/history")
+    for spelling in Spelling.all {
+      for number in mentioned + [1, 10] {
+        expect search(tab, "{spelling.before}{number}{spelling.after}")
+          == (own_rows.get(number) else [])
+      }
+    }
+  })
+}
+
 test "the history shows who gave a name to a material that goes down another chute" {
   play(() => {
     lead = sample_plant().lead
@@ -132,8 +177,8 @@ test "of over 1,000 events, it's the oldest that aren't listed" {
     confirming = Server.tubs.confirm_card(1, Seen.of(tub(plant.lead, 1).card))
     for _ in 0..999 { plant.lead.send(confirming) }
     plant.bruno.send(Server.loans.borrow(3))
-    listed = plant.amara.send(Server.history.recent())
-    expect listed.size == 1_000 and listed[0].person == "Bruno Silva"
-    expect listed[1..].all(entry => entry.action == "Card confirmed")
+    entries = plant.amara.send(Server.history.recent())
+    expect entries.size == 1_000 and entries[0].person == "Bruno Silva"
+    expect entries[1..].all(entry => entry.action == "Card confirmed")
   })
 }
