@@ -82,4 +82,5 @@ The history:
 - The samples can only be loaded into a library that has no materials or tubs.
 - The history doesn't record adding a material or loading the samples, since neither can make a card wrong.
 - A plan that took effect is shown in the history as its change, then "as planned", and then its reason.
+- In a search of the history, the word "tub", in any case, followed by a whole number finds just that tub's entries, and any other words narrow those down. Brackets or other punctuation around the two don't matter. A name or a reason that mentions the tub doesn't count, and a search that names two tubs finds nothing.
 - The History screen shows the latest 1,000 events. Older ones stay saved, in memory and with no limit. Once memory is full, tubs can be returned and plans take effect, but nothing can be borrowed, offered or taken over, and an offer only goes when its loan ends.

@@ -52,6 +52,7 @@ For what the server sends to the page. Its tubs and materials go by the server's
 - A tub has one correction for each line of its card that's wrong, with the words that it needs, and no others.
 - Every material is listed with today's chute, and the chute and time of any plan that's still to come.
 - The history lists 1,000 of the saved events, or all of them if there are fewer, and none twice. Whoever did each, and any holder whose account it has, is given their present name. That they're the latest, and newest first, is only tested.
+- The tub's number that goes with an entry, for searching, is read back rightly whatever the tub is called. Which kinds of entry have one, and the search itself, are only tested.
 
 For several steps in a row, with nobody else's in between (src/journeys.stet):
 - No tub is ever stuck. The lead can check it in and confirm the card that they're shown, and then anyone can borrow it.

@@ -1,5 +1,4 @@
 // A record of who did what, as for finding out who taught from a card before it was corrected.
-import fields
 import server/backend { Tx, User }
 import ../share/chutes { Chute }
 import ./account
@@ -35,6 +34,25 @@ pub fn record_loan_end(edit db: State, edit tx: Tx, action: Action, number: Int,
 
 fn subject_of(number: Int, tub: Tub) -> Text { "{tub.name} (tub {number})" }
 
+// Reads back the number that `subject_of` wrote. A name may look like one, so it only goes by the
+// subject's end, and only if that's a tub's.
+fn tub_number_in(action: Action, subject: Str) -> Int? {
+  if not is_about_a_tub(action) { return none }
+  last_word = try subject.cut_last(' ').1
+  (try last_word.strip_suffix(")")).to_int()
+}
+
+pub proof fn tub_number_reads_back(action: Action, number: Int, tub: Tub) {
+  claim if is_about_a_tub(action) { tub_number_in(action, subject_of(number, tub)) == number }
+}
+
+table is_about_a_tub(action: Action) -> Bool {
+  :borrowed or :returned or :taken_over                          => true
+  :card_confirmed or :tub_added or :tub_edited or :tub_retired   => true
+  :rule_changed or :material_renamed                             => false
+  :plan_made or :plan_replaced or :plan_cancelled or :plan_ended => false
+}
+
 // The page takes the first sentence for the change.
 pub fn describe_change(from: Chute, to: Chute, reason: Str) -> Text {
   detail = "{from.label} → {to.label}. {reason}"
@@ -60,6 +78,7 @@ pub data Entry {
   person: Text,
   action: Text,
   subject: Text,
+  tub_number: Int?,
   detail: Text,
   old_plan: Move?,
   new_plan: Move?,
@@ -67,8 +86,6 @@ pub data Entry {
   is_return: Bool,
   old_holder: Text?,
 }
-
-pub Entry is fields.Fields
 
 const max_entries = 1_000
 
@@ -81,6 +98,7 @@ export query recent(_user: User, db: State) -> List<Entry> {
     db.history.row(entry.id) is some(event)
       and entry.action == event.action.label
       and entry.subject == event.subject
+      and entry.tub_number == tub_number_in(event.action, event.subject)
       and entry.detail == event.detail
       and entry.old_plan == event.old_plan
       and entry.new_plan == event.new_plan
@@ -97,6 +115,7 @@ export query recent(_user: User, db: State) -> List<Entry> {
       person: account.name_of(db, user_id),
       action: action.label,
       subject,
+      tub_number: tub_number_in(action, subject),
       detail,
       old_plan,
       new_plan,

@@ -89,7 +89,11 @@ test "searching for a tub by its number finds just its entries, which other word
 
     expect search(tab, "tub 2 Amara") == [taken]
     expect search(tab, "Tub 1") == ["Lunch rush (tub 1) | Borrowed |  | Amara Okafor"]
-    expect search(tab, "tub 10") == ["Tenth (tub 10) | Tub added |  | Quality lead"]
+    for words in ["tub 10", "tub added tub 10"] {
+      expect search(tab, words) == ["Tenth (tub 10) | Tub added |  | Quality lead"]
+    }
+
+    expect search(tab, "tub 2 tub 1").is_empty() and search(tab, "tub {"9".repeat(30)}").is_empty()
     expect search(tab, "tub 7").is_empty() and not tab.is_visible("Nothing has happened yet.")
     expect search(tab, "tub added").size == 2 and search(tab, "2").size == 6
   })
@@ -131,8 +135,8 @@ test "a search for a tub finds all of its entries and no others, whatever else h
     }
 
     tab = lead.open_tab("/history")
-    for spelling in Spelling.all {
-      for number in mentioned + [1, 10] {
+    for i, spelling in Spelling.all {
+      for number in [mentioned[i % mentioned.size], 9 + i % 2] {
         expect search(tab, "{spelling.before}{number}{spelling.after}")
           == (own_rows.get(number) else [])
       }

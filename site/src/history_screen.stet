@@ -1,34 +1,81 @@
 // What has happened lately, in a table that can be searched and filtered.
+import fields
 import locale
-import extra/data_table
+import unicode
+import extra/data_table { Query }
 import ../../src/history { Entry }
 import ./plan_parts { describe }
 import ./shell { Shell }
 
+// The table looks for every word of a search in a row. `tub_words` has those that picked its tub,
+// as they were typed, so that only the others narrow the rows down.
+data Row {
+  id: Text,
+  subject: Text,
+  action: Text,
+  detail: Text,
+  person: Text,
+  at: Moment,
+  tub_words: Text,
+}
+
+Row is fields.Fields
+
 view HistoryScreen() at "/history" in Shell {
   live entries = await Server.history.recent()
+  var query = Query {}
   live columns = [
-    data_table.column("subject", "Tub or material"),
+    data_table.column("subject", "Tub or material", also_shows: ["tub_words"]),
     data_table.column("action", "What happened", filter: true),
     data_table.column("detail", "Details", sortable: false, cell_class: "wrap"),
     data_table.column("person", "Who", filter: true),
     data_table.column("at", "When"),
   ]
-  live rows = @entries.map(entry => Entry { ..entry, detail: full_detail(entry) })
-  live table = data_table.table(@rows, entry => entry.id, @columns)
+  live rows = rows_for(@entries, tubs_named_in(@query.search))
+  live table = data_table.table(@rows, row => row.id, @columns, @query, on.query: @query = value)
 
   <title>"History"</title>
   <header>
     <hgroup><h1>"History"</h1><p>"The latest loans, rule changes and corrected cards."</p></hgroup>
   </header>
   <data_table.DataTable table={@table} label="History" empty="Nothing has happened yet.">
-    view cell(entry, field) {
+    view cell(row, field) {
       match field {
-        "at" => "{locale.date_time(entry.at)}"
-        else => "{@table.cell_text(entry, field)}"
+        "at" => "{locale.date_time(row.at)}"
+        else => "{@table.cell_text(row, field)}"
       }
     }
   </data_table.DataTable>
+}
+
+// Two words of a search, such as "(tub 2)". `number` is none if it's too large for any tub.
+data NamedTub { words: Text, number: Int? }
+
+const punctuation = ascii_set(`()[]"'#,.:;!?`)
+
+fn tubs_named_in(search: Str) -> List<NamedTub> {
+  words = unicode.words(search)
+  var named = List<NamedTub>()
+  for i in 1..words.size {
+    (label, digits) = (words[i - 1].trim_chars(punctuation), words[i].trim_chars(punctuation))
+    is_number = not digits.is_empty() and digits.bytes.all(c => c.is_digit())
+    if label.lower_ascii() == "tub" and is_number {
+      named.push(NamedTub { words: "{words[i - 1]} {words[i]}", number: digits.to_int() })
+    }
+  }
+
+  named
+}
+
+// Leaves out any entry that isn't of the tub which the search names.
+fn rows_for(entries: [Entry], named: [NamedTub]) -> List<Row> {
+  tub_words = named.map(tub => tub.words).join(" ")
+  entries
+    .filter(entry => named.all(tub => tub.number is not none and tub.number == entry.tub_number))
+    .map(entry => {
+      Entry { id, subject, action, person, at, .. } = entry
+      Row { id, subject, action, detail: full_detail(entry), person, at, tub_words }
+    })
 }
 
 // Adds whose loan someone else ended, or the chute and the time of any plan, in the reader's zone.
