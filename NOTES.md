@@ -1,8 +1,5 @@
 # Notes
 
-## Open questions
-- Should a flagged tub be passed on? The ticket for passing on doesn't say, and the brief holds back a tub whose card is out of date. So for now it can be offered, but not taken over. Otherwise it could go from shift to shift and never come back to be fixed.
-
 ## Rules that must always hold
 Who may see and do what:
 - A visitor sees only the sign-in form. Nobody joins without the quality lead.
@@ -26,6 +23,7 @@ Passing a tub on:
 - Only its holder offers a tub, or replaces or withdraws the offer. It's to someone else who can sign in.
 - A loan has one offer at most, which goes when the loan ends. Until then the tub stays with its holder.
 - Only the colleague who was picked can take a tub over, and only while the offer stands and the card is current.
+- A flagged tub can be offered, but not taken over. Otherwise it could go from shift to shift and never come back to be fixed.
 - The old loan ends and the new one begins in one step, with no offer. A tub never has two holders.
 
 Cards:
