@@ -17,7 +17,7 @@ Lending:
 - Returning a tub always works, and leaves any flag in place.
 - Only a tub's holder or a quality lead can return it.
 - A return that's late or repeated never ends a later loan.
-- Nobody is told that a tub is returned if someone already has it by a later loan. They're told who, by name, even if it's they themselves.
+- Nobody is told that a tub is returned if someone already has it by a later loan. They're told that holder's name, even if it's their own.
 
 Passing a tub on:
 - Only its holder offers a tub, or replaces or withdraws the offer. It's to someone else who can sign in.

@@ -32,7 +32,7 @@ For each thing that people can do today:
 - Borrowing succeeds exactly when the tub is on the shelf and its card is current.
 - A return is refused only if a trainer tries to end someone else's loan. It leaves the card and the rules as they were, so any flag stays. It can't panic unless the store makes an id twice.
 - A return of a loan that has already ended is accepted and does nothing, so it can't end a later loan.
-- The answer to a return names whoever then has the tub, and names nobody only if nobody has it.
+- If someone has the tub after a return, the server's answer names them. Otherwise it names nobody.
 - An offer is made or replaced exactly when the holder picks someone else who can sign in, and withdrawn exactly when the holder asks. Nothing else changes. Working out who can sign in is only tested.
 - Taking over succeeds exactly when the tub is offered to whoever asks, and its card is current. In one step, the old loan ends and theirs begins, from that time and with no offer.
 - An offer, a withdrawal or a take-over that's meant for an earlier loan of the tub is refused.
@@ -51,8 +51,9 @@ For what the server sends to the page. Its tubs and materials go by the server's
 - A tub is marked as ready exactly when borrowing it would succeed, as yours exactly when you hold it, and as offered, or offered to you, exactly when it is.
 - A tub has one correction for each line of its card that's wrong, with the words that it needs, and no others.
 - Every material is listed with today's chute, and the chute and time of any plan that's still to come.
-- The history lists 1,000 of the saved events, or all of them if there are fewer, and none twice. Whoever did each, and any holder whose account it has, is given their present name. That they're the latest, and newest first, is only tested.
-- The tub's number that goes with an entry, for searching, is read back rightly whatever the tub is called. Which kinds of entry have one, and the search itself, are only tested.
+- The history lists 1,000 of the saved events, or all of them if there are fewer, and none twice. That they're the latest, and newest first, is only tested.
+- Each entry has the present name of whoever did it, and of whoever's loan they took over or checked in. Old check-ins are the exception (see Putting it online).
+- A tub's entry comes with that tub's number, for searching, whatever the tub is called. Which kinds of entry have one, and the search itself, are only tested.
 
 For several steps in a row, with nobody else's in between (src/journeys.stet):
 - No tub is ever stuck. The lead can check it in and confirm the card that they're shown, and then anyone can borrow it.
@@ -90,7 +91,7 @@ What the proofs leave out:
 - An event's details, such as a rule's old and new chutes or which lines were fixed, and the history's order.
 - What happens in a race, a lost reply or a crash. Each race is tried in only some of its orders.
 
-src/shifts.tests compares the server with a plain model of the brief (src/model.tests), in which rules, plans, names, contents and leads change, tubs are passed on, time passes, and people act from screens that are behind. Three tests need Chromium, for where a dialog opens, that a dialog's buttons stay in view, and what's left on paper. That each card gets one sheet was only checked by hand, in Chromium's PDFs. Nothing can check that the paper card in a tub is the one that the lead confirmed.
+src/shifts.tests compares the server with a plain model of the brief (src/model.tests), in which rules, plans, names, contents and leads change, tubs are passed on, time passes, and people act from screens that are behind. Three tests need Chromium, for where a dialog opens, that a dialog's buttons stay in view, and what's left on paper. That each card gets one sheet was only checked by hand, in Chromium's PDFs. So was that old invitations and old check-ins stay as they were, by upgrading the last release's data. Nothing can check that the paper card in a tub is the one that the lead confirmed.
 
 ## Reading the code
 Start with src/state.stet, src/rules.stet, src/loans.stet, src/offers.stet and src/plans.stet. Most of the other files in src/ export what the screens in site/src/ call. No table is private, since none holds a secret from someone who has signed in, and email addresses are kept with Stet's accounts.
@@ -103,16 +104,16 @@ The page uses Stet's look, data tables, dialogs, menus, toasts, MultiSelect, ava
 - widgets/tabs, for the shelf's filters. They narrow one list, so they're the look's segmented buttons.
 
 ## Putting it online
-Stet's pages are experimental. Run `stet accept` after any change to the saved types. A release from before offers may refuse data that this one has saved, so back it up before you upgrade.
+Stet's pages are experimental. Run `stet accept` after any change to the saved types. An earlier release may refuse data that this one has saved, so back it up before you upgrade.
 
 Some of what earlier releases saved can't be put right:
 - **Old invitations.** One that was sent before senders were saved has no known sender, so it still works after that lead is demoted or disabled, until its week is up. Withdraw it under **People**, or send it again, which makes it yours.
-- **Old entries.** A check-in that was saved before its holder's account was keeps the name that they had that day. If they've changed it since, the entry's "For" may be nobody's name, or someone else's. The "Borrowed" or "Taken over" before it has the right one.
+- **Old entries.** A check-in that an earlier release saved keeps the name that its holder had that day. If they've changed it since, the entry's "For" may be nobody's name, or someone else's. The "Borrowed" or "Taken over" before it has the right one.
 
 For a hosting service, run `stet release --verify --target x86_64-linux-gnu` and then `stet deploy docker`, which adds a Dockerfile and out/backup. Ship everything in out/, and give it these settings. `stet doc DEPLOY BACKUPS` has the rest.
 - HOST=0.0.0.0 serves other machines, and PORT is 8080 by default. HOSTS lists the names that people call it by, separated by commas, such as notes.example.com or a router's nas.lan or nas.fritz.box. The server refuses any other, apart from an address or a local name such as localhost.
 - STET_BEHIND_PROXY=https says that a proxy in front of it handles TLS. With no proxy, as on a local network, set it to `none`. Passwords and cookies then travel unencrypted.
 - DATA is the folder that it saves in, which has to be on a disk that lasts. After the first start, set DATA_THERE=1, so that it won't start empty if that disk is missing. Back it up with `out/backup --from FOLDER --to NEW_FOLDER`, and never with cp.
-- STET_MEMORY limits its memory, as in 512M. The history is kept there, so raise it if the log says that half is used.
+- STET_MEMORY limits its memory, as in 512M. The history is kept there, so raise it if the log says that half is used. Once it's full, there may be no room to demote or disable a lead who has hundreds of invitations out, until you raise it.
 - ADMIN_EMAIL and ADMIN_PASSWORD add the first quality lead. Use an address that's yours, since its mail can reset the password. If no lead can sign in, a new address adds another.
 - SMTP is the mail relay's HOST:PORT, and SMTP_LOGIN is user:password@HOST if it needs a login. MAIL_FROM is the sender's address, and SITE_URL is where a mail's links lead.
