@@ -52,7 +52,7 @@ For what the server sends to the page. Its tubs and materials go by the server's
 - A tub has one correction for each line of its card that's wrong, with the words that it needs, and no others.
 - Every material is listed with today's chute, and the chute and time of any plan that's still to come.
 - The history lists 1,000 of the saved events, or all of them if there are fewer, and none twice. That they're the latest, and newest first, is only tested.
-- Each entry has the present name of whoever did it, and of whoever's loan they took over or checked in. Old check-ins are the exception (see Putting it online).
+- Each entry has the present name of whoever did it, and of whoever's loan they took over or checked in. Old check-ins are the exception (see Known limits).
 - A tub's entry comes with that tub's number, for searching, whatever the tub is called. Which kinds of entry have one, and the search itself, are only tested.
 
 For several steps in a row, with nobody else's in between (src/journeys.stet):
@@ -70,7 +70,7 @@ What the proofs leave out:
 - An event's details. So a rule change is proved to be recorded, but not which chutes its entry names.
 - How names look. The proofs know people by their accounts, and compare a card's words byte by byte.
 - The wait between a plan's time and its being saved as the rule, in the proofs of several steps that change a rule or make a plan.
-- Stet's own refusals. Any call can fail if the disk does, or once an account has made 100,000 changes in a day. When memory is nearly full, most changes are refused, and listing a very large shelf can be too. A request can't be over 2 MB, which is about 200 ticks of the largest cards or thousands of ordinary ones.
+- Stet's own refusals, which are under Known limits.
 - Data that another release saved.
 
 ### Checked in other ways
@@ -91,7 +91,30 @@ What the proofs leave out:
 - An event's details, such as a rule's old and new chutes or which lines were fixed, and the history's order.
 - What happens in a race, a lost reply or a crash. Each race is tried in only some of its orders.
 
-src/shifts.tests compares the server with a plain model of the brief (src/model.tests), in which rules, plans, names, contents and leads change, tubs are passed on, time passes, and people act from screens that are behind. Three tests need Chromium, for where a dialog opens, that a dialog's buttons stay in view, and what's left on paper. That each card gets one sheet was only checked by hand, in Chromium's PDFs. So was that old invitations and old check-ins stay as they were, by upgrading the last release's data. Nothing can check that the paper card in a tub is the one that the lead confirmed.
+src/shifts.tests compares the server with a plain model of the brief (src/model.tests), in which rules, plans, names, contents and leads change, tubs are passed on, time passes, and people act from screens that are behind. Three tests need Chromium, for where a dialog opens, that a dialog's buttons stay in view, and what's left on paper. That each card gets one sheet was only checked by hand, in Chromium's PDFs. So was that old invitations and old check-ins stay as they were, by upgrading the last release's data.
+
+## Known limits
+Names:
+- A name that can't be seen is accepted, such as U+00AD for a person or a tub, or U+FE0F for a material. So is the name `you`, which makes everyone's shelf say "With you".
+- A name that only resembles someone else's is accepted, as with a Cyrillic В in Bruno. A lead can tell who is who under People.
+- Adding U+200C, U+200D or U+FE0F to a material's name flags its tubs, though the name looks the same.
+
+Screens and paper:
+- Printing from Fix the card includes any refusal that's showing. Under To fix, 8 corrections with reasons add a blank sheet.
+- People's search doesn't go by the words "Quality lead", "Invited" or "Disabled" in the Role column.
+- History shows and searches only the latest 1,000 events. Older ones stay saved, in memory and with no limit.
+- Nothing can check that the paper card in a tub is the one that the lead confirmed.
+
+The server:
+- With memory full, tubs that are out can be returned and plans take effect, but most other changes are refused. Nothing can be borrowed, offered or taken over, and an offer only goes when its loan ends.
+- With memory full, a return of a loan that has already ended can be refused. So can listing a very large shelf, or demoting or disabling a lead who has hundreds of invitations out.
+- Any change, even a return, can fail if the disk does, or once an account has made 100,000 changes in a day.
+- A request can't be over 2 MB, which is enough to confirm about 200 of the largest cards at once, or thousands of ordinary ones.
+
+Data from earlier releases:
+- Two people who shared a name in an early release still do.
+- An invitation that was sent before senders were saved still works after its sender is demoted or disabled, until its week is up. Withdraw it under People, or send it again, which makes it yours.
+- An old check-in keeps the name that its holder had that day, which may now be nobody's or someone else's. The "Borrowed" or "Taken over" before it has the right one.
 
 ## Reading the code
 Start with src/state.stet, src/rules.stet, src/loans.stet, src/offers.stet and src/plans.stet. Most of the other files in src/ export what the screens in site/src/ call. No table is private, since none holds a secret from someone who has signed in, and email addresses are kept with Stet's accounts.
@@ -106,14 +129,10 @@ The page uses Stet's look, data tables, dialogs, menus, toasts, MultiSelect, ava
 ## Putting it online
 Stet's pages are experimental. Run `stet accept` after any change to the saved types. An earlier release may refuse data that this one has saved, so back it up before you upgrade.
 
-Some of what earlier releases saved can't be put right:
-- **Old invitations.** One that was sent before senders were saved has no known sender, so it still works after that lead is demoted or disabled, until its week is up. Withdraw it under **People**, or send it again, which makes it yours.
-- **Old entries.** A check-in that an earlier release saved keeps the name that its holder had that day. If they've changed it since, the entry's "For" may be nobody's name, or someone else's. The "Borrowed" or "Taken over" before it has the right one.
-
 For a hosting service, run `stet release --verify --target x86_64-linux-gnu` and then `stet deploy docker`, which adds a Dockerfile and out/backup. Ship everything in out/, and give it these settings. `stet doc DEPLOY BACKUPS` has the rest.
 - HOST=0.0.0.0 serves other machines, and PORT is 8080 by default. HOSTS lists the names that people call it by, separated by commas, such as notes.example.com or a router's nas.lan or nas.fritz.box. The server refuses any other, apart from an address or a local name such as localhost.
 - STET_BEHIND_PROXY=https says that a proxy in front of it handles TLS. With no proxy, as on a local network, set it to `none`. Passwords and cookies then travel unencrypted.
 - DATA is the folder that it saves in, which has to be on a disk that lasts. After the first start, set DATA_THERE=1, so that it won't start empty if that disk is missing. Back it up with `out/backup --from FOLDER --to NEW_FOLDER`, and never with cp.
-- STET_MEMORY limits its memory, as in 512M. The history is kept there, so raise it if the log says that half is used. Once it's full, there may be no room to demote or disable a lead who has hundreds of invitations out, until you raise it.
+- STET_MEMORY limits its memory, as in 512M. The history is kept there, so raise it if the log says that half is used.
 - ADMIN_EMAIL and ADMIN_PASSWORD add the first quality lead. Use an address that's yours, since its mail can reset the password. If no lead can sign in, a new address adds another.
 - SMTP is the mail relay's HOST:PORT, and SMTP_LOGIN is user:password@HOST if it needs a login. MAIL_FROM is the sender's address, and SITE_URL is where a mail's links lead.
