@@ -1,15 +1,16 @@
 import server/access_test { Customer }
 import server/scenarios { Reply, TestClient, anonymous, checkpoint }
 import server/two_worlds
-import ./account { mailed_code, signed_in }
-import ./loans { return_call }
+import ./loans
 import ./main { play }
 import ./materials
 import ./offers
-import ./people { id_of, invited }
+import ./people
 import ./reset
-import ./samples { Plant, sample_plant }
-import ./tubs { confirm, tub }
+import ./tubs
+import ./helpers/accounts { id_of, invited, mailed_code, signed_in }
+import ./helpers/lending { return_call }
+import ./helpers/plant { Plant, confirm, sample_plant, tub }
 
 // This fails if a trainer can see or change what's another's, or use what's only for the quality
 // lead. It finds each export by itself. What's meant for everyone is listed as `:shared`.

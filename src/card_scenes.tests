@@ -3,10 +3,10 @@ import test_tabs { css }
 import server/scenarios { wait }
 import ./loans
 import ./main { play }
-import ./materials { send_to }
 import ./sample_data { SampleMaterial }
-import ./samples { sample_plant }
-import ./tubs { confirm }
+import ./tubs
+import ./helpers/plant { confirm, sample_plant }
+import ./helpers/rulebook { send_to }
 
 with scenarios, test_tabs
 

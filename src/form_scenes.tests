@@ -2,11 +2,12 @@
 import calls { Edit }
 import test_tabs { css }
 import server/scenarios { wait }
-import ./loans { return_call }
+import ./loans
 import ./main { play }
-import ./materials { rename, send_to }
-import ./samples { Plant, sample_plant }
-import ./tubs { confirm, tub }
+import ./tubs
+import ./helpers/lending { return_call }
+import ./helpers/plant { Plant, confirm, sample_plant, tub }
+import ./helpers/rulebook { rename, send_to }
 
 with scenarios, test_tabs
 

@@ -1,14 +1,17 @@
 import calls { Edit, Seen }
 import test_tabs { BrowserTab, css }
 import server/scenarios { kill, start, wait }
-import ./account { signed_in }
-import ./loans { return_call }
+import ./account
+import ./loans
 import ./main { play }
-import ./materials { listed, rename, send_to }
-import ./people { id_of }
-import ./samples { sample_plant }
-import ./tubs { confirm, tub }
+import ./materials
 import ./offers
+import ./people
+import ./tubs
+import ./helpers/accounts { id_of, signed_in }
+import ./helpers/lending { return_call }
+import ./helpers/plant { confirm, sample_plant, tub }
+import ./helpers/rulebook { listed, rename, send_to }
 
 with scenarios
 

@@ -2,13 +2,16 @@
 import tasks
 import test_tabs { css }
 import server/scenarios { TestClient, anonymous, checkpoint, kill, start }
-import ./account { mailed_code, signed_in }
+import ./account
 import ./main { play }
-import ./people { id_of }
-import ./plans { march, planning, rule_changes, wait_until }
-import ./roles { Role }
-import ./samples { Plant, sample_plant }
+import ./people
 import ./reset
+import ./roles { Role }
+import ./helpers/accounts { id_of, mailed_code, signed_in }
+import ./helpers/clock { march, wait_until }
+import ./helpers/events { rule_changes }
+import ./helpers/plant { Plant, sample_plant }
+import ./helpers/rulebook { planning }
 
 with scenarios, test_tabs
 

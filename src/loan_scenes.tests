@@ -1,12 +1,12 @@
 // Borrowing and returning, through the page.
 import test_tabs { css }
 import server/scenarios { becomes_true, wait }
-import ./loans { return_call, returners }
+import ./loans
 import ./main { play }
-import ./offer_scenes { press_late }
-import ./offers { lent_plant, offering, taking_over }
-import ./samples { sample_plant }
-import ./tubs { tub }
+import ./helpers/browser { press_late }
+import ./helpers/events { returners }
+import ./helpers/lending { lent_plant, offering, return_call, taking_over }
+import ./helpers/plant { sample_plant, tub }
 
 with scenarios, test_tabs
 

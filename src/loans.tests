@@ -1,22 +1,15 @@
-import calls { Edit, ExportCall, Seen }
+import calls { Edit, Seen }
 import tasks
 import server/scenarios { TestClient, anonymous, kill, start }
+import ./account
 import ./main { play }
-import ./people { id_of }
-import ./samples { sample_plant }
-import ./tubs { confirm, tub }
+import ./people
+import ./tubs
+import ./helpers/accounts { id_of }
+import ./helpers/lending { return_call }
+import ./helpers/plant { confirm, sample_plant, tub }
 
 with scenarios
-
-// Makes the call that would end the tub's present loan.
-pub fn return_call(client: TestClient, number: Int) -> ExportCall<Text?> {
-  Server.loans.give_back(number, tub(client, number).loan?.id else "")
-}
-
-// Gives who made each of the history's returns.
-pub fn returners(client: TestClient) -> List<Text> {
-  client.send(Server.history.recent()).filter(it => it.action == "Returned").map(it => it.person)
-}
 
 fn holder(client: TestClient, number: Int) -> Text? { tub(client, number).loan?.holder }
 

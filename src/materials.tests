@@ -1,28 +1,14 @@
 import test_tabs { css }
-import server/scenarios { TestClient, anonymous, wait }
-import ./account { signed_in }
+import server/scenarios { anonymous, wait }
 import ./loans
 import ./main { play }
-import ./people { invited }
 import ./retyping { Retyping }
-import ./samples { sample_plant }
-import ./tubs { confirm, tub }
+import ./tubs
+import ./helpers/accounts { invited, signed_in }
+import ./helpers/plant { confirm, sample_plant, tub }
+import ./helpers/rulebook { rename }
 
 with scenarios
-
-pub fn listed(client: TestClient, id: Str) -> Material {
-  all = client.send(Server.materials.list())
-  all.first_where(material => material.id == id) else panic("not listed")
-}
-
-// Makes the call that would send a material to `chute`, as the client sees it now.
-pub fn rule_change(client: TestClient, id: Str, chute: Chute) -> calls.ExportCall<()> {
-  Server.materials.change_rule(Seen.of(listed(client, id)), chute, "")
-}
-
-pub fn send_to(client: TestClient, id: Str, chute: Chute) {
-  client.send(rule_change(client, id, chute))
-}
 
 test "a new library has every chute and no materials, and a visitor can't see even that"
     with test_tabs {
@@ -100,11 +86,6 @@ test "a stray space after a material's name doesn't hold its tubs back" with tes
     expect plant.amara.open_tab("/cards").texts(css(".correction")).is_empty()
     plant.amara.send(Server.loans.borrow(1))
   })
-}
-
-pub fn rename(lead: TestClient, id: Str, name: Name) {
-  was = listed(lead, id).details
-  _ = lead.send(Server.materials.update(id, Edit.of(was, Details { ..was, name })))
 }
 
 test "a name is the same name however it's typed" (first: Retyping, second: Retyping) {

@@ -1,15 +1,15 @@
 // Passing a tub on, through the page. Amara borrows tub 1, Lunch rush, at 09:00 on 1 March 2027.
 import test_tabs { BrowserTab, css }
 import server/scenarios { becomes_true, wait }
-import ./account { signed_in }
-import ./loans { returners }
 import ./main { play }
-import ./materials { send_to }
-import ./offers { gone, lent_plant, offered_to, offering, taking_over }
-import ./people { id_of }
-import ./plan_scenes { read }
-import ./plans { march, wait_until }
-import ./tubs { tub }
+import ./people
+import ./helpers/accounts { id_of, signed_in }
+import ./helpers/browser { press_late, read }
+import ./helpers/clock { march, wait_until }
+import ./helpers/events { returners }
+import ./helpers/lending { gone, lent_plant, offered_to, offering, taking_over }
+import ./helpers/plant { tub }
+import ./helpers/rulebook { send_to }
 
 with scenarios, test_tabs
 
@@ -52,12 +52,6 @@ test "a tub is offered, taken over at the change of shift, and returned" {
     bruno.click("Return Lunch rush")
     expect tub(chen, 1).is_ready
   })
-}
-
-// The press reaches the server after whatever the test does next, as from a screen that's behind.
-pub fn press_late(tab: BrowserTab, button: Str) {
-  tab.set_network(:late_request(5s))
-  tab.click(button)
 }
 
 test "a colleague whose screen is behind is told that the offer has gone" {

@@ -1,36 +1,20 @@
 // Each scene starts with Amara borrowing tub 1, Lunch rush, at 09:00 on 1 March 2027.
-import calls { Edit, ExportCall }
+import calls { Edit }
 import server/scenarios { TestClient, anonymous, kill, start }
-import ./account { signed_in }
+import ./account
 import ./history
-import ./loans { return_call }
+import ./loans
 import ./main { play }
-import ./materials { send_to }
-import ./people { id_of, invited }
-import ./plans { jump_to, make_the_plan, march, wait_until }
-import ./samples { Plant, sample_plant }
-import ./tubs { tub }
+import ./people
+import ./helpers/accounts { id_of, invited, signed_in }
+import ./helpers/clock { jump_to, march, wait_until }
+import ./helpers/lending {
+  gone, lent_plant, loan_id, offered_to, offering, return_call, taking_over, withdrawing,
+}
+import ./helpers/plant { Plant, tub }
+import ./helpers/rulebook { make_the_plan, send_to }
 
 with scenarios
-
-pub fn lent_plant() -> Plant {
-  plant = sample_plant()
-  plant.amara.send(Server.loans.borrow(1))
-  plant
-}
-
-fn loan_id(plant: Plant) -> Text { tub(plant.lead, 1).loan?.id else "" }
-
-// These make the calls for tub 1's present loan. `name` begins the colleague's email address.
-pub fn offering(plant: Plant, name: Str) -> ExportCall<()> {
-  Server.offers.make(1, loan_id(plant), id_of(plant.lead, name))
-}
-
-pub fn withdrawing(plant: Plant) -> ExportCall<()> { Server.offers.withdraw(1, loan_id(plant)) }
-
-pub fn taking_over(plant: Plant) -> ExportCall<()> { Server.offers.take_over(1, loan_id(plant)) }
-
-pub const gone = "That offer has gone, so you can't take the tub over."
 
 // Gives the oldest first, with each time's hour and minute.
 fn events(plant: Plant) -> List<Text> {
@@ -39,8 +23,6 @@ fn events(plant: Plant) -> List<Text> {
     "{"{entry.at}"[11..16]} {entry.person}: {entry.action}{from}"
   })
 }
-
-pub fn offered_to(plant: Plant) -> Text? { tub(plant.lead, 1).loan?.offer?.colleague }
 
 fn choices(client: TestClient) -> List<Text> {
   client.send(Server.offers.colleagues()).map(colleague => colleague.name)

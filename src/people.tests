@@ -1,25 +1,11 @@
 import calls { Edit }
 import tasks
 import test_tabs { css }
-import server/scenarios { TestClient, anonymous, checkpoint, start }
-import ./account { mailed_code, signed_in }
+import server/scenarios { anonymous, checkpoint, start }
+import ./account
 import ./main { play }
-import ./people
 import ./reset
-import ./roles { Role }
-
-// Returns someone whom the quality lead has invited, and who has signed in.
-pub fn invited(name: Str, role: Role = :trainer) -> TestClient {
-  (lead, since) = (signed_in("lead"), checkpoint())
-  lead.send(Server.people.invite(name, "{name}@example.com", role))
-  anonymous().send(Server.reset.set_password(mailed_code(name, since), "a-password"))
-  signed_in(name)
-}
-
-pub fn id_of(lead: TestClient, name: Str) -> Text {
-  everyone = lead.send(Server.people.list())
-  copy (everyone.first_where(it => it.email == "{name}@example.com") else panic("not listed")).id
-}
+import ./helpers/accounts { id_of, invited, mailed_code, signed_in }
 
 test "the lead invites another, demotes them, and disables them" with scenarios, test_tabs {
   play(() => {

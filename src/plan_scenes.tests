@@ -1,23 +1,19 @@
 // What the page shows of a plan. The samples have a black tray on line 2 of tub 1, line 3 of tub 2
 // and line 1 of tub 8.
-import calls { Edit }
 import test_tabs { BrowserTab, css, open_blank_tab }
 import server/scenarios { DiskFault, TestClient, move_clock, set_disk_fault, wait }
-import ./account { sign_in_by_form }
 import ./loans
 import ./main { play }
-import ./materials { listed, rename, send_to }
-import ./plans { cancellation, held_back, make_the_plan, march, planning, rule_changes, wait_until }
-import ./samples { Plant, sample_plant }
 import ./state { Note }
-import ./tubs { tub }
+import ./helpers/browser { read, sign_in_by_form }
+import ./helpers/clock { march, wait_until }
+import ./helpers/events { rule_changes }
+import ./helpers/plant { Plant, held_back, sample_plant, tub }
+import ./helpers/rulebook {
+  cancellation, listed, make_the_plan, planning, rename_and_repack, send_to,
+}
 
 with scenarios, test_tabs
-
-// A browser may put a narrow space before "AM".
-pub fn read(tab: BrowserTab, selector: Str) -> List<Text> {
-  tab.texts(css(selector)).map(text => text.replace("\u{202f}", " "))
-}
 
 fn fill_in_plan(tab: BrowserTab, chute: Str, at: Str) {
   tab.click("Change the chute for Black tray")
@@ -243,14 +239,6 @@ test "notices go soonest first, and then by line" {
       "From Mar 9, 2027, 6:00 AM, line 1: Coated cup will go to Paper.",
     ]
   })
-}
-
-// Renames Black tray to Dark tray, and makes it the first of two pieces in tub 5.
-pub fn rename_and_repack(lead: TestClient) {
-  rename(lead, "black_tray", "Dark tray")
-  was = tub(lead, 5).details
-  repacked = tubs.Details { ..was, contents: ["black_tray", "jam_jar"] }
-  _ = lead.send(Server.tubs.update(5, Edit.of(was, repacked)))
 }
 
 test "a notice follows renaming and repacking" {

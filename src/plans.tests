@@ -1,55 +1,23 @@
 // The scenes start at 09:00 on 1 March 2027. "The plan" sends Black tray from Rigid plastics to
 // Residue at 06:00 on 8 March.
-import calls { ExportCall }
+import calls
 import tasks
-import time
-import server/scenarios { TestClient, checkpoint, kill, move_clock, set_disk_fault, start, wait }
-import ./account { signed_in }
+import server/scenarios { TestClient, kill, set_disk_fault, start, wait }
+import ./history
 import ./loans
 import ./main { play }
-import ./materials { listed, rule_change, send_to }
-import ./people { id_of, invited }
-import ./samples { Plant, sample_plant }
-import ./tubs { confirm, tub }
+import ./people
+import ./tubs
+import ./helpers/accounts { id_of, invited, signed_in }
+import ./helpers/clock { jump_to, march, wait_until }
+import ./helpers/events { rule_changes }
+import ./helpers/plant { Plant, confirm, held_back, sample_plant, tub }
+import ./helpers/rulebook { cancellation, listed, make_the_plan, planning, rule_change, send_to }
 
 with scenarios
 
-pub fn march(day: Int, clock: Str = "06:00") -> Moment {
-  time.parse("2027-03-{day.zero_pad(2)}T{clock}:00Z") else panic("that's no time")
-}
-
-fn time_until(at: Moment) -> Duration { at - Moment.from_ms(checkpoint().at) }
-
-pub fn wait_until(at: Moment) { wait(time_until(at)) }
-
-// The next request arrives at `at`, before the server has noticed that a plan is due.
-pub fn jump_to(at: Moment) { move_clock(time_until(at)) }
-
-// Makes the call that would set a material's plan, as the client sees it now.
-pub fn planning(
-  client: TestClient,
-  id: Str,
-  chute: Chute,
-  at: Moment,
-  reason: Note = "",
-) -> ExportCall<()> {
-  Server.plans.set(Seen.of(listed(client, id)), chute, at, reason)
-}
-
-pub fn make_the_plan(client: TestClient) {
-  client.send(planning(client, "black_tray", :residue, march(8), "New buyer"))
-}
-
-pub fn cancellation(client: TestClient) -> ExportCall<()> {
-  Server.plans.cancel(Seen.of(listed(client, "black_tray")))
-}
-
 fn tray_plan(client: TestClient) -> (Chute, Moment)? {
   listed(client, "black_tray").plan.map(plan => (plan.chute, plan.at))
-}
-
-pub fn held_back(client: TestClient) -> List<Int> {
-  client.send(Server.tubs.list()).filter(tub => not tub.is_ready).map(tub => tub.number)
 }
 
 // Gives the oldest first.
@@ -112,12 +80,6 @@ test "changing the rule now keeps the plan, unless it's to the plan's own chute"
     expect tray_plan(lead) is none
     expect actions(lead) == ["Plan made", "Rule changed", "Rule changed", "Plan ended early"]
   })
-}
-
-pub fn rule_changes(client: TestClient) -> List<(Text, Moment, Text)> {
-  client.send(Server.history.recent())
-    .filter(entry => entry.action == "Rule changed")
-    .map(entry => (entry.person, entry.at, entry.detail))
 }
 
 test "a plan takes effect once after an outage, though its planner is demoted or disabled" {

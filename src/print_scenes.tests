@@ -4,10 +4,11 @@ import server/scenarios { wait }
 import ./history
 import ./loans
 import ./main { play }
-import ./materials { send_to }
-import ./plan_scenes { read, rename_and_repack }
-import ./plans { held_back, make_the_plan, march, planning, wait_until }
-import ./samples { sample_plant }
+import ./materials
+import ./helpers/browser { read }
+import ./helpers/clock { march, wait_until }
+import ./helpers/plant { held_back, sample_plant }
+import ./helpers/rulebook { make_the_plan, planning, rename_and_repack, send_to }
 
 with scenarios, test_tabs
 

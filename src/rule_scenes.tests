@@ -6,9 +6,9 @@ import test_tabs { css }
 import server/scenarios { TestClient, kill, start, wait }
 import ./loans
 import ./main { play }
-import ./materials { rule_change, send_to }
-import ./samples { sample_plant }
-import ./tubs { confirm, tub }
+import ./tubs
+import ./helpers/plant { confirm, sample_plant, tub }
+import ./helpers/rulebook { rule_change, send_to }
 
 with scenarios
 

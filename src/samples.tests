@@ -1,19 +1,11 @@
-import server/scenarios { TestClient }
-import ./account { signed_in }
+import server/scenarios
 import ./main { play }
-import ./people { invited }
+import ./people
 import ./tubs
+import ./helpers/accounts { invited, signed_in }
+import ./helpers/plant { sample_plant }
 
 with scenarios
-
-pub data Plant { lead: TestClient, amara: TestClient, bruno: TestClient }
-
-// Loads the samples, and signs in the lead and two of the trainers.
-pub fn sample_plant() -> Plant {
-  lead = signed_in("lead")
-  lead.send(Server.samples.load("a-password"))
-  Plant { lead, amara: signed_in("amara"), bruno: signed_in("bruno") }
-}
 
 test "the sample trainers can sign in, and every sample card is current" {
   play(() => {

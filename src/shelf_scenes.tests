@@ -1,13 +1,12 @@
 // Browsing the shelf, through the page.
 import test_tabs { BrowserTab, css }
 import server/scenarios
-import ./account { signed_in }
 import ./loans
 import ./main { play }
-import ./people { invited }
-import ./samples { sample_plant }
-import ./tubs { tub }
 import ./materials
+import ./tubs
+import ./helpers/accounts { invited, signed_in }
+import ./helpers/plant { sample_plant, tub }
 
 with scenarios, test_tabs
 

@@ -4,7 +4,7 @@ import tasks
 import test_tabs { css }
 import server/scenarios { TestClient, kill, start, wait }
 import ../share/chutes { Chute }
-import ./account { signed_in }
+import ./account
 import ./cards { Correction, Line }
 import ./history
 import ./loans
@@ -12,9 +12,11 @@ import ./main { play }
 import ./materials { Material }
 import ./model { Deed, Kit, Model, Packing, Person, Piece, Place, Printed }
 import ./offers
-import ./people { id_of, invited }
-import ./plans { jump_to, march }
+import ./people
+import ./plans
 import ./tubs { Tub }
+import ./helpers/accounts { id_of, invited, signed_in }
+import ./helpers/clock { jump_to, march }
 
 with scenarios, test_tabs
 

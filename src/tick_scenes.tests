@@ -7,11 +7,11 @@ import server/scenarios { TestClient, wait }
 import ./history
 import ./loans
 import ./main { play }
-import ./materials { send_to }
-import ./people { invited }
-import ./plans { held_back, jump_to, make_the_plan, march }
-import ./samples { Plant, sample_plant }
-import ./tubs { confirm, tub }
+import ./tubs
+import ./helpers/accounts { invited }
+import ./helpers/clock { jump_to, march }
+import ./helpers/plant { Plant, confirm, held_back, sample_plant, tub }
+import ./helpers/rulebook { make_the_plan, send_to }
 
 with scenarios, test_tabs
 

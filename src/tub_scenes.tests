@@ -1,11 +1,11 @@
 // A tub's own screen, and how the lead packs, edits and retires one.
 import test_tabs { BrowserTab, css }
 import server/scenarios { wait }
-import ./loans { return_call }
+import ./loans
 import ./main { play }
 import ./materials
-import ./samples { sample_plant }
-import ./tubs { tub }
+import ./helpers/lending { return_call }
+import ./helpers/plant { sample_plant, tub }
 
 with scenarios, test_tabs
 

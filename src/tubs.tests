@@ -1,16 +1,11 @@
 import server/scenarios { TestClient }
 import ../share/chutes { Chute }
-import ./account { signed_in }
 import ./main { play }
-import ./people { invited }
+import ./materials
+import ./helpers/accounts { invited, signed_in }
+import ./helpers/plant { confirm, tub }
 
 with scenarios
-
-pub fn tub(client: TestClient, number: Int) -> Tub { client.send(Server.tubs.one(number)) }
-
-pub fn confirm(client: TestClient, number: Int) {
-  client.send(Server.tubs.confirm_card(number, Seen.of(tub(client, number).card)))
-}
 
 fn add_material(lead: TestClient, name: Str, chute: Chute) -> Text {
   lead.send(Server.materials.add(materials.Details { name, tip: "" }, chute))
