@@ -1,14 +1,13 @@
 import server/access_test { Customer }
-import server/scenarios { Reply, TestClient, anonymous, checkpoint }
+import server/scenarios { Reply, TestClient, anonymous }
 import server/two_worlds
 import ./loans
 import ./main { play }
 import ./materials
 import ./offers
 import ./people
-import ./reset
 import ./tubs
-import ./helpers/accounts { id_of, invited, mailed_code, signed_in }
+import ./helpers/accounts { accepts, id_of, invite, invited, signed_in }
 import ./helpers/lending { return_call }
 import ./helpers/plant { Plant, confirm, sample_plant, tub }
 
@@ -72,9 +71,7 @@ fn try_passing_on(outsider: TestClient, number: Int, loan_id: Str, colleague_id:
 }
 
 fn join_and_work(lead: TestClient, mailbox: Str) -> Reply {
-  since = checkpoint()
-  lead.send(Server.people.invite("Ann", "{mailbox}@example.com", :lead))
-  anonymous().send(Server.reset.set_password(mailed_code(mailbox, since), "a-password"))
+  expect accepts(invite(lead, "Ann", :lead, mailbox: mailbox))
   ann = signed_in(mailbox)
   confirm(ann, 1)
   lead.send(Server.offers.take_over(2, borrow_and_offer(ann, 2, id_of(lead, "lead"))))

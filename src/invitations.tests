@@ -1,36 +1,18 @@
 // What becomes of a lead's invitations when they stop being one.
 import tasks
 import test_tabs { css }
-import server/scenarios { TestClient, anonymous, checkpoint, kill, start }
+import server/scenarios { TestClient, kill, start }
 import ./account
 import ./main { play }
 import ./people
-import ./reset
 import ./roles { Role }
-import ./helpers/accounts { id_of, mailed_code, signed_in }
+import ./helpers/accounts { accepts, id_of, invite, signed_in }
 import ./helpers/clock { march, wait_until }
 import ./helpers/events { rule_changes }
 import ./helpers/plant { Plant, sample_plant }
 import ./helpers/rulebook { planning }
 
 with scenarios, test_tabs
-
-// Returns the code in their link. Their address begins with their first name.
-fn invite(lead: TestClient, name: Str, role: Role = :trainer) -> Text {
-  (mailbox, since) = (name.cut(' ').0.lower_ascii(), checkpoint())
-  lead.send(Server.people.invite(name, "{mailbox}@example.com", role))
-  mailed_code(mailbox, since)
-}
-
-// Follows the link, and returns whether it worked.
-fn accepts(code: Str) -> Bool {
-  anonymous().send(Server.reset.set_password(code, "a-password")) catch e {
-    expect e.code == "bad-link"
-    return false
-  }
-
-  true
-}
 
 fn invitees(lead: TestClient) -> List<Text> {
   lead.send(Server.people.list()).filter(it => it.is_invited).map(it => it.name).sorted()

@@ -1,11 +1,10 @@
 import calls { Edit }
 import tasks
 import test_tabs { css }
-import server/scenarios { anonymous, checkpoint, start }
+import server/scenarios { checkpoint, start }
 import ./account
 import ./main { play }
-import ./reset
-import ./helpers/accounts { id_of, invited, mailed_code, signed_in }
+import ./helpers/accounts { accepts, id_of, invited, mailed_code, signed_in }
 
 test "the lead invites another, demotes them, and disables them" with scenarios, test_tabs {
   play(() => {
@@ -17,7 +16,7 @@ test "the lead invites another, demotes them, and disables them" with scenarios,
     office.type("Their email", "ann@example.com")
     office.type("Their role", "Quality lead")
     office.click("Invite")
-    anonymous().send(Server.reset.set_password(mailed_code("ann", since), "a-password"))
+    expect accepts(mailed_code("ann", since))
 
     ann = signed_in("ann")
     expect ann.send(Server.people.list()).size == 2

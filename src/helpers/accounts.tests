@@ -21,11 +21,26 @@ pub fn mailed_code(name: Str, since: Checkpoint) -> Text {
   Text(line.cut('#').1 else line)
 }
 
+// Returns the code in their link. Their address begins with `mailbox`, or else their first name.
+pub fn invite(lead: TestClient, name: Str, role: Role = :trainer, mailbox: Text? = none) -> Text {
+  (to, since) = (mailbox else name.cut(' ').0.lower_ascii(), checkpoint())
+  lead.send(Server.people.invite(name, "{to}@example.com", role))
+  mailed_code(to, since)
+}
+
+// Follows the link, and returns whether it worked.
+pub fn accepts(code: Str) -> Bool {
+  anonymous().send(Server.reset.set_password(code, "a-password")) catch e {
+    expect e.code == "bad-link"
+    return false
+  }
+
+  true
+}
+
 // Returns someone whom the quality lead has invited, and who has signed in.
 pub fn invited(name: Str, role: Role = :trainer) -> TestClient {
-  (lead, since) = (signed_in("lead"), checkpoint())
-  lead.send(Server.people.invite(name, "{name}@example.com", role))
-  anonymous().send(Server.reset.set_password(mailed_code(name, since), "a-password"))
+  expect accepts(invite(signed_in("lead"), name, role))
   signed_in(name)
 }
 
