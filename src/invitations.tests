@@ -8,7 +8,7 @@ import ./people
 import ./roles { Role }
 import ./helpers/accounts { accepts, id_of, invite, signed_in }
 import ./helpers/clock { march, wait_until }
-import ./helpers/events { rule_changes }
+import ./helpers/events { events }
 import ./helpers/plant { Plant, sample_plant }
 import ./helpers/rulebook { planning }
 
@@ -65,7 +65,8 @@ test "a lead who is made a trainer loses the invitations that they last sent, bu
 
     office.close()
     wait_until(march(1, "10:01"))
-    expect rule_changes(lead) == [("Bruno Silva", march(1, "10:00"), "Rigid plastics → Residue.")]
+    expect events(lead, only: :rule_changed).map(it => (it.person, it.at, it.detail))
+      == [("Bruno Silva", march(1, "10:00"), "Rigid plastics → Residue.")]
   })
 }
 

@@ -4,7 +4,7 @@ import server/scenarios { becomes_true, wait }
 import ./loans
 import ./main { play }
 import ./helpers/browser { press_late }
-import ./helpers/events { returners }
+import ./helpers/events { events }
 import ./helpers/lending { lent_plant, offering, return_call, taking_over }
 import ./helpers/plant { sample_plant, tub }
 
@@ -93,7 +93,7 @@ test "a slow check-in says who has borrowed the tub since it was returned, if an
     expect office.is_visible("Lunch rush is returned.") == not is_borrowed
     wait(5s)
     expect (tub(plant.bruno, 1).loan?.is_mine == true) == is_borrowed
-    expect returners(plant.lead) == ["Amara Okafor"]
+    expect events(plant.lead, only: :returned).map(it => it.person) == ["Amara Okafor"]
   })
 }
 
@@ -132,7 +132,7 @@ test "whatever overtakes a return, a tub is only said to be returned if nobody h
       holder = to
     }
 
-    (loan, returns) = (tub(plant.lead, 1).loan, returners(plant.lead))
+    (loan, returns) = (tub(plant.lead, 1).loan, events(plant.lead, only: :returned))
     expect becomes_true(10s, () => tab.count(css(".toast")) == 1)
     expect tab.is_visible(match holder {
       some(person) => "That loan has ended. Lunch rush is now with {person.full_name}."
@@ -140,6 +140,6 @@ test "whatever overtakes a return, a tub is only said to be returned if nobody h
     })
 
     wait(5s)
-    expect tub(plant.lead, 1).loan == loan and returners(plant.lead) == returns
+    expect tub(plant.lead, 1).loan == loan and events(plant.lead, only: :returned) == returns
   })
 }

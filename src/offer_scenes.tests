@@ -6,7 +6,7 @@ import ./people
 import ./helpers/accounts { id_of, signed_in }
 import ./helpers/browser { press_late, read }
 import ./helpers/clock { march, wait_until }
-import ./helpers/events { returners }
+import ./helpers/events { events }
 import ./helpers/lending { gone, lent_plant, offered_to, offering, taking_over }
 import ./helpers/plant { tub }
 import ./helpers/rulebook { send_to }
@@ -120,7 +120,8 @@ test "a lead whose question was open during a take-over is told who has the tub"
     wait(2s)
     office.click("Check it in")
     expect office.is_visible("That loan has ended. Lunch rush is now with Bruno Silva.")
-    expect tub(plant.bruno, 1).loan?.is_mine == true and returners(plant.lead).is_empty()
+    expect tub(plant.bruno, 1).loan?.is_mine == true
+      and events(plant.lead, only: :returned).is_empty()
   })
 }
 
@@ -134,7 +135,8 @@ test "a holder whose slow return is overtaken by an offer from her other device 
     expect becomes_true(10s, () => tab.count(css(".toast")) == 1)
     expect tab.is_visible("That loan has ended. Lunch rush is now with Bruno Silva.")
     wait(5s)
-    expect tub(plant.bruno, 1).loan?.is_mine == true and returners(plant.lead).is_empty()
+    expect tub(plant.bruno, 1).loan?.is_mine == true
+      and events(plant.lead, only: :returned).is_empty()
   })
 }
 

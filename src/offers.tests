@@ -2,12 +2,13 @@
 import calls { Edit }
 import server/scenarios { TestClient, anonymous, kill, start }
 import ./account
-import ./history
+import ./history { Entry }
 import ./loans
 import ./main { play }
 import ./people
 import ./helpers/accounts { id_of, invited, signed_in }
 import ./helpers/clock { jump_to, march, wait_until }
+import ./helpers/events { events }
 import ./helpers/lending {
   gone, lent_plant, loan_id, offered_to, offering, return_call, taking_over, withdrawing,
 }
@@ -16,12 +17,10 @@ import ./helpers/rulebook { make_the_plan, send_to }
 
 with scenarios
 
-// Gives the oldest first, with each time's hour and minute.
-fn events(plant: Plant) -> List<Text> {
-  plant.lead.send(Server.history.recent()).reversed().map(entry => {
-    from = entry.old_holder.map(name => " from {name}") else ""
-    "{"{entry.at}"[11..16]} {entry.person}: {entry.action}{from}"
-  })
+// This begins with the entry's hour and minute.
+fn summary(entry: Entry) -> Text {
+  from = entry.old_holder.map(name => " from {name}") else ""
+  "{"{entry.at}"[11..16]} {entry.person}: {entry.action}{from}"
 }
 
 fn choices(client: TestClient) -> List<Text> {
@@ -69,7 +68,8 @@ test "the holder makes, replaces and withdraws an offer, which changes nothing e
     expect plant.bruno.send(taking_over(plant)) fails e and e.message == gone
     for _ in 0..2 { plant.amara.send(withdrawing(plant)) }
     expect chen.send(taking_over(plant)) fails e and e.message == gone
-    expect tub(plant.amara, 1) == before and events(plant) == ["09:00 Amara Okafor: Borrowed"]
+    expect tub(plant.amara, 1) == before
+      and events(plant.lead).map(summary) == ["09:00 Amara Okafor: Borrowed"]
   })
 }
 
@@ -91,7 +91,8 @@ test "only its holder offers a tub, not to themselves, and only their colleague 
       expect other.send(taking_over(plant)) fails e and e.message == gone
     }
 
-    expect tub(plant.amara, 1) == before and events(plant) == ["09:00 Amara Okafor: Borrowed"]
+    expect tub(plant.amara, 1) == before
+      and events(plant.lead).map(summary) == ["09:00 Amara Okafor: Borrowed"]
   })
 }
 
@@ -132,7 +133,7 @@ test "an offer outlasts a restart, and a tub can be passed back" {
     plant.amara.send(call)
     loan = tub(plant.amara, 1).loan else panic("it's out")
     expect loan.is_mine and march(1, "22:00") <= loan.since < march(1, "22:01")
-    expect events(plant) == [
+    expect events(plant.lead).map(summary) == [
       "09:00 Amara Okafor: Borrowed",
       "09:00 Bruno Silva: Taken over from Amara Okafor",
       "22:00 Amara Okafor: Taken over from Bruno Silva",
@@ -195,7 +196,7 @@ test "an offer stays when either person is disabled, and the history has their p
     _ = plant.lead.send(Server.people.set_disabled(chen_id, false))
     signed_in("chen").send(taking_over(plant))
     _ = plant.bruno.send(Server.account.rename(Edit.of("Bruno Silva", "Bruno Costa")))
-    expect events(plant)[1..] == [
+    expect events(plant.lead)[1..].map(summary) == [
       "09:00 Bruno Costa: Taken over from Amara Okafor",
       "09:00 Chen Wei: Taken over from Bruno Costa",
     ]
@@ -213,7 +214,6 @@ test "a tub is taken over once and for good, even if the server crashes or its d
     kill()
     start([])
     expect tub(plant.bruno, 1).loan?.is_mine == true
-    expect plant.lead.send(Server.history.recent()).map(it => it.action)
-      == ["Taken over", "Borrowed"]
+    expect events(plant.lead).map(it => it.action) == ["Borrowed", "Taken over"]
   })
 }

@@ -7,7 +7,7 @@ import ./main { play }
 import ./state { Note }
 import ./helpers/browser { read, sign_in_by_form }
 import ./helpers/clock { march, wait_until }
-import ./helpers/events { rule_changes }
+import ./helpers/events { events }
 import ./helpers/plant { Plant, held_back, sample_plant, tub }
 import ./helpers/rulebook {
   cancellation, listed, make_the_plan, planning, rename_and_repack, send_to,
@@ -203,12 +203,12 @@ test "everyone is shown a plan's rule from its time on, though the disk can't sa
     expect read(floor, ".chute-residue h3") == ["Black tray", "Foil pouch", "Toothpaste tube"]
     expect read(floor, ".plan, .last-change")
       == ["Moved from Rigid plastics on Mar 1, 2027, 10:00 AM. New buyer"]
-    expect rule_changes(bruno).is_empty()
+    expect events(bruno, only: :rule_changed).is_empty()
 
     wait_until(march(1, "11:00"))
     set_disk_fault(:ok)
     wait(1m)
-    expect rule_changes(bruno)
+    expect events(bruno, only: :rule_changed).map(it => (it.person, it.at, it.detail))
       == [("Quality lead", march(1, "10:00"), "Rigid plastics → Residue. New buyer")]
   })
 }

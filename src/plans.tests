@@ -3,14 +3,13 @@
 import calls
 import tasks
 import server/scenarios { TestClient, kill, set_disk_fault, start, wait }
-import ./history
 import ./loans
 import ./main { play }
 import ./people
 import ./tubs
 import ./helpers/accounts { id_of, invited, signed_in }
 import ./helpers/clock { jump_to, march, wait_until }
-import ./helpers/events { rule_changes }
+import ./helpers/events { events }
 import ./helpers/plant { Plant, confirm, held_back, sample_plant, tub }
 import ./helpers/rulebook { cancellation, listed, make_the_plan, planning, rule_change, send_to }
 
@@ -18,11 +17,6 @@ with scenarios
 
 fn tray_plan(client: TestClient) -> (Chute, Moment)? {
   listed(client, "black_tray").plan.map(plan => (plan.chute, plan.at))
-}
-
-// Gives the oldest first.
-fn actions(client: TestClient) -> List<Text> {
-  client.send(Server.history.recent()).reversed().map(entry => entry.action)
 }
 
 test "a plan isn't made by a trainer, for today's chute, or for a time that has passed" {
@@ -35,7 +29,7 @@ test "a plan isn't made by a trainer, for today's chute, or for a time that has 
     expect lead.send(planning(lead, "black_tray", :residue, march(1, "08:59"))) fails e
       and e.message == "Choose a time in the future."
     expect lead.send(cancellation(lead)) fails e and e.message == "Black tray has no plan."
-    expect tray_plan(lead) is none and actions(lead).is_empty()
+    expect tray_plan(lead) is none and events(lead).is_empty()
   })
 }
 
@@ -47,7 +41,8 @@ test "a plan flags nothing, and any lead can cancel it, but not a trainer" {
       and e.message == "Only the quality lead can cancel a plan."
     expect tray_plan(plant.amara) == (:residue, march(8)) and held_back(plant.amara).is_empty()
     cover.send(cancellation(cover))
-    expect tray_plan(cover) is none and actions(cover) == ["Plan made", "Plan cancelled"]
+    expect tray_plan(cover) is none
+      and events(cover).map(it => it.action) == ["Plan made", "Plan cancelled"]
   })
 }
 
@@ -66,7 +61,8 @@ test "a screen that shows an earlier plan can't cancel, replace or end the new o
     (chute, at) = each((Chute.film, march(10)), (Chute.residue, march(8)))
     lead.send(planning(lead, "black_tray", chute, at, "New buyer"))
     expect lead.send(calls[late]) fails e and e.code == "changed_elsewhere"
-    expect tray_plan(lead) == (chute, at) and actions(lead) == ["Plan made", "Plan replaced"]
+    expect tray_plan(lead) == (chute, at)
+      and events(lead).map(it => it.action) == ["Plan made", "Plan replaced"]
   })
 }
 
@@ -78,7 +74,8 @@ test "changing the rule now keeps the plan, unless it's to the plan's own chute"
     expect tray_plan(lead) == (:residue, march(8))
     send_to(lead, "black_tray", :residue)
     expect tray_plan(lead) is none
-    expect actions(lead) == ["Plan made", "Rule changed", "Rule changed", "Plan ended early"]
+    expect events(lead).map(it => it.action)
+      == ["Plan made", "Rule changed", "Rule changed", "Plan ended early"]
   })
 }
 
@@ -98,7 +95,8 @@ test "a plan takes effect once after an outage, though its planner is demoted or
     expect held_back(amara) == [1, 2, 8] and tray_plan(amara) is none
     start([])
     wait(1m)
-    expect rule_changes(amara) == [("Chen Wei", march(8), "Rigid plastics → Residue. New buyer")]
+    expect events(amara, only: :rule_changed).map(it => (it.person, it.at, it.detail))
+      == [("Chen Wei", march(8), "Rigid plastics → Residue. New buyer")]
   })
 }
 
@@ -111,8 +109,8 @@ test "plans that came due in an outage are recorded in order, before the first r
     wait_until(march(9))
     start([])
     amara.send(Server.loans.borrow(5))
-    expect amara.send(Server.history.recent())[..3].map(entry => entry.subject)
-      == ["Bottle bank (tub 5)", "Black tray", "Foil pouch"]
+    expect events(amara)[2..].map(it => it.subject)
+      == ["Foil pouch", "Black tray", "Bottle bank (tub 5)"]
   })
 }
 
@@ -123,7 +121,7 @@ test "a plan can be cancelled a minute before its time" {
     wait_until(march(8, "05:59"))
     lead.send(cancellation(lead))
     wait_until(march(8, "06:01"))
-    expect held_back(lead).is_empty() and rule_changes(lead).is_empty()
+    expect held_back(lead).is_empty() and events(lead, only: :rule_changed).is_empty()
   })
 }
 
@@ -143,13 +141,13 @@ test "at its very time, a plan can't be undone, and the old rule lends and confi
 
     is_saved_first = each(false, true)
     if is_saved_first { wait_until(march(8, "06:01")) } else { jump_to(march(8)) }
-    expect rule_changes(lead).size == if is_saved_first { 2 } else { 1 }
+    expect events(lead, only: :rule_changed).size == if is_saved_first { 2 } else { 1 }
 
     // Any mutation has the server look for plans that are due, so each gets a run of its own.
     expect lead.send(late[each(0..6)]) fails e and e.kind is :invalid
     wait(10s)
     expect listed(lead, "black_tray").chute == :residue and held_back(lead) == [1, 2, 8]
-    expect actions(lead) == ["Plan made", "Rule changed", "Rule changed"]
+    expect events(lead).map(it => it.action) == ["Plan made", "Rule changed", "Rule changed"]
   })
 }
 
@@ -164,7 +162,7 @@ test "a server that starts on a full disk shows a plan's rule, and saves it once
     expect held_back(amara) == [1, 2, 8] and listed(amara, "black_tray").chute == :residue
     set_disk_fault(:ok)
     wait(1m)
-    expect rule_changes(amara).map(change => change.1) == [march(8)]
+    expect events(amara, only: :rule_changed).map(it => it.at) == [march(8)]
   })
 }
 
@@ -177,7 +175,7 @@ test "a plan's rule can't be changed until it has been saved, and the lead is to
       and e.message == "The new rule for Black tray hasn't been saved yet. Try again later."
     wait(10s)
     send_to(lead, "black_tray", :film)
-    expect actions(lead) == ["Plan made", "Rule changed", "Rule changed"]
+    expect events(lead).map(it => it.action) == ["Plan made", "Rule changed", "Rule changed"]
   })
 }
 
@@ -200,7 +198,8 @@ test "a plan that was replaced never takes effect, and its replacement does" {
     expect held_back(lead).is_empty()
     wait_until(march(10) + 1s)
     expect listed(lead, "black_tray").chute == :film
-    expect rule_changes(lead) == [("dee", march(10), "Rigid plastics → Film.")]
+    expect events(lead, only: :rule_changed).map(it => (it.person, it.at, it.detail))
+      == [("dee", march(10), "Rigid plastics → Film.")]
   })
 }
 
@@ -218,7 +217,7 @@ test "a card that's confirmed meanwhile lasts until the plan's time, or on if th
     expect tub(lead, 2).is_ready == is_ended
     wait_until(march(9))
     expect tub(lead, 2).is_ready == is_ended
-    expect rule_changes(lead).size == if is_ended { 1 } else { 2 }
+    expect events(lead, only: :rule_changed).size == if is_ended { 1 } else { 2 }
   })
 }
 
@@ -248,6 +247,7 @@ test "a plan takes effect exactly once, even if the server crashes or its disk f
     })
 
     wait(2m)
-    expect held_back(amara) == [1, 2, 8] and actions(amara) == ["Plan made", "Rule changed"]
+    expect held_back(amara) == [1, 2, 8]
+      and events(amara).map(it => it.action) == ["Plan made", "Rule changed"]
   })
 }

@@ -1,12 +1,12 @@
 // Printing many cards at once, from To fix.
 import test_tabs { BrowserTab, css }
 import server/scenarios { wait }
-import ./history
 import ./loans
 import ./main { play }
 import ./materials
 import ./helpers/browser { read }
 import ./helpers/clock { march, wait_until }
+import ./helpers/events { events }
 import ./helpers/plant { held_back, sample_plant }
 import ./helpers/rulebook { make_the_plan, planning, rename_and_repack, send_to }
 
@@ -40,7 +40,7 @@ test "the lead prints every flagged tub's corrected card by number, even one tha
     ]
     tab.click("Print 4 sheets")
     expect held_back(plant.lead) == [1, 3, 7, 8]
-    expect plant.lead.send(Server.history.recent()).size == 3
+    expect events(plant.lead).size == 3
   })
 }
 

@@ -6,7 +6,6 @@ import server/scenarios { TestClient, kill, start, wait }
 import ../share/chutes { Chute }
 import ./account
 import ./cards { Correction, Line }
-import ./history
 import ./loans
 import ./main { play }
 import ./materials { Material }
@@ -17,6 +16,7 @@ import ./plans
 import ./tubs { Tub }
 import ./helpers/accounts { id_of, invited, signed_in }
 import ./helpers/clock { jump_to, march }
+import ./helpers/events { events }
 
 with scenarios, test_tabs
 
@@ -206,9 +206,9 @@ fn lines(card: [Printed]) -> List<Line> {
   card.map(line => Line { material: line.word.name, chute: line.chute })
 }
 
-fn Shift.events(self) -> List<Text> {
-  entries = @clients[0].send(Server.history.recent()).reversed()
-  entries.map(it => {
+// Words the server's history as the model does.
+fn Shift.recorded(self) -> List<Text> {
+  events(@clients[0]).map(it => {
     from = it.old_holder.map(name => " from {name}") else ""
     "{it.person}: {it.action} {it.subject}{from}"
   })
@@ -279,7 +279,7 @@ fn instructions(card: [Printed], right: [Printed]) -> List<Text> {
 fn Shift.finish(self) {
   kill()
   start([])
-  expect @events() == @model.events
+  expect @recorded() == @model.events
   for person in Person.all {
     @compare_shelf(person)
     @compare_page(person)
@@ -468,13 +468,13 @@ fn Shift.race(self, steps: [Step]) {
   screen = copy @screens[@screens.size - 1]
   simulate(only: [], () => {
     answers = tasks.map_index(2, i => @is_accepted(steps[i], screen))
-    events = @events()
+    recorded = @recorded()
     var outcomes = List<Model>()
     for order in [[0, 1], [1, 0]] {
       var after = copy @model
       has_same_answers =
         order.all(i => after.apply(steps[i].person, steps[i].deed, screen.model) == answers[i])
-      if has_same_answers and after.events == events { outcomes.push(after) }
+      if has_same_answers and after.events == recorded { outcomes.push(after) }
     }
 
     expect not outcomes.is_empty()

@@ -4,12 +4,12 @@ import calls { Seen }
 import tasks
 import test_tabs { BrowserTab, css }
 import server/scenarios { TestClient, wait }
-import ./history
 import ./loans
 import ./main { play }
 import ./tubs
 import ./helpers/accounts { invited }
 import ./helpers/clock { jump_to, march }
+import ./helpers/events { events }
 import ./helpers/plant { Plant, confirm, held_back, sample_plant, tub }
 import ./helpers/rulebook { make_the_plan, send_to }
 
@@ -33,12 +33,6 @@ fn ticks_for(client: TestClient, numbers: [Int]) -> Map<Int, tubs.Card> {
   Map.of(numbers, number => (number, tub(client, number).card))
 }
 
-// Gives the oldest first.
-fn confirmations(client: TestClient) -> List<Text> {
-  entries = client.send(Server.history.recent()).reversed()
-  entries.filter(it => it.action == "Card confirmed").map(it => "{it.subject}: {it.detail}")
-}
-
 test "a tick is for the card as it was, and those that are refused don't stop the others" {
   play(() => {
     (lead, cover) = (flagged_plant().lead, invited("dee", :lead))
@@ -50,7 +44,8 @@ test "a tick is for the card as it was, and those that are refused don't stop th
     tab.click("Confirm the ticked cards")
     expect tab.texts(css(".refusals li"))
       == ["Soft and squishy (tub 7): {changed}", "Final exam (tub 8): {changed}"]
-    expect confirmations(lead) == ["All that glitters (tub 3): Line 2"]
+    expect events(lead, only: :card_confirmed).map(it => (it.subject, it.detail))
+      == [("All that glitters (tub 3)", "Line 2")]
     expect held_back(lead) == [1, 7, 8]
     expect [7, 8].all(number => tub(lead, number).card.corrections.size == 2)
 
@@ -59,7 +54,7 @@ test "a tick is for the card as it was, and those that are refused don't stop th
     for name in on_the_shelf[1..] { tab.click("The new card is in {name}") }
     tab.click("Confirm the ticked cards")
     expect tab.is_visible("Confirmed 2 cards.") and tab.count(css("dialog")) == 0
-    expect held_back(lead) == [1] and confirmations(lead).size == 3
+    expect held_back(lead) == [1] and events(lead, only: :card_confirmed).size == 3
   })
 }
 
@@ -118,7 +113,8 @@ test "from a plan's very time, a tick for the old rule is refused" {
     ticks = ticks_for(lead, [8, 3])
     jump_to(march(8))
     expect lead.send(Server.tubs.confirm_cards(ticks)).keys() == [8]
-    expect confirmations(lead) == ["All that glitters (tub 3): Line 2"]
+    expect events(lead, only: :card_confirmed).map(it => (it.subject, it.detail))
+      == [("All that glitters (tub 3)", "Line 2")]
   })
 }
 
@@ -129,7 +125,7 @@ test "a tub that two leads confirm at once is confirmed once" {
     simulate(only: [], () => {
       refused = tasks.map_index(2, i => leads[i].send(Server.tubs.confirm_cards(ticks[i])).keys())
       expect refused[0] + refused[1] == [7]
-      expect confirmations(leads[0]).size == 3 and held_back(leads[0]) == [1]
+      expect events(leads[0], only: :card_confirmed).size == 3 and held_back(leads[0]) == [1]
     })
   })
 }

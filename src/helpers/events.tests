@@ -1,14 +1,10 @@
 // Reading the history.
 import server/scenarios { TestClient }
-import ../history
+import ../history { Entry }
+import ../state { Action }
 
-// Gives who made each of the history's returns.
-pub fn returners(client: TestClient) -> List<Text> {
-  client.send(Server.history.recent()).filter(it => it.action == "Returned").map(it => it.person)
-}
-
-pub fn rule_changes(client: TestClient) -> List<(Text, Moment, Text)> {
-  client.send(Server.history.recent())
-    .filter(entry => entry.action == "Rule changed")
-    .map(entry => (entry.person, entry.at, entry.detail))
+// Gives the history's entries, or just those of one kind, oldest first.
+pub fn events(client: TestClient, only: Action? = none) -> List<Entry> {
+  entries = client.send(Server.history.recent()).reversed()
+  entries.filter(entry => only is none or entry.action == only?.label)
 }
