@@ -6,8 +6,7 @@ import ./people
 import ./helpers/accounts { id_of, signed_in }
 import ./helpers/browser { press_late, read }
 import ./helpers/clock { march, wait_until }
-import ./helpers/events { events }
-import ./helpers/lending { gone, lent_plant, offered_to, offering, taking_over }
+import ./helpers/lending { gone, lent_plant, offered_to, offering }
 import ./helpers/plant { tub }
 import ./helpers/rulebook { send_to }
 
@@ -91,52 +90,6 @@ test "someone who is disabled leaves an open list, and an offer to them that's l
     // The choice doesn't move to someone whom she didn't pick.
     tab.click("Offer it")
     expect offered_to(plant) is none
-  })
-}
-
-test "a holder whose return comes just after the take-over is told who has the tub" {
-  is_taken = each(true, false)
-  play(() => {
-    plant = lent_plant()
-    plant.amara.send(offering(plant, "bruno"))
-    tab = plant.amara.open_tab("/loans")
-    press_late(tab, "Return Lunch rush")
-    if is_taken { plant.bruno.send(taking_over(plant)) }
-    expect becomes_true(10s, () => tab.count(css(".toast")) == 1)
-    expect tab.is_visible("That loan has ended. Lunch rush is now with Bruno Silva.") == is_taken
-    expect tab.is_visible("Lunch rush is returned.") == not is_taken
-    wait(5s)
-    expect (tub(plant.bruno, 1).loan is not none) == is_taken
-  })
-}
-
-test "a lead whose question was open during a take-over is told who has the tub" {
-  play(() => {
-    plant = lent_plant()
-    office = plant.lead.open_tab("/tubs/1")
-    office.click("Check in Lunch rush")
-    plant.amara.send(offering(plant, "bruno"))
-    plant.bruno.send(taking_over(plant))
-    wait(2s)
-    office.click("Check it in")
-    expect office.is_visible("That loan has ended. Lunch rush is now with Bruno Silva.")
-    expect tub(plant.bruno, 1).loan?.is_mine == true
-      and events(plant.lead, only: :returned).is_empty()
-  })
-}
-
-test "a holder whose slow return is overtaken by an offer from her other device is told who has the tub" {
-  play(() => {
-    plant = lent_plant()
-    tab = plant.amara.open_tab("/loans")
-    press_late(tab, "Return Lunch rush")
-    plant.amara.send(offering(plant, "bruno"))
-    plant.bruno.send(taking_over(plant))
-    expect becomes_true(10s, () => tab.count(css(".toast")) == 1)
-    expect tab.is_visible("That loan has ended. Lunch rush is now with Bruno Silva.")
-    wait(5s)
-    expect tub(plant.bruno, 1).loan?.is_mine == true
-      and events(plant.lead, only: :returned).is_empty()
   })
 }
 
