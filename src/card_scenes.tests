@@ -5,7 +5,7 @@ import ./loans
 import ./main { play }
 import ./sample_data { SampleMaterial }
 import ./tubs
-import ./helpers/plant { confirm, sample_plant }
+import ./helpers/plant { Plant, confirm, sample_plant }
 import ./helpers/rulebook { send_to }
 
 with scenarios, test_tabs
@@ -50,6 +50,28 @@ test "only the holder of a flagged tub is warned on other screens" {
     expect bruno.count(css(".alert")) == 0 and bruno.texts(css("nav .count")) == ["1"]
     bruno.visit("/cards")
     expect bruno.count(css("main button")) == 0
+  })
+}
+
+test "a holder's warning names each flagged tub, until the lead checks one in and fixes it" {
+  play(() => {
+    Plant { lead, amara, .. } = sample_plant()
+    for number in [2, 1] { amara.send(Server.loans.borrow(number)) }
+    send_to(lead, "black_tray", :residue)
+    (floor, office) = (amara.open_tab("/"), lead.open_tab("/cards"))
+    warning = "You're holding an out-of-date card in"
+    expect floor.texts(css(".alert"))
+      == ["{warning} Lunch rush and Tricky trays. See the correction"]
+
+    office.click("Check in Tricky trays")
+    office.click("Check it in")
+    expect office.is_visible("Tricky trays is returned, and is held back until its card is fixed.")
+    office.click("The new card is in Tricky trays")
+    office.click("Confirm the ticked cards")
+    expect office.is_visible("Confirmed 1 card.")
+    expect office.texts(css(".tub-panel h2")) == ["Final exam", "Lunch rush"]
+    wait(2s)
+    expect floor.texts(css(".alert")) == ["{warning} Lunch rush. See the correction"]
   })
 }
 

@@ -10,7 +10,7 @@ import ./people
 import ./tubs
 import ./helpers/accounts { id_of, signed_in }
 import ./helpers/lending { return_call }
-import ./helpers/plant { confirm, sample_plant, tub }
+import ./helpers/plant { Plant, confirm, sample_plant, tub }
 import ./helpers/rulebook { listed, rename, send_to }
 
 with scenarios
@@ -99,6 +99,35 @@ test "searching for a tub by its number finds just its entries, which other word
     expect search(tab, "tub 2 tub 1").is_empty() and search(tab, "tub {"9".repeat(30)}").is_empty()
     expect search(tab, "tub 7").is_empty() and not tab.is_visible("Nothing has happened yet.")
     expect search(tab, "tub added").size == 2 and search(tab, "2").size == 6
+  })
+}
+
+test "a search for a tub follows it through a rename that looks like another's number"
+    with test_tabs {
+  play(() => {
+    Plant { lead, amara, .. } = sample_plant()
+    lead.send(Server.loans.borrow(1))
+    _ = lead.send(return_call(lead, 1))
+    was = tub(lead, 1).details
+    renamed = tubs.Details { ..was, name: "Noon (tub 2)" }
+    _ = lead.send(Server.tubs.update(1, Edit.of(was, renamed)))
+    amara.send(Server.loans.borrow(1))
+    _ = lead.send(return_call(lead, 1))
+    lead.send(Server.tubs.retire(1, Seen.of(renamed)))
+
+    tab = amara.open_tab("/history")
+    for words in ["tub 1", "tub #1"] {
+      expect search(tab, words) == [
+        "Noon (tub 2) (tub 1) | Tub retired |  | Quality lead",
+        "Noon (tub 2) (tub 1) | Returned | For Amara Okafor | Quality lead",
+        "Noon (tub 2) (tub 1) | Borrowed |  | Amara Okafor",
+        "Noon (tub 2) (tub 1) | Tub edited |  | Quality lead",
+        "Lunch rush (tub 1) | Returned |  | Quality lead",
+        "Lunch rush (tub 1) | Borrowed |  | Quality lead",
+      ]
+    }
+
+    expect search(tab, "tub 2").is_empty()
   })
 }
 

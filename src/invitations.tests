@@ -1,7 +1,7 @@
 // What becomes of a lead's invitations when they stop being one.
 import tasks
 import test_tabs { css }
-import server/scenarios { TestClient, kill, start }
+import server/scenarios { TestClient, kill, start, wait }
 import ./account
 import ./main { play }
 import ./people
@@ -67,6 +67,27 @@ test "a lead who is made a trainer loses the invitations that they last sent, bu
     wait_until(march(1, "10:01"))
     expect events(lead, only: :rule_changed).map(it => (it.person, it.at, it.detail))
       == [("Bruno Silva", march(1, "10:00"), "Rigid plastics → Residue.")]
+  })
+}
+
+test "an invitation stays its sender's when its role changes, and the report of it stays in view" {
+  play(() => {
+    Plant { lead, bruno, .. } = plant_with_two_leads()
+    for name in ["Dee Park", "Eli Ross"] { _ = invite(bruno, name) }
+    office = lead.open_tab("/people")
+    office.click("Manage Dee Park")
+    office.click("Make quality lead")
+    office.click("Manage Eli Ross")
+    office.click("Withdraw invitation")
+    office.click("Manage Bruno Silva")
+    office.click("Make trainer")
+    for pause in [0s, 2m] {
+      wait(pause)
+      expect office.is_visible("The invitation of Dee Park was withdrawn.")
+    }
+
+    expect office.texts(css("tbody td")).chunks(4).map(row => row[0])
+      == ["Amara Okafor", "Bruno Silva", "Chen Wei", "Quality lead"]
   })
 }
 

@@ -103,6 +103,19 @@ test "a holder whose slow return is overtaken by an offer from her other device 
   })
 }
 
+test "a holder who has borrowed the tub again is told so by her slow return, and keeps it" {
+  play(() => {
+    plant = lent_plant()
+    tab = return_late(plant, () => {
+      _ = plant.amara.send(return_call(plant.amara, 1))
+      plant.amara.send(Server.loans.borrow(1))
+    })
+
+    expect_holder(plant, tab, :amara)
+    expect events(plant.lead).map(it => it.action) == ["Borrowed", "Returned", "Borrowed"]
+  })
+}
+
 // The tub goes to someone, or else to the shelf. It's passed on if it can be and `is_by_offer`.
 data Move { to: Person?, is_by_offer: Bool }
 type Moves = List<Move> where 1 <= it.size <= 4

@@ -6,7 +6,7 @@ import ./people
 import ./helpers/accounts { id_of, signed_in }
 import ./helpers/browser { press_late, read }
 import ./helpers/clock { march, wait_until }
-import ./helpers/lending { gone, lent_plant, offered_to, offering }
+import ./helpers/lending { gone, lent_plant, offered_to, offering, withdrawing }
 import ./helpers/plant { tub }
 import ./helpers/rulebook { send_to }
 
@@ -72,6 +72,22 @@ test "a colleague whose screen is behind is told that the offer has gone" {
     expect becomes_true(10s, () => chen.is_visible(gone))
     wait(5s)
     expect tub(plant.amara, 1).loan?.is_mine == true
+  })
+}
+
+test "a slow take-over works if the offer has been withdrawn and made again" {
+  play(() => {
+    plant = lent_plant()
+    plant.amara.send(offering(plant, "bruno"))
+    tab = plant.bruno.open_tab("/loans")
+    press_late(tab, "Take over Lunch rush")
+    plant.amara.send(withdrawing(plant))
+    plant.amara.send(offering(plant, "bruno"))
+    expect becomes_true(10s, () => tab.is_visible("Lunch rush is yours."))
+    wait(5s)
+    cells = read(plant.amara.open_tab("/history"), "tbody td")
+    expect cells.chunks(5).map(row => row[1..4].join(" | "))
+      == ["Taken over | From Amara Okafor | Bruno Silva", "Borrowed |  | Amara Okafor"]
   })
 }
 

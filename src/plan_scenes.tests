@@ -1,9 +1,11 @@
 // What the page shows of a plan. The samples have a black tray on line 2 of tub 1, line 3 of tub 2
 // and line 1 of tub 8.
+import calls { Seen }
 import test_tabs { BrowserTab, css, open_blank_tab }
 import server/scenarios { DiskFault, TestClient, move_clock, set_disk_fault, wait }
 import ./loans
 import ./main { play }
+import ./materials
 import ./state { Note }
 import ./helpers/browser { read, sign_in_by_form }
 import ./helpers/clock { march, wait_until }
@@ -49,12 +51,17 @@ test "the lead makes, replaces and cancels a plan, and a trainer sees it under R
   })
 }
 
+fn leads_tab_in_new_york() -> BrowserTab {
+  tab = open_blank_tab()
+  tab.set_time_zone("America/New_York")
+  tab.visit("/rules")
+  sign_in_by_form(tab, "lead", "a-password")
+  tab
+}
+
 test "a plan's time is typed and shown in each device's zone" {
   play(() => {
-    (plant, tab) = (sample_plant(), open_blank_tab())
-    tab.set_time_zone("America/New_York")
-    tab.visit("/rules")
-    sign_in_by_form(tab, "lead", "a-password")
+    (plant, tab) = (sample_plant(), leads_tab_in_new_york())
 
     // New York's clocks go forward on 14 March.
     fill_in_plan(tab, "Residue", "2027-03-15T06:00")
@@ -63,6 +70,20 @@ test "a plan's time is typed and shown in each device's zone" {
     expect read(tab, ".plan") == ["Planned: Residue from Mar 15, 2027, 6:00 AM."]
     tab.visit("/history")
     expect read(tab, "tbody td")[2] == "Residue from Mar 15, 2027, 6:00 AM."
+  })
+}
+
+test "a time that the clocks skip moves forward, and one that they repeat is the first" {
+  (typed, in_new_york, in_utc) = each(
+    ("2027-03-14T02:30", "Mar 14, 2027, 3:30 AM", "Mar 14, 2027, 7:30 AM"),
+    ("2027-11-07T01:30", "Nov 7, 2027, 1:30 AM", "Nov 7, 2027, 5:30 AM"),
+  )
+  play(() => {
+    (plant, tab) = (sample_plant(), leads_tab_in_new_york())
+    fill_in_plan(tab, "Residue", typed)
+    tab.click("Plan the change")
+    expect read(tab, ".plan") == ["Planned: Residue from {in_new_york}."]
+    expect read(plant.amara.open_tab("/rules"), ".plan") == ["Planned: Residue from {in_utc}."]
   })
 }
 
@@ -126,6 +147,21 @@ test "a plan that took effect begins with its change, and says that it was as pl
       "Rigid plastics → Residue, as planned. {reason}".trim(),
       "Quality lead",
       "Mar 8, 2027, 6:00 AM",
+    ]
+  })
+}
+
+test "a reason is shown as it was typed, even if it has periods or says that it's as planned" {
+  play(() => {
+    lead = sample_plant().lead
+    lead.send(planning(lead, "black_tray", :residue, march(1, "10:00"), "See no. 4. Ask Jo"))
+    tray = Seen.of(listed(lead, "black_tray"))
+    lead.send(Server.materials.change_rule(tray, :film, "1.5 mm, as planned."))
+    wait_until(march(1, "10:02"))
+    expect read(lead.open_tab("/history"), "tbody td").chunks(5).map(row => row[2]) == [
+      "Film → Residue, as planned. See no. 4. Ask Jo",
+      "Rigid plastics → Film. 1.5 mm, as planned.",
+      "Residue from Mar 1, 2027, 10:00 AM. See no. 4. Ask Jo",
     ]
   })
 }
