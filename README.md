@@ -107,7 +107,7 @@ Screens and paper:
 
 The server:
 - With memory full, tubs that are out can be returned and plans take effect, but most other changes are refused. Nothing can be borrowed, offered or taken over, and an offer only goes when its loan ends.
-- With memory full, a return of a loan that has already ended can be refused. So can listing a very large shelf, or demoting or disabling a lead who has hundreds of invitations out.
+- With memory full, a return of a loan that has already ended can be refused. So can listing the history or a very large shelf, or demoting or disabling a lead who has hundreds of invitations out.
 - Any change, even a return, can fail if the disk does, or once an account has made 100,000 changes in a day.
 - A request can't be over 2 MB, which is enough to confirm about 200 of the largest cards at once, or thousands of ordinary ones.
 

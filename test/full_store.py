@@ -1,13 +1,27 @@
 #!/usr/bin/env python3
 # Fills the built server's memory, and checks that a tub can still be returned, and that a plan
-# still takes effect.
+# still reaches the history.
 import http.client, json, os, subprocess, time, uuid
 from concurrent.futures import ThreadPoolExecutor
+from contextlib import contextmanager
 from datetime import datetime, timedelta, timezone
 
 PORT = int(os.environ["PORT"])
 PASSWORD = "a-password"
 NO_ROOM = 507
+
+
+@contextmanager
+def server_with(memory):
+    settings = {"ADMIN_EMAIL": "lead@example.com", "ADMIN_PASSWORD": PASSWORD, "STET_MEMORY": memory}
+    server = subprocess.Popen(
+        [os.environ["PROGRAM"]], env=os.environ | settings, stderr=subprocess.DEVNULL
+    )
+    try:
+        yield
+    finally:
+        server.terminate()
+        server.wait()
 
 
 def call(cookie, path, **arguments):
@@ -70,7 +84,7 @@ def fill_until_borrowing_is_refused(lead, trainer):
     raise AssertionError("the store never filled up")
 
 
-def check():
+def work_while_full():
     lead = sign_in("lead")
     send(lead, "samples/load", password=PASSWORD)
     amara = sign_in("amara")
@@ -80,22 +94,28 @@ def check():
     fill_until_borrowing_is_refused(lead, amara)
     assert send(lead, "loans/give_back", number=1, loan_id="an earlier one") == "Amara Okafor"
     give_back(amara, 1)
-    give_back(lead, 2)
 
     deadline = time.monotonic() + 30
     while yogurt_pot(amara).get("plan"):
-        assert time.monotonic() < deadline, "the plan didn't take effect"
+        assert time.monotonic() < deadline, "the plan's time never came"
         time.sleep(0.5)
     assert yogurt_pot(amara)["chute"] != "plastics"
 
+    # That list shows a due plan's rule whether or not it's saved, which may take ten seconds more.
+    time.sleep(10)
+    give_back(lead, 2)
+
+
+# A start also saves any plan that's due, but that would come after the last return.
+def check_history():
+    entries = send(sign_in("amara"), "history/recent")
+    assert entries[0]["subject"] == "Tricky trays (tub 2)", "the plan wasn't saved while full"
+    latest = next(it for it in entries if it["subject"] == "Yogurt pot")
+    assert latest["action"] == "Rule changed", "the plan didn't reach the history"
+
 
 os.nice(19)  # Scripts run side by side, and play.sh's Chromium can fail on a busy machine.
-settings = {"ADMIN_EMAIL": "lead@example.com", "ADMIN_PASSWORD": PASSWORD, "STET_MEMORY": "64M"}
-server = subprocess.Popen(
-    [os.environ["PROGRAM"]], env=os.environ | settings, stderr=subprocess.DEVNULL
-)
-try:
-    check()
-finally:
-    server.terminate()
-    server.wait()
+with server_with("64M"):
+    work_while_full()
+with server_with("256M"):  # A full server has no room to list the history.
+    check_history()
