@@ -2,10 +2,24 @@
 import server/backend { Tx, User }
 import ../share/chutes { Chute }
 import ./account
-import ./state { Action, Event, Material, Move, Plan, State, Tub }
+import ./state { Action, Event, Material, Move, Plan, Stamp, State, Tub }
 
-pub fn record(edit db: State, edit tx: Tx, action: Action, subject: Str, detail: Str) {
-  db.history.insert(tx.new_id(), Event { user_id: tx.user_id, at: tx.now, action, subject, detail })
+// Every event is put together here. It's by whoever is making the change, and at its time, unless
+// `by` says otherwise.
+fn record(
+  edit db: State,
+  edit tx: Tx,
+  action: Action,
+  take subject: Text,
+  take detail: Text = "",
+  take old_plan: Move? = none,
+  take new_plan: Move? = none,
+  take old_holder_id: Text? = none,
+  by: Stamp? = none,
+) {
+  (user_id, at) = (by?.user_id else tx.user_id, by?.at else tx.now)
+  event = Event { user_id, at, action, subject, detail, old_plan, new_plan, old_holder_id }
+  db.history.insert(tx.new_id(), event)
 }
 
 pub fn record_tub(
@@ -22,14 +36,30 @@ pub fn record_tub(
 // `was` is the tub with the loan that's ending.
 pub fn record_loan_end(edit db: State, edit tx: Tx, action: Action, number: Int, was: Tub) {
   holder_id = was.loan?.holder_id
-  db.history.insert(tx.new_id(), Event {
-    user_id: tx.user_id,
-    at: tx.now,
-    action,
-    subject: subject_of(number, was),
-    detail: "",
-    old_holder_id: if holder_id == tx.user_id { none } else { holder_id },
-  })
+  old_holder_id = if holder_id == tx.user_id { none } else { holder_id }
+  record(edit db, edit tx, action, subject_of(number, was), old_holder_id: old_holder_id)
+}
+
+// In these, `was` is the material as it was before the change.
+pub fn record_rename(edit db: State, edit tx: Tx, was: Material, name: Str) {
+  record(edit db, edit tx, :material_renamed, name, "Was {was.name}")
+}
+
+pub fn record_rule_change(edit db: State, edit tx: Tx, was: Material, chute: Chute, reason: Str) {
+  record(edit db, edit tx, :rule_changed, was.name, describe_change(was.chute, chute, reason))
+}
+
+// `plan` is the one that the material is left with.
+pub fn record_plan(edit db: State, edit tx: Tx, action: Action, was: Material, plan: Plan?) {
+  (old_plan, new_plan) = (was.plan?.move(), plan?.move())
+  record(edit db, edit tx, action, was.name, plan?.reason else "", old_plan, new_plan)
+}
+
+// A plan whose time has come is recorded as if its planner had changed the rule just then.
+pub fn record_due_plan(edit db: State, edit tx: Tx, was: Material, plan: Plan) {
+  detail = describe_change(was.chute, plan.chute, plan.reason)
+  planner = Stamp { user_id: plan.planner_id, at: plan.at }
+  record(edit db, edit tx, :rule_changed, was.name, detail, old_plan: plan.move(), by: planner)
 }
 
 fn subject_of(number: Int, tub: Tub) -> Text { "{tub.name} (tub {number})" }
@@ -54,22 +84,9 @@ table is_about_a_tub(action: Action) -> Bool {
 }
 
 // The page takes the first sentence for the change.
-pub fn describe_change(from: Chute, to: Chute, reason: Str) -> Text {
+fn describe_change(from: Chute, to: Chute, reason: Str) -> Text {
   detail = "{from.label} → {to.label}. {reason}"
   detail.trim()
-}
-
-// `was` is the material with the plan that it had, and `plan` is the one that it has now.
-pub fn record_plan(edit db: State, edit tx: Tx, action: Action, was: Material, plan: Plan?) {
-  db.history.insert(tx.new_id(), Event {
-    user_id: tx.user_id,
-    at: tx.now,
-    action,
-    subject: was.name,
-    detail: plan?.reason else "",
-    old_plan: was.plan?.move(),
-    new_plan: plan?.move(),
-  })
 }
 
 pub data Entry {

@@ -129,9 +129,7 @@ export mutation update(
   check_name_is_free(db, name, id)
   edited = state.Material { ..saved, name, tip, shape, color }
   db.materials.put(id, edited)
-  if name != saved.name {
-    history.record(edit db, edit tx, :material_renamed, name, "Was {saved.name}")
-  }
+  if name != saved.name { history.record_rename(edit db, edit tx, saved, name) }
 
   Details(edited)
 }
@@ -189,8 +187,7 @@ export mutation change_rule(
   ends_plan = saved.plan?.chute == chute
   plan = if ends_plan { none } else { saved.plan }
   db.materials.put(seen.value.id, state.Material { ..saved, chute, last_change, plan })
-  detail = history.describe_change(saved.chute, chute, reason)
-  history.record(edit db, edit tx, :rule_changed, saved.name, detail)
+  history.record_rule_change(edit db, edit tx, saved, chute, reason)
   if ends_plan {
     history.record_plan(edit db, edit tx, :plan_ended, saved, none)
   }

@@ -9,7 +9,7 @@ import ./access
 import ./history
 import ./materials { Material }
 import ./roles
-import ./state { Action, database, Event, Note, Plan, RuleChange, State }
+import ./state { Action, database, Note, Plan, RuleChange, State }
 
 // Makes a plan, in place of any that the material has.
 export mutation set(
@@ -97,19 +97,11 @@ pub fn take_effect(edit db: State, edit tx: Tx, id: Str) {
 
   saved = db.materials.get(id) else return
   plan = saved.due_plan(tx.now) else return
-  Plan { chute, at, reason, .. } = plan
 
   // A full store refuses new plans, so this can only happen once more for each material.
   tx.allow_when_full()
   db.materials.put(id, saved.as_of(tx.now))
-  db.history.insert(tx.new_id(), Event {
-    user_id: plan.planner_id,
-    at,
-    action: :rule_changed,
-    subject: saved.name,
-    detail: history.describe_change(saved.chute, chute, reason),
-    old_plan: plan.move(),
-  })
+  history.record_due_plan(edit db, edit tx, saved, plan)
 }
 
 // Makes each plan take effect at its time, until the server stops.
