@@ -83,24 +83,29 @@ table is_about_a_tub(action: Action) -> Bool {
   :plan_made or :plan_replaced or :plan_cancelled or :plan_ended => false
 }
 
-// The page takes the first sentence for the change.
 fn describe_change(from: Chute, to: Chute, reason: Str) -> Text {
   detail = "{from.label} → {to.label}. {reason}"
   detail.trim()
 }
 
+// Puts "as planned" after the change that `describe_change` wrote, which ends at its first period.
+// Saved events don't have those words, so they're added as each is read.
+fn mark_as_planned(detail: Str) -> Text {
+  (change, reason) = detail.cut('.')
+  "{change}, as planned.{reason else ""}"
+}
+
+// An event as the page gets it. The page words the plans, since only it knows the reader's zone.
 pub data Entry {
   key id: Text,
   at: Moment,
   person: Text,
-  action: Text,
+  action: Action,
   subject: Text,
   tub_number: Int?,
   detail: Text,
   old_plan: Move?,
   new_plan: Move?,
-  is_as_planned: Bool,
-  is_return: Bool,
   old_holder: Text?,
 }
 
@@ -113,10 +118,15 @@ export query recent(_user: User, db: State) -> List<Entry> {
 
   claim succeeds and every entry in result {
     db.history.row(entry.id) is some(event)
-      and entry.action == event.action.label
+      and entry.action == event.action
       and entry.subject == event.subject
       and entry.tub_number == tub_number_in(event.action, event.subject)
-      and entry.detail == event.detail
+      and entry.detail
+        == if event.action == :rule_changed and event.old_plan is not none {
+          mark_as_planned(event.detail)
+        } else {
+          event.detail
+        }
       and entry.old_plan == event.old_plan
       and entry.new_plan == event.new_plan
       and entry.at == event.at
@@ -126,18 +136,17 @@ export query recent(_user: User, db: State) -> List<Entry> {
 
   db.history.all().reversed().limit(max_entries).map(row => {
     Event { user_id, at, action, subject, detail, old_plan, new_plan, old_holder_id } = row.value()
+    was_planned = action is :rule_changed and old_plan is not none
     Entry {
       id: row.key(),
       at,
       person: account.name_of(db, user_id),
-      action: action.label,
+      action,
       subject,
       tub_number: tub_number_in(action, subject),
-      detail,
+      detail: if was_planned { mark_as_planned(detail) } else { detail },
       old_plan,
       new_plan,
-      is_as_planned: action is :rule_changed and old_plan is not none,
-      is_return: action is :returned,
       old_holder: old_holder_id.map(id => account.name_of(db, id)),
     }
   })

@@ -7,6 +7,7 @@ import ./main { play }
 import ./materials
 import ./offers
 import ./people
+import ./state { Note }
 import ./tubs
 import ./helpers/accounts { id_of, signed_in }
 import ./helpers/lending { return_call }
@@ -176,13 +177,27 @@ test "a search for a tub finds all of its entries and no others, whatever else h
   })
 }
 
+test "a planned change is marked as one just after its chutes, whatever its reason says" (
+  reason: Note,
+) {
+  for from in Chute.all {
+    for to in Chute.all {
+      expect mark_as_planned(describe_change(from, to, reason))
+        == "{from.label} → {to.label}, as planned. {reason}".trim()
+    }
+  }
+}
+
+// Events are saved in these words, so `mark_as_planned` has to go on reading them.
+expect describe_change(:plastics, :film, "See no. 4") == "Rigid plastics → Film. See no. 4"
+
 test "the history shows who gave a name to a material that goes down another chute" {
   play(() => {
     lead = sample_plant().lead
     rename(lead, "black_tray", "Old tray")
     rename(lead, "foil_tray", "Black tray")
     entries = lead.send(Server.history.recent())
-    expect entries.map(it => "{it.person} | {it.action} | {it.subject} | {it.detail}") == [
+    expect entries.map(it => "{it.person} | {it.action.label} | {it.subject} | {it.detail}") == [
       "Quality lead | Material renamed | Black tray | Was Foil tray",
       "Quality lead | Material renamed | Old tray | Was Black tray",
     ]
@@ -197,11 +212,12 @@ test "a retired tub stays in the history" {
     number = lead.send(Server.tubs.add(first))
     _ = lead.send(Server.tubs.update(number, Edit.of(first, renamed)))
     lead.send(Server.tubs.retire(number, Seen.of(renamed)))
-    expect lead.send(Server.history.recent()).map(entry => "{entry.action}: {entry.subject}") == [
-      "Tub retired: Spare (tub 9)",
-      "Tub edited: Spare (tub 9)",
-      "Tub added: Lunch rush (tub 9)",
-    ]
+    expect lead.send(Server.history.recent()).map(entry => "{entry.action.label}: {entry.subject}")
+      == [
+        "Tub retired: Spare (tub 9)",
+        "Tub edited: Spare (tub 9)",
+        "Tub added: Lunch rush (tub 9)",
+      ]
   })
 }
 
@@ -215,6 +231,6 @@ test "of over 1,000 events, it's the oldest that aren't listed" {
     plant.bruno.send(Server.loans.borrow(3))
     entries = plant.amara.send(Server.history.recent())
     expect entries.size == 1_000 and entries[0].person == "Bruno Silva"
-    expect entries[1..].all(entry => entry.action == "Card confirmed")
+    expect entries[1..].all(entry => entry.action is :card_confirmed)
   })
 }

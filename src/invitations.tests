@@ -66,7 +66,7 @@ test "a lead who is made a trainer loses the invitations that they last sent, bu
     office.close()
     wait_until(march(1, "10:01"))
     expect events(lead, only: :rule_changed).map(it => (it.person, it.at, it.detail))
-      == [("Bruno Silva", march(1, "10:00"), "Rigid plastics → Residue.")]
+      == [("Bruno Silva", march(1, "10:00"), "Rigid plastics → Residue, as planned.")]
   })
 }
 

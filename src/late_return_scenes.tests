@@ -112,7 +112,7 @@ test "a holder who has borrowed the tub again is told so by her slow return, and
     })
 
     expect_holder(plant, tab, :amara)
-    expect events(plant.lead).map(it => it.action) == ["Borrowed", "Returned", "Borrowed"]
+    expect events(plant.lead).map(it => it.action) == [:borrowed, :returned, :borrowed]
   })
 }
 

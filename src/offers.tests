@@ -20,7 +20,7 @@ with scenarios
 // This begins with the entry's hour and minute.
 fn summary(entry: Entry) -> Text {
   from = entry.old_holder.map(name => " from {name}") else ""
-  "{"{entry.at}"[11..16]} {entry.person}: {entry.action}{from}"
+  "{"{entry.at}"[11..16]} {entry.person}: {entry.action.label}{from}"
 }
 
 fn choices(client: TestClient) -> List<Text> {
@@ -214,6 +214,6 @@ test "a tub is taken over once and for good, even if the server crashes or its d
     kill()
     start([])
     expect tub(plant.bruno, 1).loan?.is_mine == true
-    expect events(plant.lead).map(it => it.action) == ["Borrowed", "Taken over"]
+    expect events(plant.lead).map(it => it.action) == [:borrowed, :taken_over]
   })
 }

@@ -245,7 +245,7 @@ test "everyone is shown a plan's rule from its time on, though the disk can't sa
     set_disk_fault(:ok)
     wait(1m)
     expect events(bruno, only: :rule_changed).map(it => (it.person, it.at, it.detail))
-      == [("Quality lead", march(1, "10:00"), "Rigid plastics → Residue. New buyer")]
+      == [("Quality lead", march(1, "10:00"), "Rigid plastics → Residue, as planned. New buyer")]
   })
 }
 

@@ -42,7 +42,7 @@ test "a plan flags nothing, and any lead can cancel it, but not a trainer" {
     expect tray_plan(plant.amara) == (:residue, march(8)) and held_back(plant.amara).is_empty()
     cover.send(cancellation(cover))
     expect tray_plan(cover) is none
-      and events(cover).map(it => it.action) == ["Plan made", "Plan cancelled"]
+      and events(cover).map(it => it.action) == [:plan_made, :plan_cancelled]
   })
 }
 
@@ -62,7 +62,7 @@ test "a screen that shows an earlier plan can't cancel, replace or end the new o
     lead.send(planning(lead, "black_tray", chute, at, "New buyer"))
     expect lead.send(calls[late]) fails e and e.code == "changed_elsewhere"
     expect tray_plan(lead) == (chute, at)
-      and events(lead).map(it => it.action) == ["Plan made", "Plan replaced"]
+      and events(lead).map(it => it.action) == [:plan_made, :plan_replaced]
   })
 }
 
@@ -75,7 +75,7 @@ test "changing the rule now keeps the plan, unless it's to the plan's own chute"
     send_to(lead, "black_tray", :residue)
     expect tray_plan(lead) is none
     expect events(lead).map(it => it.action)
-      == ["Plan made", "Rule changed", "Rule changed", "Plan ended early"]
+      == [:plan_made, :rule_changed, :rule_changed, :plan_ended]
   })
 }
 
@@ -96,7 +96,7 @@ test "a plan takes effect once after an outage, though its planner is demoted or
     start([])
     wait(1m)
     expect events(amara, only: :rule_changed).map(it => (it.person, it.at, it.detail))
-      == [("Chen Wei", march(8), "Rigid plastics → Residue. New buyer")]
+      == [("Chen Wei", march(8), "Rigid plastics → Residue, as planned. New buyer")]
   })
 }
 
@@ -147,7 +147,7 @@ test "at its very time, a plan can't be undone, and the old rule lends and confi
     expect lead.send(late[each(0..6)]) fails e and e.kind is :invalid
     wait(10s)
     expect listed(lead, "black_tray").chute == :residue and held_back(lead) == [1, 2, 8]
-    expect events(lead).map(it => it.action) == ["Plan made", "Rule changed", "Rule changed"]
+    expect events(lead).map(it => it.action) == [:plan_made, :rule_changed, :rule_changed]
   })
 }
 
@@ -175,7 +175,7 @@ test "a plan's rule can't be changed until it has been saved, and the lead is to
       and e.message == "The new rule for Black tray hasn't been saved yet. Try again later."
     wait(10s)
     send_to(lead, "black_tray", :film)
-    expect events(lead).map(it => it.action) == ["Plan made", "Rule changed", "Rule changed"]
+    expect events(lead).map(it => it.action) == [:plan_made, :rule_changed, :rule_changed]
   })
 }
 
@@ -199,7 +199,7 @@ test "a plan that was replaced never takes effect, and its replacement does" {
     wait_until(march(10) + 1s)
     expect listed(lead, "black_tray").chute == :film
     expect events(lead, only: :rule_changed).map(it => (it.person, it.at, it.detail))
-      == [("dee", march(10), "Rigid plastics → Film.")]
+      == [("dee", march(10), "Rigid plastics → Film, as planned.")]
   })
 }
 
@@ -248,6 +248,6 @@ test "a plan takes effect exactly once, even if the server crashes or its disk f
 
     wait(2m)
     expect held_back(amara) == [1, 2, 8]
-      and events(amara).map(it => it.action) == ["Plan made", "Rule changed"]
+      and events(amara).map(it => it.action) == [:plan_made, :rule_changed]
   })
 }

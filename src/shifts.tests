@@ -210,7 +210,7 @@ fn lines(card: [Printed]) -> List<Line> {
 fn Shift.recorded(self) -> List<Text> {
   events(@clients[0]).map(it => {
     from = it.old_holder.map(name => " from {name}") else ""
-    "{it.person}: {it.action} {it.subject}{from}"
+    "{it.person}: {it.action.label} {it.subject}{from}"
   })
 }
 

@@ -111,7 +111,7 @@ def check_history():
     entries = send(sign_in("amara"), "history/recent")
     assert entries[0]["subject"] == "Tricky trays (tub 2)", "the plan wasn't saved while full"
     latest = next(it for it in entries if it["subject"] == "Yogurt pot")
-    assert latest["action"] == "Rule changed", "the plan didn't reach the history"
+    assert latest["action"] == "rule_changed", "the plan didn't reach the history"
 
 
 os.nice(19)  # Scripts run side by side, and play.sh's Chromium can fail on a busy machine.

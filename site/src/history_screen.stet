@@ -4,7 +4,7 @@ import locale
 import unicode
 import extra/data_table { Query }
 import ../../src/history { Entry }
-import ./plan_parts { describe }
+import ./history_wording
 import ./shell { Shell }
 
 // The table looks for every word of a search in a row. `tub_words` has those that picked its tub,
@@ -74,29 +74,7 @@ fn rows_for(entries: [Entry], named: [NamedTub]) -> List<Row> {
     .filter(entry => named.all(tub => tub.number is not none and tub.number == entry.tub_number))
     .map(entry => {
       Entry { id, subject, action, person, at, .. } = entry
-      Row { id, subject, action, detail: full_detail(entry), person, at, tub_words }
+      detail = history_wording.details(entry)
+      Row { id, subject, action: action.label, detail, person, at, tub_words }
     })
-}
-
-// Adds whose loan someone else ended, or the chute and the time of any plan, in the reader's zone.
-// If the plan took effect, the entry already has those.
-fn full_detail(entry: Entry) -> Text {
-  if entry.old_holder is some(name) {
-    return if entry.is_return { "For {name}" } else { "From {name}" }
-  }
-
-  if entry.is_as_planned {
-    (change, reason) = entry.detail.cut('.')
-    return "{change}, as planned.{reason else ""}"
-  }
-
-  plans = match (entry.old_plan, entry.new_plan) {
-    (none, none) => return entry.detail
-    (none, some(made)) => describe(made.chute, made.at)
-    (some(was), some(made)) =>
-      "{describe(made.chute, made.at)}, instead of {describe(was.chute, was.at)}"
-    (some(was), none) => "The plan was {describe(was.chute, was.at)}"
-  }
-
-  "{plans}. {entry.detail}"
 }
