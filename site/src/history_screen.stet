@@ -1,9 +1,9 @@
 // What has happened lately, in a table that can be searched and filtered.
 import fields
 import locale
-import unicode
 import extra/data_table { Query }
 import ../../src/history { Entry }
+import ./history_search { NamedTub, tubs_named_in }
 import ./history_wording
 import ./shell { Shell }
 
@@ -48,33 +48,12 @@ view HistoryScreen() at "/history" in Shell {
   </data_table.DataTable>
 }
 
-// Two words of a search, such as "(tub 2)". `number` is none if it's too large for any tub.
-data NamedTub { words: Text, number: Int? }
-
-const punctuation = ascii_set(`()[]"'#,.:;!?`)
-
-fn tubs_named_in(search: Str) -> List<NamedTub> {
-  words = unicode.words(search)
-  var named = List<NamedTub>()
-  for i in 1..words.size {
-    (label, digits) = (words[i - 1].trim_chars(punctuation), words[i].trim_chars(punctuation))
-    is_number = not digits.is_empty() and digits.bytes.all(c => c.is_digit())
-    if label.lower_ascii() == "tub" and is_number {
-      named.push(NamedTub { words: "{words[i - 1]} {words[i]}", number: digits.to_int() })
-    }
-  }
-
-  named
-}
-
 // Leaves out any entry that isn't of the tub which the search names.
 fn rows_for(entries: [Entry], named: [NamedTub]) -> List<Row> {
   tub_words = named.map(tub => tub.words).join(" ")
-  entries
-    .filter(entry => named.all(tub => tub.number is not none and tub.number == entry.tub_number))
-    .map(entry => {
-      Entry { id, subject, action, person, at, .. } = entry
-      detail = history_wording.details(entry)
-      Row { id, subject, action: action.label, detail, person, at, tub_words }
-    })
+  entries.filter(entry => named.all(tub => tub.has_entry(entry))).map(entry => {
+    Entry { id, subject, action, person, at, .. } = entry
+    detail = history_wording.details(entry)
+    Row { id, subject, action: action.label, detail, person, at, tub_words }
+  })
 }
