@@ -88,10 +88,10 @@ spec fn is_holder(user: User, db: State, number: Int, loan_id: Str) -> Bool {
 }
 
 // Whether this offer is all that's new. So the tub stays with its holder, and nothing is recorded.
-spec fn only_sets_offer(was: State, now: State, number: Int, offered_to: Text?) -> Bool {
-  now.changes_only_tub(was, number)
-    and identical(now.history, was.history)
-    and was.tubs.row(number) is some(tub)
+spec fn only_sets_offer(before: State, after: State, number: Int, offered_to: Text?) -> Bool {
+  after.changes_only_tub(before, number)
+    and identical(after.history, before.history)
+    and before.tubs.row(number) is some(tub)
     and tub.loan is some(loan)
-    and now.tubs.row(number) == Tub { ..tub, loan: Loan { ..loan, offered_to } }
+    and after.tubs.row(number) == Tub { ..tub, loan: Loan { ..loan, offered_to } }
 }

@@ -31,8 +31,8 @@ export mutation set(
   claim db.changes_only_material(old db, seen.value.id)
   claim if succeeds {
     (old db).materials.row(seen.value.id) is some(was)
-      and db.materials.row(seen.value.id) is some(now)
-      and state.Material { ..now, plan: none } == state.Material { ..was, plan: none }
+      and db.materials.row(seen.value.id) is some(material)
+      and state.Material { ..material, plan: none } == state.Material { ..was, plan: none }
   }
 
   claim if succeeds {

@@ -14,9 +14,9 @@ pub State is saved_state.Stored {
     only_own_name = names.all_changes(before.names, (id, _, _) => id == tx.user_id)
     tx.guard_rule("only the quality lead can set someone else's name", only_own_name or is_lead)
 
-    names_differ = names.all_changes(before.names, (id, was, now) => {
-      name = now else return true
-      was == now or names.all()
+    names_differ = names.all_changes(before.names, (id, old_name, new_name) => {
+      name = new_name else return true
+      old_name == new_name or names.all()
         .to_list()
         .all(((other_id, other)) => { other_id == id or not spelling.are_alike(other, name) })
     })
@@ -32,60 +32,64 @@ pub State is saved_state.Stored {
 
     lead_sets_rules = tx.keeps_rule(
       "only the quality lead can add a material, or change a rule or a plan",
-      materials.all_changes(before.materials, (_, was, now) => {
-        is_lead or is_plan_taking_effect(was, now, tx.now)
+      materials.all_changes(before.materials, (_, old_material, new_material) => {
+        is_lead or is_plan_taking_effect(old_material, new_material, tx.now)
       }),
     )
     proved require lead_sets_rules
 
     due_plans_stand = tx.keeps_rule(
       "once a plan's time has come, it's all that can change its material's rule, and can't be undone",
-      materials.all_changes(before.materials, (_, was, now) => {
-        was?.due_plan(tx.now) is none
-          or (now?.plan == was?.plan and now?.chute == was?.chute)
-          or is_plan_taking_effect(was, now, tx.now)
+      materials.all_changes(before.materials, (_, old_material, new_material) => {
+        old_material?.due_plan(tx.now) is none
+          or (new_material?.plan == old_material?.plan
+            and new_material?.chute == old_material?.chute)
+          or is_plan_taking_effect(old_material, new_material, tx.now)
       }),
     )
     proved require due_plans_stand
 
     plans_are_ahead = tx.keeps_rule(
       "a new plan is for a later time, and names whoever set it",
-      materials.all_changes(before.materials, (_, was, now) => {
-        plan = now?.plan else return true
-        was?.plan == plan or (plan.at > tx.now and plan.planner_id == tx.user_id)
+      materials.all_changes(before.materials, (_, old_material, new_material) => {
+        plan = new_material?.plan else return true
+        old_material?.plan == plan or (plan.at > tx.now and plan.planner_id == tx.user_id)
       }),
     )
     proved require plans_are_ahead
 
     lead_keeps_tubs = tx.keeps_rule(
       "only the quality lead can confirm a card, or add, edit or retire a tub",
-      tubs.all_changes(before.tubs, (_, was, now) => is_lead or differ_only_in_loan(was, now)),
+      tubs.all_changes(
+        before.tubs,
+        (_, old_tub, new_tub) => is_lead or differ_only_in_loan(old_tub, new_tub),
+      ),
     )
     proved require lead_keeps_tubs
 
     numbers_are_new = tx.keeps_rule(
       "a tub's number is never used again",
       last_tub_number >= before.last_tub_number
-        and tubs.all_changes(before.tubs, (number, was, _) => {
-          was is not none or before.last_tub_number < number <= last_tub_number
+        and tubs.all_changes(before.tubs, (number, old_tub, _) => {
+          old_tub is not none or before.last_tub_number < number <= last_tub_number
         }),
     )
     proved require numbers_are_new
 
     new_cards_are_current = tx.keeps_rule(
       "a card is only ever replaced by a current one",
-      tubs.all_changes(before.tubs, (_, was, now) => {
-        tub = now else return true
-        was is none or was?.card == tub.card or after.has_current_card(tub, tx.now)
+      tubs.all_changes(before.tubs, (_, old_tub, new_tub) => {
+        tub = new_tub else return true
+        old_tub is none or old_tub?.card == tub.card or after.has_current_card(tub, tx.now)
       }),
     )
     proved require new_cards_are_current
 
     cards_are_signed = tx.keeps_rule(
       "a new card or confirmation has the user and the time of its change",
-      tubs.all_changes(before.tubs, (_, was, now) => {
-        tub = now else return true
-        ((was?.card else []) == tub.card and was?.confirmed == tub.confirmed)
+      tubs.all_changes(before.tubs, (_, old_tub, new_tub) => {
+        tub = new_tub else return true
+        ((old_tub?.card else []) == tub.card and old_tub?.confirmed == tub.confirmed)
           or tub.confirmed == Stamp { user_id: tx.user_id, at: tx.now }
       }),
     )
@@ -93,11 +97,11 @@ pub State is saved_state.Stored {
 
     lends_ready_tubs = tx.keeps_rule(
       "a tub is only lent to whoever asked, with a current card, from the shelf or by an offer to them",
-      tubs.all_changes(before.tubs, (_, was, now) => {
-        tub = now else return true
+      tubs.all_changes(before.tubs, (_, old_tub, new_tub) => {
+        tub = new_tub else return true
         loan = tub.loan else return true
-        is_same_loan(was?.loan, loan)
-          or ((was?.loan is none or was?.loan?.offered_to == tx.user_id)
+        is_same_loan(old_tub?.loan, loan)
+          or ((old_tub?.loan is none or old_tub?.loan?.offered_to == tx.user_id)
             and after.has_current_card(tub, tx.now)
             and loan.holder_id == tx.user_id)
       }),
@@ -106,10 +110,10 @@ pub State is saved_state.Stored {
 
     holders_make_offers = tx.keeps_rule(
       "a loan begins with no offer, and only its holder can make, replace or withdraw one",
-      tubs.all_changes(before.tubs, (_, was, now) => {
-        loan = now?.loan else return true
-        if not is_same_loan(was?.loan, loan) { return loan.offered_to is none }
-        was?.loan == loan or loan.holder_id == tx.user_id
+      tubs.all_changes(before.tubs, (_, old_tub, new_tub) => {
+        loan = new_tub?.loan else return true
+        if not is_same_loan(old_tub?.loan, loan) { return loan.offered_to is none }
+        old_tub?.loan == loan or loan.holder_id == tx.user_id
       }),
     )
     proved require holders_make_offers
@@ -117,10 +121,10 @@ pub State is saved_state.Stored {
     // The two rules above say how a tub can be passed on.
     loans_only_end = tx.keeps_rule(
       "a tub that's out can only be passed on, or returned by its holder or the quality lead",
-      tubs.all_changes(before.tubs, (_, was, now) => {
-        loan = was?.loan else return true
-        differ_only_in_loan(was, now)
-          and (now?.loan is not none or is_lead or loan.holder_id == tx.user_id)
+      tubs.all_changes(before.tubs, (_, old_tub, new_tub) => {
+        loan = old_tub?.loan else return true
+        differ_only_in_loan(old_tub, new_tub)
+          and (new_tub?.loan is not none or is_lead or loan.holder_id == tx.user_id)
       }),
     )
     proved require loans_only_end
@@ -133,13 +137,13 @@ pub State is saved_state.Stored {
 
     events_are_signed = tx.keeps_rule(
       "a new event has the user and the time of its change, or of a plan that takes effect in it",
-      history.all_changes(before.history, (_, was, now) => {
-        if was is not none { return true }
-        event = now else return false
+      history.all_changes(before.history, (_, old_event, new_event) => {
+        if old_event is not none { return true }
+        event = new_event else return false
         (event.user_id == tx.user_id and event.at == tx.now)
-          or not materials.all_changes(before.materials, (_, old_rule, new_rule) => {
-            not (is_plan_taking_effect(old_rule, new_rule, tx.now)
-              and is_plans_own(event, old_rule))
+          or not materials.all_changes(before.materials, (_, old_material, new_material) => {
+            not (is_plan_taking_effect(old_material, new_material, tx.now)
+              and is_plans_own(event, old_material))
           })
       }),
     )
@@ -148,9 +152,9 @@ pub State is saved_state.Stored {
     // Only the samples put tubs in a library that had no materials, and they aren't recorded.
     tubs_are_recorded = tx.keeps_rule(
       "the history records what's done to each tub",
-      before.materials.size() == 0 or tubs.all_changes(before.tubs, (number, was, now) => {
-        name = now?.name else was?.name else ""
-        after.has_tub_events(before, was, now, "{name} (tub {number})")
+      before.materials.size() == 0 or tubs.all_changes(before.tubs, (number, old_tub, new_tub) => {
+        name = new_tub?.name else old_tub?.name else ""
+        after.has_tub_events(before, old_tub, new_tub, "{name} (tub {number})")
       }),
     )
     proved require tubs_are_recorded
@@ -158,26 +162,27 @@ pub State is saved_state.Stored {
     // A line has a name and a chute, so no tub is held back by a change that isn't on record.
     rules_are_recorded = tx.keeps_rule(
       "the history records each change to a material's line on a card",
-      materials.all_changes(before.materials, (_, was, now) => {
-        (some(old_rule), some(new_rule)) = (was, now) else return true
-        Material { name, chute, .. } = new_rule
-        (chute == old_rule.chute or after.has_new_event(before, :rule_changed, name))
-          and (name == old_rule.name or after.has_new_event(before, :material_renamed, name))
+      materials.all_changes(before.materials, (_, old_material, new_material) => {
+        (some(was), some(material)) = (old_material, new_material) else return true
+        Material { name, chute, .. } = material
+        (chute == was.chute or after.has_new_event(before, :rule_changed, name))
+          and (name == was.name or after.has_new_event(before, :material_renamed, name))
       }),
     )
     proved require rules_are_recorded
 
     plans_are_recorded = tx.keeps_rule(
       "the history records each plan that's made, replaced, cancelled, ended early or carried out",
-      materials.all_changes(before.materials, (_, was, now) => {
-        material = now else return true
-        if is_plan_taking_effect(was, now, tx.now) {
+      materials.all_changes(before.materials, (_, old_material, new_material) => {
+        material = new_material else return true
+        if is_plan_taking_effect(old_material, new_material, tx.now) {
           return not history.all_changes(before.history, (_, _, added) => {
-            not (added is some(event) and is_plans_own(event, was))
+            not (added is some(event) and is_plans_own(event, old_material))
           })
         }
 
-        was?.plan == material.plan or after.has_plan_event(before, was?.plan, material)
+        old_material?.plan == material.plan
+          or after.has_plan_event(before, old_material?.plan, material)
       }),
     )
     proved require plans_are_recorded
@@ -187,9 +192,9 @@ pub State is saved_state.Stored {
     State { materials, tubs, .. } = after
     materials_exist = checks.keeps_rule(
       "a tub's materials exist",
-      tubs.all_changes(before.tubs, (_, was, now) => {
-        tub = now else return true
-        was?.contents == tub.contents or after.has_materials(tub.contents)
+      tubs.all_changes(before.tubs, (_, old_tub, new_tub) => {
+        tub = new_tub else return true
+        old_tub?.contents == tub.contents or after.has_materials(tub.contents)
       }) and materials.all_changes(before.materials, (_, _, material) => material is not none),
     )
     proved require materials_exist
@@ -198,11 +203,12 @@ pub State is saved_state.Stored {
 }
 
 // Whether all that has happened to a material is that a plan whose time has come is now its rule.
-fn is_plan_taking_effect(was: Material?, now: Material?, time: Moment) -> Bool {
-  material = was else return false
+fn is_plan_taking_effect(old_material: Material?, new_material: Material?, now: Moment) -> Bool {
+  material = old_material else return false
   plan = material.plan else return false
   last_change = RuleChange { old_chute: material.chute, reason: plan.reason, at: plan.at }
-  plan.at <= time and now == Material { ..material, chute: plan.chute, last_change, plan: none }
+  plan.at <= now
+    and new_material == Material { ..material, chute: plan.chute, last_change, plan: none }
 }
 
 // Whether the event records the material's plan as a rule change, by its planner and at its time.
@@ -216,27 +222,25 @@ fn is_plans_own(event: Event, material: Material?) -> Bool {
 }
 
 // This is false for a tub that's being added or removed.
-fn differ_only_in_loan(was: Tub?, now: Tub?) -> Bool {
-  (some(old_tub), some(new_tub)) = (was, now) else return false
-  Tub { ..old_tub, loan: new_tub.loan } == new_tub
+fn differ_only_in_loan(old_tub: Tub?, new_tub: Tub?) -> Bool {
+  (some(was), some(tub)) = (old_tub, new_tub) else return false
+  Tub { ..was, loan: tub.loan } == tub
 }
 
 // Whether they differ only in their offers, or there's no loan either time.
-fn is_same_loan(was: Loan?, now: Loan?) -> Bool {
-  (some(old_loan), some(new_loan)) = (was, now) else return was == now
-  old_loan.id == new_loan.id
-    and old_loan.holder_id == new_loan.holder_id
-    and old_loan.since == new_loan.since
+fn is_same_loan(old_loan: Loan?, new_loan: Loan?) -> Bool {
+  (some(was), some(loan)) = (old_loan, new_loan) else return old_loan == new_loan
+  was.id == loan.id and was.holder_id == loan.holder_id and was.since == loan.since
 }
 
 // Whether there's a new event for each thing that has been done to the tub.
-fn State.has_tub_events(self, before: State, was: Tub?, now: Tub?, subject: Str) -> Bool {
-  tub = now else return @has_new_event(before, :tub_retired, subject)
-  start = was else Tub { ..tub, card: [], confirmed: none, loan: none }
+fn State.has_tub_events(self, before: State, old_tub: Tub?, new_tub: Tub?, subject: Str) -> Bool {
+  tub = new_tub else return @has_new_event(before, :tub_retired, subject)
+  start = old_tub else Tub { ..tub, card: [], confirmed: none, loan: none }
   has_same_card = start.card == tub.card and start.confirmed == tub.confirmed
   has_same_details =
     Tub { ..start, card: tub.card, confirmed: tub.confirmed, loan: tub.loan } == tub
-  (was is not none or @has_new_event(before, :tub_added, subject))
+  (old_tub is not none or @has_new_event(before, :tub_added, subject))
     and (has_same_details or @has_new_event(before, :tub_edited, subject))
     and (has_same_card or @has_new_event(before, :card_confirmed, subject))
     and (is_same_loan(start.loan, tub.loan)
@@ -245,13 +249,19 @@ fn State.has_tub_events(self, before: State, was: Tub?, now: Tub?, subject: Str)
 
 // Whether there's a new event for the step from one loan to another. If a loan ends, the event has
 // its holder's account, and no words, since a name in those would go out of date.
-fn State.has_loan_event(self, before: State, was: Loan?, now: Loan?, subject: Str) -> Bool {
-  old_loan = was else return @has_new_event(before, :borrowed, subject)
-  action: Action = if now is none { :returned } else { :taken_over }
+fn State.has_loan_event(
+  self,
+  before: State,
+  old_loan: Loan?,
+  new_loan: Loan?,
+  subject: Str,
+) -> Bool {
+  ended = old_loan else return @has_new_event(before, :borrowed, subject)
+  action: Action = if new_loan is none { :returned } else { :taken_over }
   not @history.all_changes(before.history, (_, _, event) => {
     event?.action != action
       or event?.subject != subject
-      or (event?.old_holder_id else event?.user_id else "") != old_loan.holder_id
+      or (event?.old_holder_id else event?.user_id else "") != ended.holder_id
       or event?.detail != ""
   })
 }

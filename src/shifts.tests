@@ -260,14 +260,14 @@ fn Shift.compare_printouts(self) {
 fn instructions(card: [Printed], right: [Printed]) -> List<Text> {
   var found = List<Text>()
   for i, was in card {
-    (now, line) = (right[i], "Line {i + 1}")
-    if now.word != was.word {
+    (correct, line) = (right[i], "Line {i + 1}")
+    if correct.word != was.word {
       found.push(
-        "{line}: Change “{was.word.name} → {was.chute.label}” to “{now.word.name} → {now.chute.label}”."
+        "{line}: Change “{was.word.name} → {was.chute.label}” to “{correct.word.name} → {correct.chute.label}”."
       )
-    } else if now.chute != was.chute {
+    } else if correct.chute != was.chute {
       found.push(
-        "{line}: {now.word.name} now goes to {now.chute.label} instead of {was.chute.label}."
+        "{line}: {correct.word.name} now goes to {correct.chute.label} instead of {was.chute.label}."
       )
     }
   }

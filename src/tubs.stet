@@ -188,10 +188,10 @@ export mutation update(
   claim db.changes_only_tub(old db, number)
   claim if succeeds {
     (old db).tubs.row(number) is some(was)
-      and db.tubs.row(number) is some(now)
-      and Details(now) == result
-      and now.card == was.card
-      and now.confirmed == was.confirmed
+      and db.tubs.row(number) is some(tub)
+      and Details(tub) == result
+      and tub.card == was.card
+      and tub.confirmed == was.confirmed
   }
 
   saved = access.tub_to_change(db, user, number, "edit a tub")
@@ -342,35 +342,35 @@ export mutation confirm_cards(
 // A ticked tub gets its new card if it's on the shelf and its card is as it was shown. Any other
 // stays as it was, and is named as refused if it was ticked.
 spec fn is_outcome(
-  was: State,
-  now: State,
+  before: State,
+  after: State,
   number: Int,
   ticked: Card?,
   is_refused: Bool,
   confirmed: Stamp,
 ) -> Bool {
   if ticked is some(card)
-      and was.tubs.row(number) is some(tub)
+      and before.tubs.row(number) is some(tub)
       and tub.loan is none
-      and card == Card(was, tub, confirmed.at) {
-    not is_refused and now.tubs.row(number) == state.Tub { ..tub, card: card.correct, confirmed }
+      and card == Card(before, tub, confirmed.at) {
+    not is_refused and after.tubs.row(number) == state.Tub { ..tub, card: card.correct, confirmed }
   } else {
-    is_refused == (ticked is not none) and now.tubs.row(number) == was.tubs.row(number)
+    is_refused == (ticked is not none) and after.tubs.row(number) == before.tubs.row(number)
   }
 }
 
 // Whether each tub that has changed has a new event for its confirmation.
-spec fn has_confirmations(was: State, now: State) -> Bool {
+spec fn has_confirmations(before: State, after: State) -> Bool {
   every number: Int {
-    if now.tubs.row(number) is some(tub) and was.tubs.row(number) != tub {
-      has_confirmation(was, now, "{tub.name} (tub {number})")
+    if after.tubs.row(number) is some(tub) and before.tubs.row(number) != tub {
+      has_confirmation(before, after, "{tub.name} (tub {number})")
     }
   }
 }
 
-spec fn has_confirmation(was: State, now: State, subject: Str) -> Bool {
-  any id, event in now.history.contents() {
-    was.history.row(id) is none and event.action == :card_confirmed and event.subject == subject
+spec fn has_confirmation(before: State, after: State, subject: Str) -> Bool {
+  any id, event in after.history.contents() {
+    before.history.row(id) is none and event.action == :card_confirmed and event.subject == subject
   }
 }
 
