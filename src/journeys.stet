@@ -110,7 +110,7 @@ pub fn plan_takes_effect_once(
   seen = Seen.of(Material(id, material, early.now))
   plans.set(lead, edit db, edit early, seen, chute, at, "") catch _ { return false }
 
-  plans.take_effect(edit db, edit early, id)
+  plans.save_if_due(edit db, edit early, id)
   if not db.has_current_card(tub, early.now) { return false }
 
   shown = Seen.of(Material(id, db.materials.get(id) else return false, early.now))
@@ -131,7 +131,7 @@ pub fn plan_takes_effect_once(
   if is_lent or is_cancelled { return false }
 
   event_count = db.history.size()
-  plans.take_effect(edit db, edit late, id)
-  plans.take_effect(edit db, edit late, id)
+  plans.save_if_due(edit db, edit late, id)
+  plans.save_if_due(edit db, edit late, id)
   db.materials.get(id)?.chute == chute and db.history.size() - event_count == 1
 }

@@ -1,8 +1,8 @@
-// What a quality lead does to other people's accounts. Nobody can change their own, so a lead is
-// always left.
+// The library's accounts: how the first lead gets one, who can sign in, and what a quality lead
+// does to other people's. No lead can demote or disable themselves, so one is always left.
 //
-// Nothing here sets a password or an address, since whoever can do that can sign in as anyone, and
-// read what's private to them. People choose their own passwords, by a link that's mailed to them.
+// No lead can set someone's password or change their address, since they could then act in that
+// person's name. People choose their own passwords, by a link that's mailed to them.
 import fields
 import extra/text_order
 import server/backend { After, Staff, Tx }
@@ -40,7 +40,8 @@ fn free_lead_name(db: State, id: Str) -> UserName {
   name
 }
 
-// These two are for passing a tub on. They give out no email address.
+// These three say who can sign in, for offers and for the store's rules, which mustn't look at the
+// accounts themselves (package.stet). They give out no email address.
 pub fn can_sign_in(tx: Tx, id: Str) -> Bool {
   tx.members.get(id) is some(member) and is_active(member)
 }
@@ -117,7 +118,7 @@ export mutation set_role(
   withdraw_unless_lead(staff, edit db, edit tx, id)
 }
 
-// For someone who has left. They're signed out and can't sign in, and their rows stay.
+// For someone who has left. They're signed out and can't sign in, and their loans stay.
 export mutation set_disabled(
   staff: Staff,
   edit db: State,

@@ -1,4 +1,5 @@
-// Rule changes that the lead has planned for a later time.
+// Rule changes that the lead has planned for a later time. A plan is the rule from its time on, by
+// `Material.as_of`, so all that's left to do then is to save that and record it.
 import calls { Seen }
 import logging
 import server/backend { Tx, User }
@@ -77,12 +78,12 @@ export mutation cancel(user: User, edit db: State, edit tx: Tx, seen: Seen<Mater
   history.record_plan(edit db, edit tx, :plan_cancelled, saved, none)
 }
 
-// Makes a plan the rule, as if its planner had changed that at its time. Their role doesn't matter
-// any more.
-pub fn take_effect(edit db: State, edit tx: Tx, id: Str) {
+// Saves a material's plan as its rule, if its time has come, and records that in its planner's
+// name. Their role doesn't matter any more.
+pub fn save_if_due(edit db: State, edit tx: Tx, id: Str) {
   claim succeeds and db.changes_only_material(old db, id)
 
-  // The plan goes as the rule changes, so a second call does nothing, and nor does an early one.
+  // The plan goes as it's saved, so a second call does nothing, and nor does an early one.
   claim if (old db).materials.row(id) is some(was) and was.plan is some(due) and due.at <= tx.now {
     db.has_one_more_event(old db)
       and db.materials.row(id) == state.Material {
@@ -104,17 +105,17 @@ pub fn take_effect(edit db: State, edit tx: Tx, id: Str) {
   history.record_due_plan(edit db, edit tx, saved, plan)
 }
 
-// Makes each plan take effect at its time, until the server stops.
-pub fn keep_time() {
-  jobs.when_due(database, db => db.materials.times(it => it.planned), take_effect)
+// Saves each plan as its time comes, until the server stops.
+pub fn save_each_when_due() {
+  jobs.when_due(database, db => db.materials.times(it => it.planned), save_if_due)
 }
 
-// Does the same for those that came due while the server was off. It runs before the first request,
-// so that the history has them in order.
+// Saves those that came due while the server was off. It runs before the first request, so that the
+// history has them in order.
 pub fn catch_up() {
   due = database.state().materials.all_by(it => it.planned.index).through(Clock.now()).keys()
   for id in due {
-    database.change(rules.no_caller(), (db, tx) => take_effect(edit db, edit tx, id)) catch e {
+    database.change(rules.no_caller(), (db, tx) => save_if_due(edit db, edit tx, id)) catch e {
       logging.warn("a plan that's due couldn't be saved as the rule, and will be tried again: {e}")
       return
     }

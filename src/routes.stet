@@ -1,4 +1,4 @@
-// The server's routes.
+// The server's routes, and its work in the background.
 import server/backend
 import server/http
 import ./account
@@ -14,10 +14,10 @@ import ./samples
 import ./state { database }
 import ./tubs
 
-// To keep one user from filling the server, add `calls_per_tenant` (`stet doc OVERLOAD`).
 pub fn config() -> http.Config {
   http.Config {
-    logged_params: ["id"],  // The log shows each mutation's id, so it mustn't be a secret.
+    // The log shows a mutation's `id`, which is a material's or an account's.
+    logged_params: ["id"],
   }
 }
 
@@ -35,7 +35,7 @@ pub fn add(edit router: backend.Router) {
   tubs.add_routes(edit router)
   backend.add_sign_out(edit router, database)
   router.background(() => account_mail.send_links(database))
-  router.background(() => plans.keep_time())
+  router.background(() => plans.save_each_when_due())
 }
 
 // Says who sent each request.

@@ -33,7 +33,7 @@ pub State is saved_state.Stored {
     lead_sets_rules = tx.keeps_rule(
       "only the quality lead can add a material, or change a rule or a plan",
       materials.all_changes(before.materials, (_, old_material, new_material) => {
-        is_lead or is_plan_taking_effect(old_material, new_material, tx.now)
+        is_lead or only_saves_due_plan(old_material, new_material, tx.now)
       }),
     )
     proved require lead_sets_rules
@@ -44,7 +44,7 @@ pub State is saved_state.Stored {
         old_material?.due_plan(tx.now) is none
           or (new_material?.plan == old_material?.plan
             and new_material?.chute == old_material?.chute)
-          or is_plan_taking_effect(old_material, new_material, tx.now)
+          or only_saves_due_plan(old_material, new_material, tx.now)
       }),
     )
     proved require due_plans_stand
@@ -142,8 +142,8 @@ pub State is saved_state.Stored {
         event = new_event else return false
         (event.user_id == tx.user_id and event.at == tx.now)
           or not materials.all_changes(before.materials, (_, old_material, new_material) => {
-            not (is_plan_taking_effect(old_material, new_material, tx.now)
-              and is_plans_own(event, old_material))
+            not (only_saves_due_plan(old_material, new_material, tx.now)
+              and records_plan_as_rule(event, old_material))
           })
       }),
     )
@@ -175,9 +175,9 @@ pub State is saved_state.Stored {
       "the history records each plan that's made, replaced, cancelled, ended early or carried out",
       materials.all_changes(before.materials, (_, old_material, new_material) => {
         material = new_material else return true
-        if is_plan_taking_effect(old_material, new_material, tx.now) {
+        if only_saves_due_plan(old_material, new_material, tx.now) {
           return not history.all_changes(before.history, (_, _, added) => {
-            not (added is some(event) and is_plans_own(event, old_material))
+            not (added is some(event) and records_plan_as_rule(event, old_material))
           })
         }
 
@@ -202,8 +202,8 @@ pub State is saved_state.Stored {
   }
 }
 
-// Whether all that has happened to a material is that a plan whose time has come is now its rule.
-fn is_plan_taking_effect(old_material: Material?, new_material: Material?, now: Moment) -> Bool {
+// Whether all that has happened to a material is that its due plan has been saved as its rule.
+fn only_saves_due_plan(old_material: Material?, new_material: Material?, now: Moment) -> Bool {
   material = old_material else return false
   plan = material.plan else return false
   last_change = RuleChange { old_chute: material.chute, reason: plan.reason, at: plan.at }
@@ -212,7 +212,7 @@ fn is_plan_taking_effect(old_material: Material?, new_material: Material?, now: 
 }
 
 // Whether the event records the material's plan as a rule change, by its planner and at its time.
-fn is_plans_own(event: Event, material: Material?) -> Bool {
+fn records_plan_as_rule(event: Event, material: Material?) -> Bool {
   plan = material?.plan else return false
   event.action == :rule_changed
     and event.subject == material?.name

@@ -56,7 +56,7 @@ pub fn Material.as_of(self, now: Moment) -> Material {
   Material { ..self, chute: plan.chute, last_change, plan: none }
 }
 
-// `jobs.when_due` makes each plan take effect by this.
+// This is how plans.stet finds the plans that are due to be saved.
 pub data MaterialIndexes { planned: store.Due }
 
 pub MaterialIndexes is store.Indexes<Text, Material> {
