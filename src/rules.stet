@@ -141,9 +141,9 @@ pub State is saved_state.Stored {
         if old_event is not none { return true }
         event = new_event else return false
         (event.user_id == tx.user_id and event.at == tx.now)
-          or not materials.all_changes(before.materials, (_, old_material, new_material) => {
-            not (only_saves_due_plan(old_material, new_material, tx.now)
-              and records_plan_as_rule(event, old_material))
+          or any_change(materials, before.materials, (old_material, new_material) => {
+            only_saves_due_plan(old_material, new_material, tx.now)
+              and records_plan_as_rule(event, old_material)
           })
       }),
     )
@@ -176,9 +176,7 @@ pub State is saved_state.Stored {
       materials.all_changes(before.materials, (_, old_material, new_material) => {
         material = new_material else return true
         if only_saves_due_plan(old_material, new_material, tx.now) {
-          return not history.all_changes(before.history, (_, _, added) => {
-            not (added is some(event) and records_plan_as_rule(event, old_material))
-          })
+          return after.any_new_event(before, event => records_plan_as_rule(event, old_material))
         }
 
         old_material?.plan == material.plan
@@ -258,11 +256,11 @@ fn State.has_loan_event(
 ) -> Bool {
   ended = old_loan else return @has_new_event(before, :borrowed, subject)
   action: Action = if new_loan is none { :returned } else { :taken_over }
-  not @history.all_changes(before.history, (_, _, event) => {
-    event?.action != action
-      or event?.subject != subject
-      or (event?.old_holder_id else event?.user_id else "") != ended.holder_id
-      or event?.detail != ""
+  @any_new_event(before, event => {
+    event.action == action
+      and event.subject == subject
+      and (event.old_holder_id else event.user_id) == ended.holder_id
+      and event.detail == ""
   })
 }
 
@@ -275,17 +273,29 @@ fn State.has_plan_event(self, before: State, old_plan: Plan?, material: Material
     (some(plan), none) => if plan.chute == material.chute { :plan_ended } else { :plan_cancelled }
   }
 
-  not @history.all_changes(before.history, (_, _, event) => {
-    event?.action != action
-      or event?.subject != material.name
-      or event?.old_plan != old_plan?.move()
-      or event?.new_plan != material.plan?.move()
+  @any_new_event(before, event => {
+    event.action == action
+      and event.subject == material.name
+      and event.old_plan == old_plan?.move()
+      and event.new_plan == material.plan?.move()
   })
 }
 
-// `all_changes` reads only this change's events, so a long history costs nothing.
 fn State.has_new_event(self, before: State, action: Action, subject: Str) -> Bool {
-  not @history.all_changes(before.history, (_, _, event) => {
-    event?.action != action or event?.subject != subject
-  })
+  @any_new_event(before, event => event.action == action and event.subject == subject)
+}
+
+inline fn State.any_new_event(self, before: State, test: fn(Event) -> Bool) -> Bool {
+  any_change(@history, before.history, (_, added) => added is some(event) and test(event))
+}
+
+// Whether `test` is true of the old and new values of some row that has changed. The store only has
+// `all_changes`, so this asks whether it's untrue that they all fail. That reads just this change's
+// rows, so a long history costs nothing.
+inline fn any_change<V: Equal + Copy + Owned, By: store.Indexes<Text, V>>(
+  table: store.Table<Text, V, store.InMemory, By>,
+  before: store.Table<Text, V, store.InMemory, By>,
+  test: fn(V?, V?) -> Bool,
+) -> Bool {
+  not table.all_changes(before, (_, old_row, new_row) => not test(old_row, new_row))
 }
