@@ -1,5 +1,5 @@
 // What the server saves. rules.stet has the rules that every change to it has to follow.
-part rules
+part rules, rules/people, rules/plans, rules/tubs, rules/loans, rules/history
 
 import calls
 import server/members
