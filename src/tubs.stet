@@ -1,4 +1,6 @@
-// The tubs on the shelf, and what the quality lead does to them.
+// The tubs, as the page is told about them. What the quality lead does to them is in the parts.
+part tubs/editing, tubs/confirming, tubs/confirming_proof
+
 import calls { Edit, Seen }
 import server/backend { Now, Tx, User }
 import ../share/looks { Color }
@@ -151,239 +153,4 @@ export query one(user: User, db: State, now: Now, number: Int) -> Tub {
   claim if succeeds { result.number == number and result.is_true_of(db, user, now) }
 
   Tub(db, user, number, db.tub(number), now)
-}
-
-// A new tub has a blank card, so it's held back until the lead has confirmed one.
-export mutation add(user: User, edit db: State, edit tx: Tx, details: Details) -> Int {
-  claim succeeds == (roles.is_lead(user.role) and (old db).has_materials(details.contents))
-  claim if succeeds {
-    db.tubs.row(result) is some(added)
-      and Details(added) == details
-      and added.card.is_empty()
-      and not db.can_lend(result, tx.now)
-  }
-
-  claim if succeeds {
-    State { ..db, last_tub_number: (old db).last_tub_number }.changes_only_tub(old db, result)
-      and db.has_one_more_event(old db)
-  }
-
-  access.check_lead(user, "add a tub")
-  Details { name, about, color, contents } = details
-  check_materials_exist(db, contents)
-  tub = state.Tub { name, about, color, contents }
-  number = db.add_tub(tub)
-  history.record_tub(edit db, edit tx, :tub_added, number, tub)
-  number
-}
-
-// This leaves the card as it is, so a change of contents flags the tub.
-export mutation update(
-  user: User,
-  edit db: State,
-  edit tx: Tx,
-  number: Int,
-  change: Edit<Details>,
-) -> Details {
-  claim db.changes_only_tub(old db, number)
-  claim if succeeds {
-    (old db).tubs.row(number) is some(was)
-      and db.tubs.row(number) is some(tub)
-      and Details(tub) == result
-      and tub.card == was.card
-      and tub.confirmed == was.confirmed
-  }
-
-  saved = access.tub_to_change(db, user, number, "edit a tub")
-  details = change.over(Details(saved))
-  Details { name, about, color, contents } = details
-  check_materials_exist(db, contents)
-  edited = state.Tub { ..saved, name, about, color, contents }
-  if edited != saved {
-    history.record_tub(edit db, edit tx, :tub_edited, number, edited)
-  }
-
-  db.tubs.put(number, edited)
-  details
-}
-
-export mutation retire(user: User, edit db: State, edit tx: Tx, number: Int, seen: Seen<Details>) {
-  claim succeeds
-    == (roles.is_lead(user.role)
-      and (old db).tubs.row(number) is some(asked)
-      and asked.loan is none
-      and seen.value == Details(asked))
-  claim db.changes_only_tub(old db, number)
-  claim if succeeds {
-    db.tubs.row(number) is none and db.has_one_more_event(old db)
-  }
-
-  saved = access.tub_to_change(db, user, number, "retire a tub")
-  seen.check_unchanged(Details(saved))
-  db.tubs.remove(number)
-  history.record_tub(edit db, edit tx, :tub_retired, number, saved)
-}
-
-// The lead says that the tub now holds the card that they were shown.
-export mutation confirm_card(
-  user: User,
-  edit db: State,
-  edit tx: Tx,
-  number: Int,
-  seen: Seen<Card>,
-) {
-  // The rules would all hold if no card could be confirmed, so this says exactly when one can.
-  claim succeeds
-    == (roles.is_lead(user.role)
-      and (old db).tubs.row(number) is some(asked)
-      and asked.loan is none
-      and seen.value == Card(old db, asked, tx.now))
-  claim if fails { identical(db, old db) }
-  claim if succeeds {
-    db.tubs.row(number) is some(fixed)
-      and fixed.card == seen.value.correct
-      and db.card_is_right(fixed, tx.now)
-  }
-
-  // No other card is replaced. The card is all that's fixed, and not the contents or a rule.
-  claim db.changes_only_tub(old db, number)
-  claim if succeeds {
-    (old db).tubs.row(number) is some(was)
-      and db.tubs.row(number) == state.Tub {
-        ..was,
-        card: seen.value.correct,
-        confirmed: Stamp { user_id: user.id, at: tx.now },
-      }
-  }
-
-  // Its one event names this tub.
-  claim if succeeds { db.has_one_more_event(old db) }
-  claim db.only_adds_events(old db, tx)
-  claim if succeeds and db.tubs.row(number) is some(fixed) {
-    has_confirmation(old db, db, "{fixed.name} (tub {number})")
-  }
-
-  var tub = access.tub_to_change(db, user, number, "confirm a card")
-  card = Card(db, tub, tx.now)
-  seen.check_unchanged(
-    card,
-    message: "This card has changed since you saw it. Check it again before you confirm.",
-  )
-  fixed_lines = card.corrections.map(fix => "Line {fix.number}").join(", ")
-  history.record_tub(edit db, edit tx, :card_confirmed, number, tub, fixed_lines)
-  tub.card = card.correct
-  tub.confirmed = Stamp { user_id: user.id, at: tx.now }
-  db.tubs.put(number, tub)
-}
-
-// Confirms each tub's card just as `confirm_card` would, and returns why any were refused. Both
-// maps are by tub number.
-export mutation confirm_cards(
-  user: User,
-  edit db: State,
-  edit tx: Tx,
-  ticked: Map<Int, Card>,
-) -> Map<Int, Text> {
-  claim succeeds == roles.is_lead(user.role)
-  claim identical(db, State { ..old db, tubs: db.tubs, history: db.history })
-
-  // Each tub's outcome depends only on its own tick, and on the library as it was.
-  claim if succeeds {
-    every number: Int {
-      is_outcome(old db, db, number, ticked.get(number), result.has(number), Stamp {
-        user_id: user.id,
-        at: tx.now,
-      })
-    }
-  }
-
-  // Each tub that's confirmed has its own event, and there are no others.
-  claim has_confirmations(old db, db) and db.only_adds_events(old db, tx)
-  claim if succeeds {
-    db.history.size() - (old db).history.size() == ticked.size - result.size
-  }
-
-  access.check_lead(user, "confirm a card")
-  var refusals = Map<Int, Text>()
-  for number, card in ticked {
-    invariant db.history.size() - (old db).history.size() + refusals.size + _rest.size()
-      == ticked.size
-    invariant every other: Int {
-      is_outcome(
-        old db,
-        db,
-        other,
-        if _rest.has(other) { none } else { ticked.get(other) },
-        refusals.has(other),
-        Stamp { user_id: user.id, at: tx.now },
-      )
-    }
-
-    spec earlier = db
-    confirm_card(user, edit db, edit tx, number, Seen.of(card)) catch calls.CallError(e) {
-      refusals[number] = e.message
-      continue
-    }
-
-    prove every other: Int {
-      if db.tubs.row(other) is some(tub) and (old db).tubs.row(other) != tub {
-        has_confirmation(old db, db, "{tub.name} (tub {other})")
-      }
-    } by {
-      if db.tubs.row(other) is some(tub) {
-        events_stay_new(old db, earlier, db, tx, "{tub.name} (tub {other})")
-      }
-    }
-  }
-
-  refusals
-}
-
-// A ticked tub gets its new card if it's on the shelf and its card is as it was shown. Any other
-// stays as it was, and is named as refused if it was ticked.
-spec fn is_outcome(
-  before: State,
-  after: State,
-  number: Int,
-  ticked: Card?,
-  is_refused: Bool,
-  confirmed: Stamp,
-) -> Bool {
-  if ticked is some(card)
-      and before.tubs.row(number) is some(tub)
-      and tub.loan is none
-      and card == Card(before, tub, confirmed.at) {
-    not is_refused and after.tubs.row(number) == state.Tub { ..tub, card: card.correct, confirmed }
-  } else {
-    is_refused == (ticked is not none) and after.tubs.row(number) == before.tubs.row(number)
-  }
-}
-
-// Whether each tub that has changed has a new event for its confirmation.
-spec fn has_confirmations(before: State, after: State) -> Bool {
-  every number: Int {
-    if after.tubs.row(number) is some(tub) and before.tubs.row(number) != tub {
-      has_confirmation(before, after, "{tub.name} (tub {number})")
-    }
-  }
-}
-
-spec fn has_confirmation(before: State, after: State, subject: Str) -> Bool {
-  any id, event in after.history.contents() {
-    before.history.row(id) is none and event.action == :card_confirmed and event.subject == subject
-  }
-}
-
-// An event that's new in either of two steps is new after both.
-proof fn events_stay_new(first: State, second: State, third: State, tx: Tx, subject: Str) {
-  require second.only_adds_events(first, tx) and third.only_adds_events(second, tx)
-  claim if has_confirmation(first, second, subject) or has_confirmation(second, third, subject) {
-    has_confirmation(first, third, subject)
-  }
-}
-
-fn check_materials_exist(db: State, contents: [Text]) {
-  if not db.has_materials(contents) {
-    fail calls.invalid("One of those materials isn't in the library.")
-  }
 }
