@@ -14,7 +14,8 @@ export mutation borrow(user: User, edit db: State, edit tx: Tx, number: Int) {
   claim succeeds == (old db).can_lend(number, tx.now)
   claim if succeeds { db.tubs.row(number)?.loan?.holder_id == user.id }
 
-  // Nobody walks off with a card that a plan has made wrong, even if that isn't saved yet.
+  // Nobody walks off with a card that a plan has made wrong, even if that isn't saved yet. The
+  // first claim covers this, but only if `can_lend` is right about plans.
   claim if succeeds and db.tubs.row(number) is some(taken) {
     every i, id in taken.contents {
       if db.materials.row(id)?.plan is some(plan) and plan.at <= tx.now {
@@ -71,14 +72,13 @@ export mutation give_back(
       and open.holder_id != user.id
       and not roles.is_lead(user.role))
 
-  // The loan ends and the rest of the tub stays, as do the rules. So any flag stays too.
+  // The loan ends and the rest of the tub stays.
   claim if succeeds and (old db).tubs.row(number) is some(was) {
     db.tubs.row(number) == if was.loan?.id == loan_id { Tub { ..was, loan: none } } else { was }
   }
 
-  claim identical(db.materials, (old db).materials)
-
-  // No other loan ends, even if it's the lead who asks, and a retired tub doesn't come back.
+  // The rules stay, so any flag does too. No other loan ends, even if it's the lead who asks, and a
+  // retired tub doesn't come back.
   claim db.changes_only_tub(old db, number)
   claim if (old db).tubs.row(number)?.loan?.id != loan_id {
     identical(db, old db)

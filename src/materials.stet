@@ -148,7 +148,8 @@ export mutation change_rule(
       and is_up_to_date(seen.value, old db, tx.now)
       and chute != seen.value.chute)
 
-  // No card that sends this material anywhere else counts as current afterward.
+  // No card that sends this material anywhere else counts as current afterward. That follows from
+  // the next claims, but only if `card_is_right` goes by what they say is saved.
   claim if succeeds {
     every number: Int {
       if (old db).tubs.row(number) is some(tub) {

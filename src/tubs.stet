@@ -81,10 +81,11 @@ fn Details.new(saved: state.Tub) -> Details {
 }
 
 fn Card.new(db: State, saved: state.Tub, now: Moment) -> Card {
-  claim result.corrections.is_empty() == db.card_is_right(saved, now)
   claim result.is_true_of(db, saved, now)
 
-  // Nobody is left teaching a wrong chute: each such line has a correction with today's.
+  // Nobody is left teaching a wrong chute: each such line has a correction with today's. That
+  // follows from the claim above, but doesn't use `is_true_of` or `right_line`, so it checks those
+  // too.
   claim every i in 0..saved.contents.size {
     if db.materials.row(saved.contents[i]) is some(material)
         and saved.card.get(i)?.chute != material.chute_at(now) {

@@ -17,9 +17,7 @@ export mutation confirm_card(
       and seen.value == Card(old db, asked, tx.now))
   claim if fails { identical(db, old db) }
   claim if succeeds {
-    db.tubs.row(number) is some(fixed)
-      and fixed.card == seen.value.correct
-      and db.card_is_right(fixed, tx.now)
+    db.tubs.row(number) is some(fixed) and db.card_is_right(fixed, tx.now)
   }
 
   // No other card is replaced. The card is all that's fixed, and not the contents or a rule.
@@ -33,7 +31,8 @@ export mutation confirm_card(
       }
   }
 
-  // Its one event names this tub.
+  // Its one event names this tub. The store's rules ask for that event too, but only once a change
+  // is over, and `confirm_cards` needs to know it after each tub.
   claim if succeeds { db.has_one_more_event(old db) }
   claim db.only_adds_events(old db, tx)
   claim if succeeds and db.tubs.row(number) is some(fixed) {
@@ -102,15 +101,7 @@ export mutation confirm_cards(
       continue
     }
 
-    prove every other: Int {
-      if db.tubs.row(other) is some(tub) and (old db).tubs.row(other) != tub {
-        has_confirmation(old db, db, "{tub.name} (tub {other})")
-      }
-    } by {
-      if db.tubs.row(other) is some(tub) {
-        events_stay_new(old db, earlier, db, tx, "{tub.name} (tub {other})")
-      }
-    }
+    proof confirmations_add_up(old db, earlier, db, tx)
   }
 
   refusals

@@ -1,4 +1,4 @@
-// What the claims in confirming.stet mean, and the lemma that their proof needs. None of it runs.
+// What the claims in confirming.stet mean, and the lemmas that their proof needs. None of it runs.
 part of tubs
 
 // A ticked tub gets its new card if it's on the shelf and its card is as it was shown. Any other
@@ -33,6 +33,23 @@ spec fn has_confirmations(before: State, after: State) -> Bool {
 spec fn has_confirmation(before: State, after: State, subject: Str) -> Bool {
   any id, event in after.history.contents() {
     before.history.row(id) is none and event.action == :card_confirmed and event.subject == subject
+  }
+}
+
+// If each of two steps records its confirmations, so do both together.
+proof fn confirmations_add_up(first: State, second: State, third: State, tx: Tx) {
+  require second.only_adds_events(first, tx) and third.only_adds_events(second, tx)
+  require has_confirmations(first, second) and has_confirmations(second, third)
+  claim has_confirmations(first, third)
+
+  prove every number: Int {
+    if third.tubs.row(number) is some(tub) and first.tubs.row(number) != tub {
+      has_confirmation(first, third, "{tub.name} (tub {number})")
+    }
+  } by {
+    if third.tubs.row(number) is some(tub) {
+      events_stay_new(first, second, third, tx, "{tub.name} (tub {number})")
+    }
   }
 }
 

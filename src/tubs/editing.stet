@@ -5,11 +5,11 @@ part of tubs
 export mutation add(user: User, edit db: State, edit tx: Tx, details: Details) -> Int {
   claim succeeds == (roles.is_lead(user.role) and (old db).has_materials(details.contents))
   claim if succeeds {
-    db.tubs.row(result) is some(added)
-      and Details(added) == details
-      and added.card.is_empty()
-      and not db.can_lend(result, tx.now)
+    db.tubs.row(result) is some(added) and Details(added) == details and added.card.is_empty()
   }
+
+  // This follows from the blank card, but only while a tub can't be empty.
+  claim if succeeds { not db.can_lend(result, tx.now) }
 
   claim if succeeds {
     State { ..db, last_tub_number: (old db).last_tub_number }.changes_only_tub(old db, result)
