@@ -4,7 +4,7 @@ import test_tabs { css }
 import server/scenarios { checkpoint, start }
 import ./account
 import ./main { play }
-import ./helpers/accounts { accepts, id_of, invited, mailed_code, signed_in }
+import ./helpers/accounts { accepts, id_of, invite, invited, mailed_code, signed_in }
 
 test "the lead invites another, demotes them, and disables them" with scenarios, test_tabs {
   play(() => {
@@ -27,6 +27,21 @@ test "the lead invites another, demotes them, and disables them" with scenarios,
     office.click("Disable")
     expect office.texts(css("tbody td"))[..3] == ["ann", "ann@example.com", "Trainer Disabled"]
     expect ann.send(Server.people.list()) fails e and e.kind is :signed_out
+  })
+}
+
+test "a badge leaves room for the role before it" with scenarios, test_tabs {
+  play(() => {
+    lead = signed_in("lead")
+    _ = (invited("ann"), invite(lead, "bo", :lead))
+    _ = lead.send(Server.people.set_disabled(id_of(lead, "ann"), true))
+    tab = lead.open_tab("/people")
+    for width in [1280, 390] {
+      tab.resize(width, 800)
+      (labels, badges) = (tab.bounding_boxes(css("td .role")), tab.bounding_boxes(css("td .badge")))
+      expect badges.size == 2
+      for i, badge in badges { expect badge.x >= labels[i].x + labels[i].width + 3 }
+    }
   })
 }
 

@@ -39,7 +39,8 @@ view PeopleScreen() at "/people" in Shell {
 }
 
 view Standing(person: Person) {
-  {person.role.label}
+  // Without the span, a badge would be its cell's first element, which the table pulls to the left.
+  <span class="role">{person.role.label}</span>
   if person.is_invited { " " <span class="badge">"Invited"</span> }
   if person.is_disabled { " " <span class="badge danger">"Disabled"</span> }
 }
