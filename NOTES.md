@@ -41,6 +41,7 @@ The history:
 
 ## Other rules that a user would notice
 People:
+- There's one quality lead at first. Any lead can make, demote or disable another, but not themselves.
 - People choose their own names. A lead who's added by ADMIN_EMAIL is called Quality lead, with a number if that's taken.
 - The names of withdrawn invitations are in alphabetical order, and stay on the screen until they're dismissed.
 
