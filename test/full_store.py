@@ -58,6 +58,16 @@ def give_back(returner, number):
     assert send(returner, "tubs/one", number=number)["is_ready"]
 
 
+# Only a return that ends a loan is let past a full store, so this one may be refused, as README.md's
+# limits say. Either way, the holder keeps the tub.
+def give_back_an_ended_loan(returner, number, holder):
+    before = send(returner, "tubs/one", number=number)
+    reply = call(returner, "loans/give_back", number=number, loan_id="an earlier one")
+    if reply.status != NO_ROOM:
+        assert (reply.status, json.load(reply)) == (200, holder)
+    assert send(returner, "tubs/one", number=number)["loan"] == before["loan"]
+
+
 def yogurt_pot(client):
     return next(it for it in send(client, "materials/list") if it["id"] == "yogurt_pot")
 
@@ -92,7 +102,7 @@ def work_while_full():
         send(amara, "loans/borrow", number=number)
 
     fill_until_borrowing_is_refused(lead, amara)
-    assert send(lead, "loans/give_back", number=1, loan_id="an earlier one") == "Amara Okafor"
+    give_back_an_ended_loan(lead, 1, holder="Amara Okafor")
     give_back(amara, 1)
 
     deadline = time.monotonic() + 30
