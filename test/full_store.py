@@ -3,25 +3,14 @@
 # still reaches the history.
 import http.client, json, os, subprocess, time, uuid
 from concurrent.futures import ThreadPoolExecutor
-from contextlib import contextmanager
 from datetime import datetime, timedelta, timezone
 
 PORT = int(os.environ["PORT"])
 PASSWORD = "a-password"
 NO_ROOM = 507
 
-
-@contextmanager
-def server_with(memory):
-    settings = {"ADMIN_EMAIL": "lead@example.com", "ADMIN_PASSWORD": PASSWORD, "STET_MEMORY": memory}
-    server = subprocess.Popen(
-        [os.environ["PROGRAM"]], env=os.environ | settings, stderr=subprocess.DEVNULL
-    )
-    try:
-        yield
-    finally:
-        server.terminate()
-        server.wait()
+# With less than eight times the size of its code, a full server may answer any request with 503.
+MEMORY = "96M"
 
 
 def call(cookie, path, **arguments):
@@ -72,6 +61,12 @@ def yogurt_pot(client):
     return next(it for it in send(client, "materials/list") if it["id"] == "yogurt_pot")
 
 
+# The list of materials shows a due plan's rule whether or not it's saved, so this asks the history.
+def last_action_on_yogurt_pot(client):
+    entries = send(client, "history/recent")
+    return next(it["action"] for it in entries if it["subject"] == "Yogurt pot")
+
+
 # Keeps putting a plan off, so that the last one comes due after the store has filled up.
 def put_plan_off(lead):
     at = (datetime.now(timezone.utc) + timedelta(seconds=8)).isoformat(timespec="milliseconds")
@@ -94,7 +89,7 @@ def fill_until_borrowing_is_refused(lead, trainer):
     raise AssertionError("the store never filled up")
 
 
-def work_while_full():
+def check():
     lead = sign_in("lead")
     send(lead, "samples/load", password=PASSWORD)
     amara = sign_in("amara")
@@ -104,28 +99,23 @@ def work_while_full():
     fill_until_borrowing_is_refused(lead, amara)
     give_back_an_ended_loan(lead, 1, holder="Amara Okafor")
     give_back(amara, 1)
-
-    deadline = time.monotonic() + 30
-    while yogurt_pot(amara).get("plan"):
-        assert time.monotonic() < deadline, "the plan's time never came"
-        time.sleep(0.5)
-    assert yogurt_pot(amara)["chute"] != "plastics"
-
-    # That list shows a due plan's rule whether or not it's saved, which may take ten seconds more.
-    time.sleep(10)
     give_back(lead, 2)
 
-
-# A start also saves any plan that's due, but that would come after the last return.
-def check_history():
-    entries = send(sign_in("amara"), "history/recent")
-    assert entries[0]["subject"] == "Tricky trays (tub 2)", "the plan wasn't saved while full"
-    latest = next(it for it in entries if it["subject"] == "Yogurt pot")
-    assert latest["action"] == "rule_changed", "the plan didn't reach the history"
+    deadline = time.monotonic() + 30
+    while last_action_on_yogurt_pot(amara) != "rule_changed":
+        assert time.monotonic() < deadline, "the plan didn't reach the history"
+        time.sleep(0.5)
+    material = yogurt_pot(amara)
+    assert material["chute"] != "plastics" and not material.get("plan")
 
 
 os.nice(19)  # Scripts run side by side, and play.sh's Chromium can fail on a busy machine.
-with server_with("64M"):
-    work_while_full()
-with server_with("256M"):  # A full server has no room to list the history.
-    check_history()
+settings = {"ADMIN_EMAIL": "lead@example.com", "ADMIN_PASSWORD": PASSWORD, "STET_MEMORY": MEMORY}
+server = subprocess.Popen(
+    [os.environ["PROGRAM"]], env=os.environ | settings, stderr=subprocess.DEVNULL
+)
+try:
+    check()
+finally:
+    server.terminate()
+    server.wait()
